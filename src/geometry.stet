@@ -16,7 +16,10 @@ pub table Direction | axis: Axis | is_positive: Bool {
   up                | 2          | false
 }
 
-pub table LengthUnit | nanometers: Int | usual_places: Int {
+// Up to five places, the last digit is a whole number of nanometers in every unit.
+pub type LengthPlaces = Int where 0 <= it <= 5
+
+pub table LengthUnit | nanometers: Int | usual_places: LengthPlaces {
   m                  | 1_000_000_000   | 3
   cm                 | 10_000_000      | 1
   mm                 | 1_000_000       | 0
@@ -118,6 +121,9 @@ pub fn Order.radians(self, tilt: Tilt) -> [F64; 3] {
   for at, angle in [first, second, third] { radians[Int(@turns[at])] = angle }
   radians
 }
+
+// Far above the error of floating point, and far below what any instrument can measure.
+pub const negligible_degrees = 1e-9
 
 // The one turn that takes the first tilt to the second.
 pub fn degrees_between(first: Tilt, second: Tilt) -> F64 {

@@ -1,0 +1,161 @@
+// How one onboard system writes a place and a tilt, and the conversions to and from its numbers.
+import arrays
+import math { tau }
+import ./geometry { Direction, LengthPlaces, LengthUnit, Offset, Order, Pose, Sense, Tilt, Turn }
+
+// Which way x, y and z point. They may be left-handed.
+pub data Directions { x: Direction, y: Direction, z: Direction }
+  where x.axis != y.axis and x.axis != z.axis and y.axis != z.axis
+
+pub type AnglePlaces = Int where 0 <= it <= 9
+
+pub table AngleUnit | full_turn: F64 | usual_places: AnglePlaces {
+  deg               | 360.0          | 3
+  rad               | tau            | 5
+}
+
+pub table YawRange | word: Str {
+  signed           | "signed"
+  compass          | "compass"
+}
+
+pub data Conventions {
+  directions: Directions,
+  length_unit: LengthUnit = :m,
+  length_places: LengthPlaces = 3,
+  angle_unit: AngleUnit = :deg,
+  angle_places: AnglePlaces = 3,
+  // Which way is positive for roll, pitch and yaw.
+  senses: Senses,
+  order: Order = :yaw_pitch_roll,
+  yaw_range: YawRange = :signed,
+}
+
+pub data Senses { roll: Sense, pitch: Sense, yaw: Sense }
+  where roll.turn == :roll and pitch.turn == :pitch and yaw.turn == :yaw
+
+pub fn Senses.of(self, turn: Turn) -> Sense {
+  match turn {
+    :roll => @roll
+    :pitch => @pitch
+    :yaw => @yaw
+  }
+}
+
+// What a system is told about one sensor: x, y and z, and then roll, pitch and yaw. Each counts in
+// its last decimal place, so 1.250 is 1250.
+pub data Numbers { lengths: [Int; 3], angles: [Int; 3] }
+
+pub fn Conventions.numbers(self, pose: Pose) -> Numbers {
+  claim is_nearest(result.lengths[0], @length_step(), pose.at.along(@directions.x))
+  claim is_nearest(result.lengths[1], @length_step(), pose.at.along(@directions.y))
+  claim is_nearest(result.lengths[2], @length_step(), pose.at.along(@directions.z))
+
+  Numbers { lengths: @lengths(pose.at), angles: @angles(pose.tilt) }
+}
+
+pub fn Conventions.pose(self, numbers: Numbers) -> Pose {
+  claim result.at.along(@directions.x) == numbers.lengths[0] * @length_step()
+  claim result.at.along(@directions.y) == numbers.lengths[1] * @length_step()
+  claim result.at.along(@directions.z) == numbers.lengths[2] * @length_step()
+
+  Pose { at: @offset(numbers.lengths), tilt: @tilt(numbers.angles) }
+}
+
+// The nanometers that a length's last digit stands for.
+pub fn Conventions.length_step(self) -> Int {
+  claim result > 0 and result * 10.pow(@length_places) == @length_unit.nanometers
+
+  @length_unit.nanometers / 10.pow(@length_places)
+}
+
+spec fn is_nearest(steps: Int, step: Int, length: Int) -> Bool {
+  -step <= 2 * (steps * step - length) <= step
+}
+
+// Ties go away from zero, so that systems with opposite axes get opposite numbers.
+fn steps_in(length: Int, step: Int) -> Int {
+  require step > 0
+
+  claim is_nearest(result, step, length)
+
+  length.mul_div(1, step, :half_up) else panic("a quotient is no larger than what was divided")
+}
+
+fn Conventions.lengths(self, offset: Offset) -> [Int; 3] {
+  step = @length_step()
+  [
+    steps_in(offset.along(@directions.x), step),
+    steps_in(offset.along(@directions.y), step),
+    steps_in(offset.along(@directions.z), step),
+  ]
+}
+
+fn Conventions.offset(self, lengths: [Int; 3]) -> Offset {
+  step = @length_step()
+  Offset.toward(@directions.x, lengths[0] * step)
+    .plus(Offset.toward(@directions.y, lengths[1] * step))
+    .plus(Offset.toward(@directions.z, lengths[2] * step))
+}
+
+// How many of an angle's last digit make a full turn.
+pub fn Conventions.steps_per_turn(self) -> F64 {
+  @angle_unit.full_turn * F64(10.pow(@angle_places))
+}
+
+fn Conventions.signed(self, turn: Turn, angle: F64) -> F64 {
+  if @senses.of(turn).is_positive { angle } else { -angle }
+}
+
+fn Conventions.angles(self, tilt: Tilt) -> [Int; 3] {
+  radians = @order.radians(tilt)
+  full_turn = @steps_per_turn()
+  var angles = [0; 3]
+  for at, turn in Turn.all {
+    steps = @signed(turn, radians[at]) / tau * full_turn
+    angles[at] = if turn == :yaw and @yaw_range == :compass {
+      round_to_compass(steps, full_turn)
+    } else {
+      round_to_signed(steps, full_turn)
+    }
+  }
+
+  angles
+}
+
+// These choose the range after rounding, so that no angle is written as -180 or 360.
+fn round_to_signed(steps: F64, full_turn: F64) -> Int {
+  geometry.nearest(if steps.round() <= -full_turn / 2.0 { steps + full_turn } else { steps })
+}
+
+fn round_to_compass(steps: F64, full_turn: F64) -> Int {
+  rounded = (if steps.round() < 0.0 { steps + full_turn } else { steps }).round()
+  if rounded >= full_turn { 0 } else { geometry.nearest(rounded) }
+}
+
+fn Conventions.tilt(self, angles: [Int; 3]) -> Tilt {
+  var radians = [0.0; 3]
+  for at, turn in Turn.all {
+    radians[at] = @signed(turn, F64(angles[at]) / @steps_per_turn() * tau)
+  }
+
+  @order.tilt(radians)
+}
+
+// Whether rounding to this system's digits could account for the difference between two poses:
+// half a digit on each axis, and half a digit for each of the three angles.
+pub fn Conventions.is_within_rounding(self, first: Pose, second: Pose) -> Bool {
+  apart = first.at.minus(second.at)
+  Direction.all.all(direction => 2 * apart.along(direction) <= @length_step())
+    and geometry.degrees_between(first.tilt, second.tilt)
+      <= 1.5 * 360.0 / @steps_per_turn() + geometry.negligible_degrees
+}
+
+// Whatever a system's axes, unit and digits, its lengths convert back to within half a digit.
+pub fn round_trip(system: Conventions, pose: Pose) -> Pose {
+  claim 2 * (result.at.forward - pose.at.forward).abs() <= system.length_step()
+  claim 2 * (result.at.starboard - pose.at.starboard).abs() <= system.length_step()
+  claim 2 * (result.at.down - pose.at.down).abs() <= system.length_step()
+
+  system.pose(system.numbers(pose))
+}

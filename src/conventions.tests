@@ -1,0 +1,62 @@
+const down_positive = Conventions {
+  directions: Directions { x: :forward, y: :starboard, z: :down },
+  senses: Senses { roll: :port_up, pitch: :bow_up, yaw: :bow_starboard },
+}
+
+fn tilted(degrees: [F64; 3]) -> Pose {
+  Pose { tilt: Order.yaw_pitch_roll.tilt(arrays.map(degrees, angle => angle.to_radians())) }
+}
+
+test "lengths follow a system's axes, unit and digits" {
+  pose = Pose { at: Offset { forward: 3_048_000_000, starboard: -500_000, down: 1_524_000_000 } }
+  expect down_positive.numbers(pose).lengths == [3048, -1, 1524]
+
+  up_in_feet = Conventions {
+    ..down_positive,
+    directions: Directions { x: :port, y: :aft, z: :up },
+    length_unit: :ft,
+    length_places: 2,
+  }
+
+  expect up_in_feet.numbers(pose).lengths == [0, -1000, -500]
+}
+
+test "angles follow a system's senses, unit and order" {
+  pose = tilted([1.0, 2.0, 3.0])
+  expect down_positive.numbers(pose).angles == [1000, 2000, 3000]
+
+  senses = Senses { roll: :starboard_up, pitch: :bow_down, yaw: :bow_port }
+  expect Conventions { ..down_positive, senses }.numbers(pose).angles == [-1000, -2000, -3000]
+  expect Conventions { ..down_positive, angle_unit: :rad }.numbers(pose).angles == [17, 35, 52]
+
+  // Turning to starboard and then raising the bow is the same as rolling first, and then turning.
+  roll_first = Conventions { ..down_positive, order: :roll_pitch_yaw }
+  expect roll_first.numbers(tilted([0.0, 30.0, 90.0])).angles == [-30_000, 0, 90_000]
+}
+
+test "no angle is written as -180 or 360" {
+  compass = Conventions { ..down_positive, yaw_range: :compass }
+  expect compass.numbers(tilted([-1.0, 0.0, -1.0])).angles == [-1000, 0, 359_000]
+  expect compass.numbers(tilted([0.0, 0.0, -0.0004])).angles == [0, 0, 0]
+  expect compass.numbers(tilted([0.0, 0.0, -0.0006])).angles == [0, 0, 359_999]
+  expect down_positive.numbers(tilted([-180.0, 0.0, -179.9996])).angles == [180_000, 0, 180_000]
+}
+
+test "any system's numbers convert back within rounding" (
+  system: Conventions,
+  place: [i32; 3],
+  turns: [i16; 3],
+  is_square: Bool,
+) {
+  degrees =
+    arrays.map(turns, turn => if is_square { F64(turn % 4) * 90.0 } else { F64(turn) / 91.7 })
+  at = Offset { forward: Int(place[0]) * 50, starboard: Int(place[1]) * 50, down: place[2] }
+  pose = Pose { ..tilted(degrees), at }
+  expect system.is_within_rounding(round_trip(system, pose), pose)
+}
+
+test "more than rounding is noticed" {
+  expect not down_positive.is_within_rounding(Pose {}, Pose { at: Offset { down: 500_001 } })
+  expect not down_positive.is_within_rounding(Pose {}, Pose { at: Offset { down: -500_001 } })
+  expect not down_positive.is_within_rounding(Pose {}, tilted([0.0016, 0.0, 0.0]))
+}
