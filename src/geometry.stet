@@ -27,6 +27,9 @@ pub table LengthUnit | nanometers: Int | usual_places: LengthPlaces {
   inch               | 25_400_000      | 2
 }
 
+// Ten kilometers. Far larger than any ship, and small enough that a float holds every nanometer.
+pub const max_length = 10_000_000_000_000
+
 // In nanometers.
 pub data Offset { forward: Int = 0, starboard: Int = 0, down: Int = 0 }
 
