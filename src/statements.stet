@@ -127,7 +127,7 @@ pub fn Statement.read_sense(edit self) -> Sense {
 }
 
 // The lengths and angles of one statement, such as `2 m aft, 0.5 deg bow-up`, in any order.
-pub type Amounts { lengths: [Int?; 3] = [none; 3], radians: [F64?; 3] = [none; 3] }
+pub data Amounts { lengths: [Int?; 3] = [none; 3], radians: [F64?; 3] = [none; 3] }
 
 // Reads one more, if a number is next.
 pub fn Amounts.accept(edit self, edit statement: Statement) -> Bool {

@@ -1,0 +1,32 @@
+import ./geometry { Offset }
+import ./layout { Layout }
+import ./survey { PointId, Survey }
+import ./survey_file
+
+// Reads statements that follow two lines, which name the ship and its reference, `ref`.
+pub fn surveyed(text: Str) -> (Survey, Layout) {
+  survey = survey_file.read("ship Tern\nreference ref\n{text}")
+  layout = Layout(survey.points)
+  (survey, layout)
+}
+
+// Returns the mistake in those statements, counting lines from the first of them.
+pub fn complaint(text: Str) -> Text {
+  _ = surveyed(text) catch mistake {
+    return if mistake.line is some(line) {
+      "{line - 2}: {mistake.message}"
+    } else {
+      mistake.message
+    }
+  }
+
+  "accepted"
+}
+
+pub fn id_of(survey: Survey, name: Str) -> PointId {
+  survey.points.find_where(point => point.name == name) else panic("the test names a point")
+}
+
+pub fn millimeters(forward: Int, starboard: Int, down: Int) -> Offset {
+  Offset { forward: forward * 1_000_000, starboard: starboard * 1_000_000, down: down * 1_000_000 }
+}
