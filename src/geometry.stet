@@ -159,3 +159,7 @@ pub fn Pose.measure(self, target: Pose, axes: Axes) -> Pose {
     :own => Pose { at: apart.turned(back), tilt: back.times(target.tilt) }
   }
 }
+
+pub fn Pose.swung(self, pivot: Offset, swing: Tilt) -> Pose {
+  Pose { at: pivot.plus(@at.minus(pivot).turned(swing)), tilt: swing.times(@tilt) }
+}

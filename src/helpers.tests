@@ -6,7 +6,7 @@ import ./survey_file
 // Reads statements that follow two lines, which name the ship and its reference, `ref`.
 pub fn surveyed(text: Str) -> (Survey, Layout) {
   survey = survey_file.read("ship Tern\nreference ref\n{text}")
-  layout = Layout(survey.points)
+  layout = Layout(survey.points, survey.mounts)
   (survey, layout)
 }
 

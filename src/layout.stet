@@ -1,34 +1,43 @@
-// Chains a survey's measurements together, to find each point's place from the reference.
+// Chains a survey's measurements together, to find each point's place from the reference, wherever
+// the mounts are.
 import graph
 import ./geometry { Direction, Pose }
 import ./statements { Mistake }
-import ./survey { Point, PointId }
+import ./survey { Arrangement, Measurement, Mount, MountId, Point, PointId }
 
-pub type Layout { poses: List<Pose> }
+type Place { at_rest: Pose, mount: MountId? }
 
-pub fn Layout.new(points: [Point]) -> Layout {
-  var layout = Layout { poses: List.filled(points.size, Pose {}) }
-  for id in placing_order(points) {
+pub type Layout { places: List<Place>, mounts: List<Mount> }
+
+pub fn Layout.new(points: [Point], mounts: [Mount]) -> Layout {
+  places = points.map(point => Place { at_rest: Pose {}, mount: point.mount })
+  var layout = Layout { places, mounts: copy mounts }
+  for id in placing_order(points, mounts) {
     point = points[id]
     measurement = point.measurement else continue
-    pose = layout.poses[measurement.from].follow(measurement.pose(), measurement.axes)
+    pose = layout.follow(layout.at_rest(measurement.from), measurement, id)
     if Direction.all.any(direction => pose.at.along(direction) > geometry.max_length) {
-      fail Mistake {
-        line: measurement.line,
-        message: "{point.name} is over 10 km from the reference",
-      }
+      message = "{point.name} is over 10 km from the reference"
+      fail Mistake { line: measurement.line, message }
     }
 
-    layout.poses[id] = pose
+    layout.places[id].at_rest = pose
   }
 
   layout
 }
 
-// Puts each point after those that it's found from.
-fn placing_order(points: [Point]) -> List<u32> {
+// Puts each point after those that it's found from: where its measurement starts, and the pivot of
+// a mount that had swung either end of it.
+fn placing_order(points: [Point], mounts: [Mount]) -> List<u32> {
   needs = graph.Graph.of(points, (edit edges, point) => {
-    if point.measurement is some(measurement) { edges.add(measurement.from) }
+    measurement = point.measurement else return
+    edges.add(measurement.from)
+    for carrier in [point.mount, points[measurement.from].mount] {
+      id = carrier else continue
+      has_swung = mounts[id].positions[measurement.arrangement[id]].swing is not none
+      if has_swung and mounts[id].pivot is some(pivot) { edges.add(pivot) }
+    }
   })
 
   needs.reverse_toposort() catch cycle {
@@ -39,4 +48,38 @@ fn placing_order(points: [Point]) -> List<u32> {
   }
 }
 
-pub fn Layout.pose(self, point: PointId) -> Pose { @poses[point] }
+pub fn Layout.at_rest(self, point: PointId) -> Pose { @places[point].at_rest }
+
+pub fn Layout.pose(self, point: PointId, arrangement: Arrangement) -> Pose {
+  @carried(@at_rest(point), point, arrangement)
+}
+
+// Returns where a measurement puts `to` at rest, given where its own start is at rest.
+pub fn Layout.follow(self, start: Pose, measurement: Measurement, to: PointId) -> Pose {
+  moved_start = @carried(start, measurement.from, measurement.arrangement)
+  @carried_back(
+    moved_start.follow(measurement.pose(), measurement.axes),
+    to,
+    measurement.arrangement,
+  )
+}
+
+// Moves a pose from rest, as the mount that `point` is on moves it.
+fn Layout.carried(self, pose: Pose, point: PointId, arrangement: Arrangement) -> Pose {
+  mount = @places[point].mount else return pose
+  position = @mounts[mount].positions[arrangement[mount]]
+  swung = if position.swing is some(swing) { pose.swung(@pivot(mount), swing) } else { pose }
+  Pose { ..swung, at: swung.at.plus(position.travel) }
+}
+
+// Undoes `carried`.
+fn Layout.carried_back(self, pose: Pose, point: PointId, arrangement: Arrangement) -> Pose {
+  mount = @places[point].mount else return pose
+  position = @mounts[mount].positions[arrangement[mount]]
+  raised = Pose { ..pose, at: pose.at.minus(position.travel) }
+  if position.swing is some(swing) { raised.swung(@pivot(mount), swing.inverse()) } else { raised }
+}
+
+fn Layout.pivot(self, mount: MountId) -> geometry.Offset {
+  @at_rest(@mounts[mount].pivot else panic("a mount that swings has a pivot")).at
+}

@@ -35,7 +35,7 @@ fn mistake_in(file: cli.File, mistake: Mistake) -> Failure {
 fn load(file: cli.File) -> (Survey, Layout) {
   text = read_file(file)
   survey = survey_file.read(text) catch mistake { fail mistake_in(file, mistake) }
-  layout = Layout(survey.points) catch mistake { fail mistake_in(file, mistake) }
+  layout = Layout(survey.points, survey.mounts) catch mistake { fail mistake_in(file, mistake) }
   (survey, layout)
 }
 

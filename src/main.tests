@@ -34,3 +34,21 @@ test "a mistake names its file and line" with scenarios {
       == CommandResult { exit_code: 2, stderr: "offsets: x: no such file or folder\n" }
   })
 }
+
+const keel = """
+  mount keel
+    position flush
+    position lowered 3 m down
+  sensor adcp from granite 5 m down on keel
+
+  """
+
+test "check prints what moves in each other position" with scenarios {
+  with_survey(small_survey + keel, () => {
+    printed = run_command("check survey").stdout
+    expect printed.starts_with("From granite, with keel flush:\n")
+    expect printed.ends_with(
+      "With keel lowered:\n  adcp  0.0000 m forward  0.0000 m starboard  8.0000 m down\n"
+    )
+  })
+}

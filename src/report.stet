@@ -4,7 +4,7 @@ import unicode
 import ./conventions { Conventions, Directions, Senses }
 import ./geometry { Direction, Pose, Sense }
 import ./layout { Layout }
-import ./survey { Survey, reference }
+import ./survey { Survey, at_rest, reference }
 
 const ship_conventions = Conventions {
   directions: Directions { x: :forward, y: :starboard, z: :down },
@@ -41,8 +41,26 @@ fn format_poses(rows: [List<Text>]) -> Text {
   aligned.lines().map(line => "  {line.trim_end()}\n").join("")
 }
 
+// Lists every point at rest, and then those that move in each other position.
 pub fn places(survey: Survey, layout: Layout) -> Text {
   var rows = List<List<Text>>()
-  for id, point in survey.points { rows.push([point.name] + pose_cells(layout.pose(id))) }
-  "From {survey.points[reference].name}:\n{format_poses(rows)}"
+  for id, point in survey.points { rows.push([point.name] + pose_cells(layout.at_rest(id))) }
+  resting = survey.mounts.map(mount => ", with {mount.name} {mount.positions[0].name}").join("")
+  var text = "From {survey.points[reference].name}{resting}:\n{format_poses(rows)}"
+
+  for mount_id, mount in survey.mounts {
+    var arrangement = at_rest(survey.mounts)
+    for position in 1..mount.positions.size {
+      arrangement[mount_id] = position
+      rows.clear()
+      for id, point in survey.points {
+        if point.mount != mount_id { continue }
+        rows.push([point.name] + pose_cells(layout.pose(id, arrangement)))
+      }
+
+      text.add("\nWith {mount.name} {mount.positions[position].name}:\n{format_poses(rows)}")
+    }
+  }
+
+  text
 }

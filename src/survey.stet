@@ -2,15 +2,41 @@
 import ./geometry { Axes, Offset, Pose, Tilt }
 
 pub type PointId = Size
+pub type MountId = Size
 
 // The reference is the first point, and the only one that has no measurement.
 pub const reference: PointId = 0
 
-pub data Survey { ship: Text, points: List<Point> }
+pub data Survey { ship: Text, points: List<Point>, mounts: List<Mount> }
 
-pub data Point { name: Text, is_sensor: Bool = false, measurement: Measurement? = none }
+pub data Point {
+  name: Text,
+  is_sensor: Bool = false,
+  // What the point rides on, which needn't be what it's measured from. None is the hull.
+  mount: MountId? = none,
+  measurement: Measurement? = none,
+}
 
-pub data Measurement { line: Int, from: PointId, axes: Axes, offset: Offset?, tilt: Tilt? }
+// The other positions are measured from the first, in which the mount is said to be at rest.
+pub data Mount { name: Text, line: Int, pivot: PointId?, positions: List<Position> }
+
+// A mount swings about its pivot, and then travels. Both are in the ship's axes.
+pub data Position { name: Text, travel: Offset, swing: Tilt? }
+
+// Which position each mount is in.
+pub type Arrangement = List<Size>
+
+pub fn at_rest(mounts: [Mount]) -> Arrangement { List.filled(mounts.size, Size(0)) }
+
+pub data Measurement {
+  line: Int,
+  from: PointId,
+  axes: Axes,
+  offset: Offset?,
+  tilt: Tilt?,
+  // Where the mounts were while it was taken.
+  arrangement: Arrangement,
+}
 
 // With no lengths a point is where it's measured from, and with no angles it's square with the
 // axes that it's measured in.

@@ -1,9 +1,12 @@
 // Reads a survey from its text, and refuses whatever could be taken in two ways.
-import ./geometry { Axes }
+import ./geometry { Axes, Offset }
 import ./statements { Amounts, Mistake, Statement }
-import ./survey { Measurement, Point, PointId, Survey }
+import ./survey { Measurement, Mount, MountId, Point, PointId, Position, Survey }
 
-type Keyword = ship | reference | point | sensor
+type Keyword = ship | reference | point | sensor | mount
+
+// `on hull` says that a point is on no mount.
+const hull = "hull"
 
 // The names of one kind of thing, numbered in the order that they're declared.
 type Names { kind: Text, ids: Map<Text, Size> = Map(), lines: Map<Text, Int> = Map() }
@@ -25,13 +28,17 @@ fn Names.read(self, edit statement: Statement) -> Size {
   @ids.get(name) else fail statement.mistake("there's no {@kind} named {name}")
 }
 
-// Something that's measured from a point, without saying along whose axes.
-type UnstatedAxes { from: PointId, line: Int }
+// Something that's measured from a point and leaves a choice out. Whether it may do so depends on
+// that point, which may not have been read yet.
+type Unstated { from: PointId, line: Int }
 
 type Reader {
   points: List<Point> = [],
   point_names: Names = Names { kind: "point" },
-  unstated_axes: List<UnstatedAxes> = [],
+  mounts: List<Mount> = [],
+  mount_names: Names = Names { kind: "mount" },
+  unstated_axes: List<Unstated> = [],
+  unstated_carriers: List<Unstated> = [],
 }
 
 pub fn read(text: Str) -> Survey {
@@ -58,9 +65,12 @@ pub fn read(text: Str) -> Survey {
     reader.points.push(Point { name, is_sensor: statement.keyword == "sensor" })
   }
 
+  var mounts = all_of(by_keyword, :mount)
+  for edit statement in mounts { reader.read_mount(edit statement) }
   for at, edit statement in points { reader.read_point(at + 1, edit statement) }
+  reader.check_mounts()
   reader.check_axes()
-  Survey { ship: ship.read_rest(), points: reader.points }
+  Survey { ship: ship.read_rest(), points: reader.points, mounts: reader.mounts }
 }
 
 fn all_of(by_keyword: Map<Keyword, List<Statement>>, keyword: Keyword) -> List<Statement> {
@@ -78,33 +88,107 @@ fn required(by_keyword: Map<Keyword, List<Statement>>, keyword: Keyword) -> Stat
     else fail Mistake { line: none, message: "a survey needs a line '{keyword.name} NAME'" }
 }
 
-fn Reader.read_point(edit self, id: PointId, edit statement: Statement) {
-  measurement = @read_measurement(edit statement)
-  @points[id].measurement = measurement
+fn Reader.read_mount(edit self, edit statement: Statement) {
+  name = @mount_names.declare(edit statement)
+  if name == hull { fail statement.mistake("a mount can't be named {hull}") }
+  pivot = if statement.accept("pivot") { @point_names.read(edit statement) } else { none }
+  var positions = List<Position>(), position_names = Names { kind: "position" }
+  while not statement.is_finished() {
+    if not statement.accept("position") { fail statement.expected("'position'") }
+    position = read_position(edit statement, edit position_names)
+    is_moved = position.travel != Offset {} or position.swing is not none
+    if positions.is_empty() and is_moved {
+      fail statement.mistake("the others are measured from the first position, so it can't move")
+    }
+
+    if not positions.is_empty() and not is_moved {
+      fail statement.mistake("say how far {name} moves to reach {position.name}")
+    }
+
+    if position.swing is not none and pivot is none {
+      fail statement.mistake("{name} swings, so it needs 'pivot POINT' after its name")
+    }
+
+    positions.push(position)
+  }
+
+  if positions.size < 2 {
+    fail statement.mistake("a mount needs at least two positions")
+  }
+
+  @mounts.push(Mount { name, line: statement.line, pivot, positions })
 }
 
-fn Reader.read_measurement(edit self, edit statement: Statement) -> Measurement {
+fn read_position(edit statement: Statement, edit names: Names) -> Position {
+  name = names.declare(edit statement)
+  var amounts = Amounts {}
+  while amounts.accept(edit statement) {}
+  swing = if amounts.tilt() == geometry.level() { none } else { amounts.tilt() }
+  Position { name, travel: amounts.offset() else Offset {}, swing }
+}
+
+// What a point is on.
+type Carrier = hull | mount(MountId)
+
+fn Reader.read_point(edit self, id: PointId, edit statement: Statement) {
+  (measurement, carrier) = @read_measurement(edit statement)
+  @points[id].measurement = measurement
+  match carrier {
+    some(:mount(mount)) => @points[id].mount = mount
+    some(:hull) => {}
+    none => @unstated_carriers.push(Unstated { from: measurement.from, line: statement.line })
+  }
+}
+
+fn Reader.read_measurement(edit self, edit statement: Statement) -> (Measurement, Carrier?) {
   if not statement.accept("from") { fail statement.expected("'from'") }
   from = @point_names.read(edit statement)
-  var amounts = Amounts {}, axes: Axes? = none
+  var amounts = Amounts {}, axes: Axes? = none, carrier: Carrier? = none
+  var positions = List<Size?>.filled(@mounts.size, none)
   while not statement.is_finished() {
     if amounts.accept(edit statement) { continue }
-    stated =
-      accept_axes(edit statement) else fail statement.expected("a number, ship-axes or own-axes")
-    statement.set_once(edit axes, "the choice of axes", stated)
+    if accept_axes(edit statement) is some(stated) {
+      statement.set_once(edit axes, "the choice of axes", stated)
+    } else if statement.accept("on") {
+      stated: Carrier = if statement.accept(hull) {
+        :hull
+      } else {
+        :mount(@mount_names.read(edit statement))
+      }
+
+      statement.set_once(edit carrier, "'on'", stated)
+    } else if statement.accept("with") {
+      read_with(edit statement, @mounts, edit positions)
+    } else {
+      fail statement.expected("a number, ship-axes, own-axes, 'on' or 'with'")
+    }
   }
 
   if amounts.offset() is none and amounts.tilt() is none {
     fail statement.expected("a length or an angle")
   }
 
-  Measurement {
+  measurement = Measurement {
     line: statement.line,
     from,
     axes: @axes_or_default(axes, from, statement.line),
     offset: amounts.offset(),
     tilt: amounts.tilt(),
+    arrangement: positions.map(position => position else 0),
   }
+
+  (measurement, carrier)
+}
+
+// Reads the `MOUNT POSITION` that follows `with`.
+fn read_with(edit statement: Statement, mounts: [Mount], edit positions: [Size?]) {
+  id = statement.read_as("a mount", word => mounts.find_where(mount => mount.name == word))
+  mount = mounts[id]
+  position = statement.read_as("a position of {mount.name}", word => {
+    mount.positions.find_where(known => known.name == word)
+  })
+
+  statement.set_once(edit positions[id], "the position of {mount.name}", position)
 }
 
 fn accept_axes(edit statement: Statement) -> Axes? {
@@ -113,11 +197,12 @@ fn accept_axes(edit statement: Statement) -> Axes? {
 
 // A level point's own axes are the ship's. `check_axes` refuses the default for any other.
 fn Reader.axes_or_default(edit self, stated: Axes?, from: PointId, line: Int) -> Axes {
-  if stated is none { @unstated_axes.push(UnstatedAxes { from, line }) }
+  if stated is none { @unstated_axes.push(Unstated { from, line }) }
   stated else :ship
 }
 
 fn Reader.may_be_tilted(self, point: Point) -> Bool {
+  if point.mount is some(mount) and @mounts[mount].pivot is not none { return true }
   point.measurement is some(measurement)
     and (measurement.tilt is not none or measurement.axes == :own)
 }
@@ -129,6 +214,26 @@ fn Reader.check_axes(self) {
     if @may_be_tilted(from) {
       message = "{from.name} may be tilted, so say whether this is in ship-axes or own-axes"
       fail Mistake { line: unstated.line, message }
+    }
+  }
+}
+
+// A forgotten `on` would leave a sensor behind when its mount is lowered.
+fn Reader.check_mounts(self) {
+  for unstated in @unstated_carriers {
+    from = @points[unstated.from]
+    mount = @mounts[from.mount else continue].name
+    message = "{from.name} is on {mount}, so say whether this is 'on {mount}' or 'on {hull}'"
+    fail Mistake { line: unstated.line, message }
+  }
+
+  for id, mount in @mounts {
+    if not @points.any(point => point.mount == id) {
+      fail Mistake { line: mount.line, message: "no point or sensor is 'on {mount.name}'" }
+    }
+
+    if mount.pivot is some(pivot) and @points[pivot].mount is some(other) and other != id {
+      fail Mistake { line: mount.line, message: "a pivot can't be on another mount" }
     }
   }
 }

@@ -26,3 +26,28 @@ test "a measurement from a tilted point has to say whose axes it's in" {
     == "3: {from} may be tilted, so say whether this is in ship-axes or own-axes"
   expect complaint("{tilted}point c from {from} 1 m up ship-axes") == "accepted"
 }
+
+test "a mount that can't move as described is refused" {
+  expect complaint("mount k position in") == "1: a mount needs at least two positions"
+  expect complaint("mount k position in position out 0 m down")
+    == "1: say how far k moves to reach out"
+  expect complaint("mount k position in 1 m down")
+    == "1: the others are measured from the first position, so it can't move"
+  expect complaint("mount k position in position out 5 deg bow-up")
+    == "1: k swings, so it needs 'pivot POINT' after its name"
+  expect complaint("mount hull") == "1: a mount can't be named hull"
+}
+
+test "what's on a mount is never guessed" {
+  keel = "mount k position in position out 1 m down\n"
+  expect complaint(keel) == "1: no point or sensor is 'on k'"
+
+  with_plate = keel + "point plate from ref 1 m down on k\n"
+  expect complaint(with_plate + "sensor a from plate 1 m aft")
+    == "3: plate is on k, so say whether this is 'on k' or 'on hull'"
+  expect complaint(with_plate + "sensor a from ref 1 m aft with k down")
+    == "3: expected a position of k, but found 'down'"
+
+  pole = "mount p pivot plate position in position out 9 deg bow-up\nsensor a from ref 1 m up on p"
+  expect complaint(with_plate + pole) == "3: a pivot can't be on another mount"
+}
