@@ -14,10 +14,8 @@ pub table AngleUnit | full_turn: F64 | usual_places: AnglePlaces {
   rad               | tau            | 5
 }
 
-pub table YawRange | word: Str {
-  signed           | "signed"
-  compass          | "compass"
-}
+// From -180 to 180 degrees, or from 0 to 360.
+pub type YawRange = signed | compass
 
 pub data Conventions {
   directions: Directions,

@@ -48,6 +48,10 @@ pub fn Statement.expected(self, wanted: Str) -> Mistake {
   Mistake { line: word.line, message: "expected {wanted}, but found '{word.text}'" }
 }
 
+pub fn Statement.lacks(self, example: Str) -> Mistake {
+  Mistake { line: @line, message: "this {@keyword} needs a line such as '{example}'" }
+}
+
 pub fn Statement.is_finished(self) -> Bool { @words_read == @words.size }
 
 pub fn Statement.finish(self) {
