@@ -3,7 +3,7 @@
 import graph
 import ./geometry { Direction, Pose }
 import ./statements { Mistake }
-import ./survey { Arrangement, Measurement, Mount, MountId, Point, PointId }
+import ./survey { Arrangement, Entry, Measurement, Mount, MountId, Point, PointId }
 
 type Place { at_rest: Pose, mount: MountId? }
 
@@ -52,6 +52,15 @@ pub fn Layout.at_rest(self, point: PointId) -> Pose { @places[point].at_rest }
 
 pub fn Layout.pose(self, point: PointId, arrangement: Arrangement) -> Pose {
   @carried(@at_rest(point), point, arrangement)
+}
+
+pub fn Layout.measure(self, entry: Entry, arrangement: Arrangement) -> Pose {
+  // A swing turns both ends and the axes together. Working that out could tip a rounding.
+  if entry.axes == :own and @places[entry.from].mount == @places[entry.to].mount {
+    return @at_rest(entry.from).measure(@at_rest(entry.to), :own)
+  }
+
+  @pose(entry.from, arrangement).measure(@pose(entry.to, arrangement), entry.axes)
 }
 
 // Returns where a measurement puts `to` at rest, given where its own start is at rest.

@@ -37,9 +37,11 @@ pub fn split(text: Str) -> List<Statement> {
   statements
 }
 
-// Blames the line of the word that was read last.
+// The line of the word that was read last.
+pub fn Statement.current_line(self) -> Int { @words.get(@words_read - 1)?.line else @line }
+
 pub fn Statement.mistake(self, message: Str) -> Mistake {
-  Mistake { line: @words.get(@words_read - 1)?.line else @line, message }
+  Mistake { line: @current_line(), message }
 }
 
 // Says what should have been in place of the next word.

@@ -1,4 +1,5 @@
 // What a survey says, once its names have been looked up. survey_file reads one from text.
+import ./conventions { Conventions }
 import ./geometry { Axes, Offset, Pose, Tilt }
 
 pub type PointId = Size
@@ -7,7 +8,7 @@ pub type MountId = Size
 // The reference is the first point, and the only one that has no measurement.
 pub const reference: PointId = 0
 
-pub data Survey { ship: Text, points: List<Point>, mounts: List<Mount> }
+pub data Survey { ship: Text, points: List<Point>, mounts: List<Mount>, systems: List<System> }
 
 pub data Point {
   name: Text,
@@ -43,3 +44,8 @@ pub data Measurement {
 pub fn Measurement.pose(self) -> Pose {
   Pose { at: @offset else Offset {}, tilt: @tilt else geometry.level() }
 }
+
+pub data System { name: Text, conventions: Conventions, entries: List<Entry> }
+
+// One line of a system's settings.
+pub data Entry { from: PointId, to: PointId, axes: Axes }

@@ -1,9 +1,10 @@
 // Reads a survey from its text, and refuses whatever could be taken in two ways.
+import ./conventions_text { Draft }
 import ./geometry { Axes, Offset }
 import ./statements { Amounts, Mistake, Statement }
-import ./survey { Measurement, Mount, MountId, Point, PointId, Position, Survey }
+import ./survey { Entry, Measurement, Mount, MountId, Point, PointId, Position, Survey, System }
 
-type Keyword = ship | reference | point | sensor | mount
+type Keyword = ship | reference | point | sensor | mount | system
 
 // `on hull` says that a point is on no mount.
 const hull = "hull"
@@ -37,6 +38,8 @@ type Reader {
   point_names: Names = Names { kind: "point" },
   mounts: List<Mount> = [],
   mount_names: Names = Names { kind: "mount" },
+  systems: List<System> = [],
+  system_names: Names = Names { kind: "system" },
   unstated_axes: List<Unstated> = [],
   unstated_carriers: List<Unstated> = [],
 }
@@ -68,9 +71,16 @@ pub fn read(text: Str) -> Survey {
   var mounts = all_of(by_keyword, :mount)
   for edit statement in mounts { reader.read_mount(edit statement) }
   for at, edit statement in points { reader.read_point(at + 1, edit statement) }
+  var systems = all_of(by_keyword, :system)
+  for edit statement in systems { reader.read_system(edit statement) }
   reader.check_mounts()
   reader.check_axes()
-  Survey { ship: ship.read_rest(), points: reader.points, mounts: reader.mounts }
+  Survey {
+    ship: ship.read_rest(),
+    points: reader.points,
+    mounts: reader.mounts,
+    systems: reader.systems,
+  }
 }
 
 fn all_of(by_keyword: Map<Keyword, List<Statement>>, keyword: Keyword) -> List<Statement> {
@@ -189,6 +199,47 @@ fn read_with(edit statement: Statement, mounts: [Mount], edit positions: [Size?]
   })
 
   statement.set_once(edit positions[id], "the position of {mount.name}", position)
+}
+
+// Where an entry is measured from.
+type Origin { point: PointId, axes: Axes }
+
+fn Reader.read_system(edit self, edit statement: Statement) {
+  name = @system_names.declare(edit statement)
+  var draft = Draft {}, origin: Origin? = none, listed = List<(PointId, Origin?)>()
+  while not statement.is_finished() {
+    if draft.accept(edit statement) { continue }
+    if statement.accept("origin") {
+      stated = @read_origin(edit statement)
+      statement.set_once(edit origin, "'origin'", stated)
+    } else if statement.accept("entry") {
+      to = @point_names.read(edit statement)
+      listed.push((to, if statement.accept("from") { @read_origin(edit statement) } else { none }))
+    } else {
+      fail statement.expected("origin, axes, lengths, angles, positive, order, yaw or entry")
+    }
+  }
+
+  if listed.is_empty() {
+    for id, point in @points {
+      if point.is_sensor { listed.push((id, none)) }
+    }
+  }
+
+  if listed.is_empty() { fail statement.lacks("entry POINT") }
+  usual = origin else fail statement.lacks("origin POINT")
+  entries = listed.map(((to, stated)) => {
+    from = stated else usual
+    Entry { from: from.point, to, axes: from.axes }
+  })
+
+  @systems.push(System { name, conventions: draft.finish(statement), entries })
+}
+
+fn Reader.read_origin(edit self, edit statement: Statement) -> Origin {
+  point = @point_names.read(edit statement)
+  stated = accept_axes(edit statement)
+  Origin { point, axes: @axes_or_default(stated, point, statement.current_line()) }
 }
 
 fn accept_axes(edit statement: Statement) -> Axes? {

@@ -51,3 +51,11 @@ test "what's on a mount is never guessed" {
   pole = "mount p pivot plate position in position out 9 deg bow-up\nsensor a from ref 1 m up on p"
   expect complaint(with_plate + pole) == "3: a pivot can't be on another mount"
 }
+
+test "a system needs an origin, and something to measure" {
+  system = "system s axes port aft up, positive port-up bow-up bow-port"
+  expect complaint("{system} origin ref") == "1: this system needs a line such as 'entry POINT'"
+  expect complaint("{system} entry ref") == "1: this system needs a line such as 'origin POINT'"
+  expect complaint("sensor mru from ref 1 deg bow-up\n{system}\n origin mru")
+    == "3: mru may be tilted, so say whether this is in ship-axes or own-axes"
+}

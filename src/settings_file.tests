@@ -1,0 +1,83 @@
+import ./helpers { surveyed }
+
+const down_positive = "axes forward starboard down, positive port-up bow-up bow-starboard"
+
+fn settings(text: Str, arrangement: Arrangement = []) -> List<Text> {
+  (survey, layout) = surveyed(text)
+  survey.systems.map(system => write(survey, layout, system, arrangement))
+}
+
+fn rows(text: Str, arrangement: Arrangement) -> List<Text> {
+  settings(text, arrangement)[0]
+    .lines()
+    .filter(line => line.contains("-axes"))
+    .map(line => Text(line))
+}
+
+test "one system measures down from the mast, and another up from the keel" {
+  [from_mast, from_keel] = settings("""
+    point mast from ref 10 m forward, 20 m up
+    point keel from ref 4 m down
+    sensor sonar from keel 2 m aft, 0.5 m port, 0.25 m down, 1 deg port-up, 2 deg bow-port
+    system one origin mast, {down_positive}
+    system two origin keel
+      axes starboard forward up, lengths cm
+      positive starboard-up bow-up bow-starboard, angles deg 1 place, yaw compass
+    """)
+    else panic("there are two systems")
+  expect from_mast.ends_with("\nsonar,mast,ship-axes,-12.000,-0.500,24.250,1.000,0.000,-2.000\n")
+  expect from_keel == """
+    # ship Tern
+    # system two
+    # axes starboard forward up
+    # lengths cm 1 places
+    # angles deg 1 places
+    # positive starboard-up bow-up bow-starboard
+    # order yaw pitch roll
+    # yaw compass
+    entry,from,axes,x,y,z,roll,pitch,yaw
+    sonar,keel,ship-axes,-50.0,-200.0,-25.0,-1.0,0.0,358.0
+
+    """
+}
+
+test "an entry may start from another point, and use that point's axes" {
+  text = """
+    sensor mru from ref 1 m up, 90 deg bow-starboard
+    sensor gnss from ref 3 m forward, 9 m up
+    system a origin mru own-axes, {down_positive}
+      entry gnss
+      entry gnss from mru ship-axes
+      entry mru from ref
+    """
+  expect rows(text, []) == [
+    "gnss,mru,own-axes,0.000,-3.000,-8.000,0.000,0.000,-90.000",
+    "gnss,mru,ship-axes,3.000,0.000,-8.000,0.000,0.000,0.000",
+    "mru,ref,ship-axes,0.000,0.000,-1.000,0.000,0.000,90.000",
+  ]
+}
+
+test "lowering a mount changes the entries to and from its sensors, and no others" {
+  text = """
+    mount keel position flush position lowered 2.8 m down
+    sensor adcp from ref 5.1 m down on keel
+    sensor sounder from adcp 0.5 mm down on keel
+    sensor gnss from ref 9 m up
+    system a origin ref, {down_positive}
+      entry adcp, entry gnss from adcp, entry gnss, entry sounder from adcp
+    """
+  heights =
+    [0, 1].map(position => rows(text, [position]).map(line => Text(line.split(',').list()[5])))
+  expect heights[0] == ["5.100", "-14.100", "-9.000", "0.001"]
+  expect heights[1] == ["7.900", "-16.900", "-9.000", "0.001"]
+}
+
+test "two sensors on a swinging pole stay put in each other's axes, even on a rounding tie" {
+  text = """
+    mount pole pivot ref position up position down {each(1..90)} deg bow-up, 3 deg port-up
+    sensor usbl from ref 5.1 m down on pole
+    sensor probe from usbl own-axes 0.5 mm down, 1.5 mm aft, 0.0005 deg bow-up on pole
+    system a origin usbl own-axes, {down_positive}
+    """
+  expect rows(text, [0]) == rows(text, [1])
+}
