@@ -1,8 +1,11 @@
 // The command line. Everything but reading and writing files is in the other modules.
 import cli
+import error
 import io
 import system
 import ./layout { Layout }
+import ./output_folder
+import ./outputs
 import ./report
 import ./statements { Mistake }
 import ./survey { Survey }
@@ -12,7 +15,8 @@ import ./survey_file
 data Options { command: Command }
 
 type Command =
-  | check(survey: cli.File)  // print where the survey puts each point
+  | check(survey: cli.File)                    // print where the survey puts each point
+  | write(survey: cli.File, folder: cli.File)  // write the settings for every mount position
 
 Options is cli.Cli { command as "COMMAND" }
 
@@ -23,7 +27,7 @@ table Trouble | exit_code: u8 {
 
 data Failure { trouble: Trouble, message: Text }
 
-fn read_file(file: cli.File) -> Text {
+fn read_input(file: cli.File) -> Text {
   io.read_text(file.path()) catch e { fail Failure { trouble: :bad_input, message: e.unquoted() } }
 }
 
@@ -33,7 +37,7 @@ fn mistake_in(file: cli.File, mistake: Mistake) -> Failure {
 }
 
 fn load(file: cli.File) -> (Survey, Layout) {
-  text = read_file(file)
+  text = read_input(file)
   survey = survey_file.read(text) catch mistake { fail mistake_in(file, mistake) }
   layout = Layout(survey.points, survey.mounts) catch mistake { fail mistake_in(file, mistake) }
   (survey, layout)
@@ -50,9 +54,35 @@ fn check(file: cli.File) {
   print(report.places(survey, layout))
 }
 
+fn write(file: cli.File, folder: cli.File) {
+  (survey, layout) = load(file)
+  arrangements = outputs.arrangements(survey.mounts) catch mistake {
+    fail mistake_in(file, mistake)
+  }
+
+  output_folder.replace(
+    folder.path(),
+    add => outputs.each_file(survey, layout, arrangements, add),
+  ) catch e {
+    reason = match e {
+      output_folder.ForeignFile(found) =>
+        "that would destroy {found.name}, which isn't as offsets wrote it"
+      io.Error(failure) => failure.unquoted()
+      error.Error(failure) => "{failure}"
+    }
+
+    fail Failure { trouble: :not_written, message: "can't replace {folder}: {reason}" }
+  }
+
+  systems = survey.systems.size.with_noun("system", "systems")
+  positions = arrangements.size.with_noun("arrangement", "arrangements")
+  print("Wrote {folder}: {systems}, in {positions} of the mounts.\n")
+}
+
 fn run(command: Command) {
   match command {
     :check(file) => check(file)
+    :write(file, folder) => write(file, folder)
   }
 }
 

@@ -1,5 +1,5 @@
 // These tests run the real main on a simulated machine.
-import server/scenarios { CommandResult, run_command }
+import server/scenarios { CommandResult, check_all_or_nothing, read_file, run_command, write_file }
 
 fn with_survey(text: Str, scene: fn()) {
   scenarios.run(main, autostart: false, files: [("survey", text)], scene)
@@ -50,5 +50,77 @@ test "check prints what moves in each other position" with scenarios {
     expect printed.ends_with(
       "With keel lowered:\n  adcp  0.0000 m forward  0.0000 m starboard  8.0000 m down\n"
     )
+  })
+}
+
+const sonar = """
+  system sonar
+    origin mast
+    axes forward starboard down
+    positive port-up bow-up bow-starboard
+
+  """
+
+const pole = """
+  mount pole position up position half 1 m down position down 2 m down
+  sensor usbl from granite 1 m port on pole
+
+  """
+
+test "write makes settings for every combination of positions" with scenarios {
+  with_survey(small_survey + keel + pole + sonar, () => {
+    expect run_command("write survey out")
+      == CommandResult { stdout: "Wrote out: 1 system, in 6 arrangements of the mounts.\n" }
+    for (keel_at, adcp) in [("flush", 25), ("lowered", 28)] {
+      for (pole_at, usbl) in [("up", 20), ("half", 21), ("down", 22)] {
+        text = read_file("out/keel={keel_at}/pole={pole_at}/sonar.csv") else ""
+        expect text.contains("# with keel {keel_at}\n# with pole {pole_at}\n")
+        expect text.contains("\nadcp,mast,ship-axes,-10.000,0.000,{adcp}.000,")
+        expect text.contains("\nusbl,mast,ship-axes,-10.000,-1.000,{usbl}.000,")
+      }
+    }
+  })
+}
+
+test "nothing is left over from an older survey" with scenarios {
+  with_survey(small_survey + keel + sonar, () => {
+    expect run_command("write survey out").exit_code == 0
+    write_file("survey", small_survey + sonar)
+    expect run_command("write survey out").exit_code == 0
+    expect read_file("out/keel=lowered/sonar.csv") is none
+    expect read_file("out/sonar.csv") is not none
+  })
+}
+
+test "a file that was added or edited is never destroyed" with scenarios {
+  name = each("notes.txt", "sonar.csv", "old/survey", "checksums.txt")
+  was_written = each(true, false)
+  with_survey(small_survey + sonar, () => {
+    if was_written { expect run_command("write survey out").exit_code == 0 }
+    write_file("out/{name}", "mine")
+    stderr =
+      "offsets: can't replace out: that would destroy {name}, which isn't as offsets wrote it\n"
+    expect run_command("write survey out") == CommandResult { exit_code: 3, stderr }
+    expect read_file("out/{name}") == "mine"
+  })
+}
+
+test "whatever fails, the folder holds the old settings or the new ones" with scenarios {
+  with_survey(small_survey + sonar, () => {
+    expect run_command("write survey out").exit_code == 0
+    write_file("survey", small_survey + keel + sonar)
+    check_all_or_nothing("write survey out")
+  })
+}
+
+test "too many combinations are refused before anything is written" with scenarios {
+  var text = Text(small_survey)
+  for at in 0..40 {
+    text.add("mount m{at} position a position b 1 m up\npoint p{at} from mast 1 m up on m{at}\n")
+  }
+
+  with_survey(text, () => {
+    stderr = "offsets: survey:31: the mounts have over 10,000 combinations of positions\n"
+    expect run_command("write survey out") == CommandResult { exit_code: 2, stderr }
   })
 }

@@ -27,3 +27,15 @@ expect_text err 'no such file or folder'
 
 expect_exit 0 "$PROGRAM" --help
 expect_text out usage
+
+printf 'system sonar origin mast, axes forward port up, positive port-up bow-up bow-port\n' >> survey
+printf '  entry granite\n' >> survey
+expect_exit 0 "$PROGRAM" write survey settings
+expect_exit 0 "$PROGRAM" write survey settings/
+expect_text settings/sonar.csv 'granite,mast,ship-axes,0.000,0.000,-20.000'
+
+# A folder that holds the survey, or a link to anything else, isn't replaced.
+expect_exit 3 "$PROGRAM" write survey .
+ln -s ../survey settings/link
+expect_exit 3 "$PROGRAM" write survey settings
+expect_text err 'would destroy link'
