@@ -127,6 +127,7 @@ pub fn Order.radians(self, tilt: Tilt) -> [F64; 3] {
 
 // Far above the error of floating point, and far below what any instrument can measure.
 pub const negligible_degrees = 1e-9
+pub const negligible_length = 100.0
 
 // The one turn that takes the first tilt to the second.
 pub fn degrees_between(first: Tilt, second: Tilt) -> F64 {

@@ -7,6 +7,7 @@ import ./layout { Layout }
 import ./output_folder
 import ./outputs
 import ./report
+import ./routes
 import ./statements { Mistake }
 import ./survey { Survey }
 import ./survey_file
@@ -15,14 +16,15 @@ import ./survey_file
 data Options { command: Command }
 
 type Command =
-  | check(survey: cli.File)                    // print where the survey puts each point
+  | check(survey: cli.File)                    // print where each point is, and compare the routes
   | write(survey: cli.File, folder: cli.File)  // write the settings for every mount position
 
 Options is cli.Cli { command as "COMMAND" }
 
-table Trouble | exit_code: u8 {
-  bad_input   | 2
-  not_written | 3
+table Trouble  | exit_code: u8 {
+  disagreement | 1
+  bad_input    | 2
+  not_written  | 3
 }
 
 data Failure { trouble: Trouble, message: Text }
@@ -49,13 +51,33 @@ fn print(text: Str) {
   }
 }
 
+fn refuse_disagreements(survey: Survey, layout: Layout) {
+  claim if succeeds { routes.disagreements(survey, layout) returned [] }
+
+  found = routes.disagreements(survey, layout)
+  if found.is_empty() { return }
+  for pair in found { io.print_error(report.disagreement(survey, pair)) }
+  pairs = found.size.with_noun("pair of routes disagrees", "pairs of routes disagree")
+  fail Failure {
+    trouble: :disagreement,
+    message: "{pairs} beyond tolerance, so no settings are written",
+  }
+}
+
 fn check(file: cli.File) {
   (survey, layout) = load(file)
   print(report.places(survey, layout))
+  refuse_disagreements(survey, layout)
+  if not survey.checks.is_empty() {
+    print(
+      "\nThe routes agree within tolerance, with {survey.checks.size.with_noun("check", "checks")}.\n"
+    )
+  }
 }
 
 fn write(file: cli.File, folder: cli.File) {
   (survey, layout) = load(file)
+  refuse_disagreements(survey, layout)
   arrangements = outputs.arrangements(survey.mounts) catch mistake {
     fail mistake_in(file, mistake)
   }

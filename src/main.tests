@@ -124,3 +124,36 @@ test "too many combinations are refused before anything is written" with scenari
     expect run_command("write survey out") == CommandResult { exit_code: 2, stderr }
   })
 }
+
+const tolerance = "tolerance 5 mm, 0.1 deg\n"
+
+test "routes that disagree are reported, and nothing is written" with scenarios {
+  stderr = """
+    Two routes to gnss differ by 12.00 mm and 0.0000 deg:
+      granite > mast (line 3) > gnss (line 4)
+          10.0000 m forward  1.5000 m port       20.0000 m up    2.000 deg bow-down
+      granite > gnss (line 5)
+          10.0120 m forward  1.5000 m port       20.0000 m up    2.000 deg bow-down
+
+    offsets: 1 pair of routes disagrees beyond tolerance, so no settings are written
+
+    """
+  second_route = "check gnss from granite 10.012 m forward, 1.5 m port, 20 m up\n"
+  with_survey(small_survey + second_route + tolerance + sonar, () => {
+    expect run_command("write survey out") == CommandResult { exit_code: 1, stderr }
+    expect read_file("out/sonar.csv") is none
+    expect run_command("check survey") is CommandResult { exit_code: 1, stderr: said, .. }
+      and said == stderr
+  })
+}
+
+test "a route within tolerance isn't averaged in" with scenarios {
+  second_route = "check mast from granite 10.004 m forward, 20 m up, 0.09 deg bow-up\n"
+  with_survey(small_survey + sonar, () => {
+    expect run_command("write survey one").exit_code == 0
+    write_file("survey", second_route + small_survey + sonar + tolerance)
+    expect run_command("write survey two").exit_code == 0
+    expect read_file("one/checksums.txt") == read_file("two/checksums.txt")
+    expect run_command("check survey").stdout.ends_with("within tolerance, with 1 check.\n")
+  })
+}

@@ -4,6 +4,7 @@ import unicode
 import ./conventions { Conventions, Directions, Senses }
 import ./geometry { Direction, Pose, Sense }
 import ./layout { Layout }
+import ./routes { Disagreement }
 import ./survey { Survey, at_rest, reference }
 
 const ship_conventions = Conventions {
@@ -60,6 +61,20 @@ pub fn places(survey: Survey, layout: Layout) -> Text {
 
       text.add("\nWith {mount.name} {mount.positions[position].name}:\n{format_poses(rows)}")
     }
+  }
+
+  text
+}
+
+pub fn disagreement(survey: Survey, pair: Disagreement) -> Text {
+  point = survey.points[(pair.second.last() else panic("the second route has a leg")).point].name
+  millimeters = pair.first_end.at.minus(pair.second_end.at).vector().length() / 1e6
+  degrees = geometry.degrees_between(pair.first_end.tilt, pair.second_end.tilt)
+  var text =
+    "Two routes to {point} differ by {millimeters.to_fixed(2)} mm and {degrees.to_fixed(4)} deg:\n"
+  for (stops, end) in [(pair.first, pair.first_end), (pair.second, pair.second_end)] {
+    legs = stops.map(stop => " > {survey.points[stop.point].name} (line {stop.line})").join("")
+    text.add("  {survey.points[reference].name}{legs}\n  {format_poses([[""] + pose_cells(end)])}")
   }
 
   text

@@ -8,7 +8,15 @@ pub type MountId = Size
 // The reference is the first point, and the only one that has no measurement.
 pub const reference: PointId = 0
 
-pub data Survey { ship: Text, points: List<Point>, mounts: List<Mount>, systems: List<System> }
+pub data Survey {
+  ship: Text,
+  points: List<Point>,
+  mounts: List<Mount>,
+  systems: List<System>,
+  // Second routes to points, which are compared with the first but never place anything.
+  checks: List<Leg>,
+  tolerance: Tolerance?,
+}
 
 pub data Point {
   name: Text,
@@ -49,3 +57,9 @@ pub data System { name: Text, conventions: Conventions, entries: List<Entry> }
 
 // One line of a system's settings.
 pub data Entry { from: PointId, to: PointId, axes: Axes }
+
+// A measurement, and the point that it ends at.
+pub data Leg { to: PointId, measurement: Measurement, is_check: Bool }
+
+// How far apart two routes to a point may end, in nanometers and in degrees.
+pub data Tolerance { length: Int, degrees: F64 }

@@ -2,9 +2,11 @@
 import ./conventions_text { Draft }
 import ./geometry { Axes, Offset }
 import ./statements { Amounts, Mistake, Statement }
-import ./survey { Entry, Measurement, Mount, MountId, Point, PointId, Position, Survey, System }
+import ./survey {
+  Entry, Leg, Measurement, Mount, MountId, Point, PointId, Position, Survey, System, Tolerance,
+}
 
-type Keyword = ship | reference | point | sensor | mount | system
+type Keyword = ship | reference | point | sensor | mount | check | tolerance | system
 
 // `on hull` says that a point is on no mount.
 const hull = "hull"
@@ -73,6 +75,19 @@ pub fn read(text: Str) -> Survey {
   for at, edit statement in points { reader.read_point(at + 1, edit statement) }
   var systems = all_of(by_keyword, :system)
   for edit statement in systems { reader.read_system(edit statement) }
+  var checks = List<Leg>(), check_statements = all_of(by_keyword, :check)
+  for edit statement in check_statements { checks.push(reader.read_check(edit statement)) }
+  tolerance = if at_most_one(by_keyword, :tolerance) is some(found) {
+    read_tolerance(found)
+  } else {
+    none
+  }
+
+  if tolerance is none and checks.first() is some(check) {
+    message = "a check needs a line such as 'tolerance 5 mm, 0.05 deg'"
+    fail Mistake { line: check.measurement.line, message }
+  }
+
   reader.check_mounts()
   reader.check_axes()
   Survey {
@@ -80,6 +95,8 @@ pub fn read(text: Str) -> Survey {
     points: reader.points,
     mounts: reader.mounts,
     systems: reader.systems,
+    checks,
+    tolerance,
   }
 }
 
@@ -148,6 +165,30 @@ fn Reader.read_point(edit self, id: PointId, edit statement: Statement) {
     some(:hull) => {}
     none => @unstated_carriers.push(Unstated { from: measurement.from, line: statement.line })
   }
+}
+
+fn Reader.read_check(edit self, edit statement: Statement) -> Leg {
+  to = @point_names.read(edit statement)
+  (measurement, carrier) = @read_measurement(edit statement)
+  if carrier is not none {
+    fail statement.mistake("a check can't say what a point is on")
+  }
+
+  if measurement.from == to {
+    fail statement.mistake("a check has to start from another point")
+  }
+
+  Leg { to, measurement, is_check: true }
+}
+
+fn read_tolerance(take statement: Statement) -> Tolerance {
+  first = statement.accept_amount()
+  second = statement.accept_amount()
+  (some(:length(length)), some(:radians(radians))) = (first, second)
+    else fail statement.mistake("a tolerance is a length and then an angle, as in '5 mm, 0.05 deg'")
+  if length < 0 or radians < 0.0 { fail statement.mistake("a tolerance can't be negative") }
+  statement.finish()
+  Tolerance { length, degrees: radians.to_degrees() }
 }
 
 fn Reader.read_measurement(edit self, edit statement: Statement) -> (Measurement, Carrier?) {

@@ -59,3 +59,11 @@ test "a system needs an origin, and something to measure" {
   expect complaint("sensor mru from ref 1 deg bow-up\n{system}\n origin mru")
     == "3: mru may be tilted, so say whether this is in ship-axes or own-axes"
 }
+
+test "a check needs a tolerance and two points" {
+  expect complaint("point a from ref 1 m up\ncheck a from ref 1 m up")
+    == "2: a check needs a line such as 'tolerance 5 mm, 0.05 deg'"
+  expect complaint("tolerance 5 mm").starts_with("1: a tolerance is a length and then an angle")
+  expect complaint("tolerance -5 mm 1 deg") == "1: a tolerance can't be negative"
+  expect complaint("check ref from ref 1 m up") == "1: a check has to start from another point"
+}

@@ -1,0 +1,97 @@
+import ./helpers { surveyed }
+
+// Returns the lines of each pair of routes that disagree, counting from the first line of `text`.
+fn found(text: Str) -> List<Text> {
+  (survey, layout) = surveyed("{text}\ntolerance 5 mm, 0.1 deg")
+  disagreements(survey, layout).map(pair => {
+    "{pair.first.map(stop => stop.line - 2)} {pair.second.map(stop => stop.line - 2)}"
+  })
+}
+
+const mast = "point mast from ref 20 m up\n"
+
+test "the tolerance is a distance, and reaching it exactly is allowed" {
+  expect found(mast + "check mast from ref 20.003 m up, 4 mm port") == []
+  expect found(mast + "check mast from ref 20.003 m up, 4.001 mm port") == ["[1] [2]"]
+  expect found(mast + "check mast from ref 0.1 deg bow-up") == []
+  expect found(mast + "check mast from ref 0.08 deg bow-up, 0.08 deg port-up") == ["[1] [2]"]
+}
+
+test "a check with no angles doesn't check the tilt" {
+  mru = "sensor mru from ref 1 m up, 2 deg bow-up\n"
+  expect found(mru + "check mru from ref 1 m up") == []
+  expect found(mru + "check mru from ref 1 m up, 0 deg bow-up") == ["[1] [2]"]
+}
+
+test "a loop back to the reference has to close" {
+  bow = mast + "point bow from mast 30 m forward, 15 m down\n"
+  expect found(bow + "check ref from bow 30.004 m aft, 5 m down") == []
+  expect found(bow + "check ref from bow 30.006 m aft, 5 m down") == ["[] [1, 2, 3]"]
+}
+
+test "two checks that each pass may disagree with each other" {
+  expect found(mast + "check mast from ref 20.004 m up\ncheck mast from ref 19.996 m up")
+    == ["[2] [3]"]
+}
+
+test "small differences add up along a route" {
+  expect found(
+    mast + """
+      check mast from ref 20.004 m up
+      sensor gnss from mast 1 m up
+      check gnss from mast 1.004 m up
+      """
+  ) == ["[1, 3] [2, 4]"]
+}
+
+test "a small difference in tilt is a large one at the end of a long arm" {
+  expect found("""
+    sensor mru from ref 1 deg bow-up
+    check mru from ref 1.05 deg bow-up
+    sensor gnss from mru own-axes 30 m up
+    """)
+    == ["[1, 3] [2, 3]"]
+}
+
+test "a blunder is reported once, and doesn't hide another" {
+  expect found(
+    mast + """
+      sensor gnss from mast 1 m up
+      check mast from ref 20 m down
+      check gnss from ref 21 m up
+      check gnss from ref 12 m up
+      """
+  ) == ["[1] [3]", "[1, 2] [5]"]
+}
+
+test "a check allows for where the mounts were" {
+  adcp = "mount keel position in position out 3 m down\nsensor adcp from ref 5 m down on keel\n"
+  expect found(adcp + "check adcp from ref 8 m down with keel out") == []
+  expect found(adcp + "check adcp from ref 8 m down") == ["[2] [3]"]
+}
+
+// Each leg of a traverse is measured twice, so there are up to 2^40 routes to its end. The two that
+// are furthest apart differ by the sum of the legs' differences.
+test "the worst of very many routes is found" (micrometers: [u8; 40], is_short: [Bool; 40]) {
+  var text = "point p0 from ref 1 m up", total = 0
+  for at, difference in micrometers {
+    length = 1_000_000 + (if is_short[at] { -Int(difference) } else { Int(difference) })
+    text.add("\npoint p{at + 1} from p{at} 1 m aft\ncheck p{at + 1} from p{at} {length}e-6 m aft")
+    total += difference
+  }
+
+  expect found(text).is_empty() == (total <= 5000)
+}
+
+test "the worst of very many routes is found, right at the tolerance" {
+  is_over = each(false, true)
+  var text = "point p0 from ref 1 m up"
+  for at in 0..100 {
+    // These add up to 5 mm, or to a micrometer more.
+    difference = if at == 50 and not is_over { 49 } else if at == 99 { 51 } else { 50 }
+    length = 1_000_000 + (if at % 3 == 0 { -difference } else { difference })
+    text.add("\npoint p{at + 1} from p{at} 1 m aft\ncheck p{at + 1} from p{at} {length}e-6 m aft")
+  }
+
+  expect found(text).is_empty() == not is_over
+}
