@@ -72,7 +72,7 @@ spec fn is_nearest(steps: Int, step: Int, length: Int) -> Bool {
 }
 
 // Ties go away from zero, so that systems with opposite axes get opposite numbers.
-fn steps_in(length: Int, step: Int) -> Int {
+pub fn steps_in(length: Int, step: Int) -> Int {
   require step > 0
 
   claim is_nearest(result, step, length)

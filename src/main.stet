@@ -16,8 +16,9 @@ import ./survey_file
 data Options { command: Command }
 
 type Command =
-  | check(survey: cli.File)                    // print where each point is, and compare the routes
-  | write(survey: cli.File, folder: cli.File)  // write the settings for every mount position
+  | check(survey: cli.File)  // print where each point is, and compare the routes
+  // write settings and drawings for every mount position
+  | write(survey: cli.File, folder: cli.File)
 
 Options is cli.Cli { command as "COMMAND" }
 

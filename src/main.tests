@@ -67,12 +67,17 @@ const pole = """
 
   """
 
-test "write makes settings for every combination of positions" with scenarios {
+test "write makes settings and drawings for every combination of positions" with scenarios {
   with_survey(small_survey + keel + pole + sonar, () => {
     expect run_command("write survey out")
       == CommandResult { stdout: "Wrote out: 1 system, in 6 arrangements of the mounts.\n" }
     for (keel_at, adcp) in [("flush", 25), ("lowered", 28)] {
       for (pole_at, usbl) in [("up", 20), ("half", 21), ("down", 22)] {
+        for view in ["top", "side"] {
+          svg = read_file("out/keel={keel_at}/pole={pole_at}/{view}.svg") else ""
+          expect svg.contains(", keel {keel_at}, pole {pole_at}<")
+        }
+
         text = read_file("out/keel={keel_at}/pole={pole_at}/sonar.csv") else ""
         expect text.contains("# with keel {keel_at}\n# with pole {pole_at}\n")
         expect text.contains("\nadcp,mast,ship-axes,-10.000,0.000,{adcp}.000,")

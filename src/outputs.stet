@@ -1,5 +1,6 @@
 // Which files a survey turns into: a folder for each arrangement of the mounts, such as
-// keel=lowered/pole=stowed, that holds every system's settings.
+// keel=lowered/pole=stowed, that holds every system's settings and the two drawings.
+import ./drawing { Sheet, View }
 import ./layout { Layout }
 import ./settings_file
 import ./statements { Mistake }
@@ -34,6 +35,7 @@ pub fn each_file<E>(
   arrangements: [Arrangement],
   add: fn(Str, Str) fails E,
 ) {
+  sheets = View.all.map(view => Sheet(survey, layout, view))
   for arrangement in arrangements {
     var folder = ""
     for id, mount in survey.mounts {
@@ -42,6 +44,10 @@ pub fn each_file<E>(
 
     for system in survey.systems {
       add("{folder}{system.name}.csv", settings_file.write(survey, layout, system, arrangement))
+    }
+
+    for sheet in sheets {
+      add("{folder}{sheet.view.name}.svg", sheet.draw(survey, layout, arrangement))
     }
   }
 }

@@ -2,7 +2,7 @@
 import decimal
 import unicode
 import ./conventions { Conventions, Directions, Senses }
-import ./geometry { Direction, Pose, Sense }
+import ./geometry { Direction, Offset, Pose, Sense }
 import ./layout { Layout }
 import ./routes { Disagreement }
 import ./survey { Survey, at_rest, reference }
@@ -11,6 +11,12 @@ const ship_conventions = Conventions {
   directions: Directions { x: :forward, y: :starboard, z: :down },
   length_places: 4,
   senses: Senses { roll: :port_up, pitch: :bow_up, yaw: :bow_starboard },
+}
+
+// One of an offset's lengths, to the millimeter.
+pub fn length(offset: Offset, positive: Direction, negative: Direction) -> Text {
+  millimeters = conventions.steps_in(offset.along(positive), 1_000_000)
+  "{decimal.text(millimeters.abs(), 3)} m {(if millimeters < 0 { negative } else { positive }).name}"
 }
 
 // A pose as a survey would give it, leaving out angles that are zero.

@@ -10,6 +10,7 @@ pub const reference: PointId = 0
 
 pub data Survey {
   ship: Text,
+  hull: Hull?,
   points: List<Point>,
   mounts: List<Mount>,
   systems: List<System>,
@@ -17,6 +18,9 @@ pub data Survey {
   checks: List<Leg>,
   tolerance: Tolerance?,
 }
+
+// Opposite corners of a box around the hull, which is only for the drawings.
+pub data Hull { least: Offset, most: Offset }
 
 pub data Point {
   name: Text,

@@ -1,15 +1,16 @@
 // Reads a survey from its text, and refuses whatever could be taken in two ways.
 import ./conventions_text { Draft }
-import ./geometry { Axes, Offset }
+import ./geometry { Axes, Direction, Offset }
 import ./statements { Amounts, Mistake, Statement }
 import ./survey {
-  Entry, Leg, Measurement, Mount, MountId, Point, PointId, Position, Survey, System, Tolerance,
+  Entry, Hull, Leg, Measurement, Mount, MountId, Point, PointId, Position, Survey, System,
+  Tolerance,
 }
 
-type Keyword = ship | reference | point | sensor | mount | check | tolerance | system
+type Keyword = ship | reference | point | sensor | hull | mount | check | tolerance | system
 
 // `on hull` says that a point is on no mount.
-const hull = "hull"
+const no_mount = "hull"
 
 // The names of one kind of thing, numbered in the order that they're declared.
 type Names { kind: Text, ids: Map<Text, Size> = Map(), lines: Map<Text, Int> = Map() }
@@ -59,7 +60,8 @@ pub fn read(text: Str) -> Survey {
   }
 
   var reader = Reader {}
-  var ship = required(by_keyword, :ship), reference = required(by_keyword, :reference)
+  ship = required(by_keyword, :ship)
+  var reference = required(by_keyword, :reference)
   reader.points.push(Point { name: reader.point_names.declare(edit reference) })
   reference.finish()
 
@@ -91,7 +93,8 @@ pub fn read(text: Str) -> Survey {
   reader.check_mounts()
   reader.check_axes()
   Survey {
-    ship: ship.read_rest(),
+    ship: read_ship(ship),
+    hull: if at_most_one(by_keyword, :hull) is some(found) { read_hull(found) } else { none },
     points: reader.points,
     mounts: reader.mounts,
     systems: reader.systems,
@@ -115,9 +118,48 @@ fn required(by_keyword: Map<Keyword, List<Statement>>, keyword: Keyword) -> Stat
     else fail Mistake { line: none, message: "a survey needs a line '{keyword.name} NAME'" }
 }
 
+fn read_ship(take statement: Statement) -> Text {
+  name = statement.read_rest()
+  if name.is_empty() or name.char_list().any(is_unprintable) {
+    fail statement.mistake("the ship needs a name that can be printed")
+  }
+
+  name
+}
+
+// The last two aren't allowed in an SVG file.
+fn is_unprintable(letter: Char) -> Bool {
+  letter.is_unsafe_to_print() or Int(letter) is 0xfffe | 0xffff
+}
+
+fn read_hull(take statement: Statement) -> Hull {
+  var hull = Hull { least: Offset {}, most: Offset {} }, given = List<Direction>()
+  while statement.accept_amount() is some(amount) {
+    :length(length) = amount else fail statement.mistake("a hull has no angles")
+    direction = statement.read_direction()
+    given.push(direction)
+    edit corner = if direction.is_positive { hull.most } else { hull.least }
+    corner = corner.plus(Offset.toward(direction, length))
+  }
+
+  statement.finish()
+  if not Direction.all.all(direction => given.count(other => other == direction) == 1) {
+    fail statement.mistake(
+      "a hull has one length each for forward, aft, starboard, port, down and up"
+    )
+  }
+
+  size = hull.most.minus(hull.least)
+  if size.forward <= 0 or size.starboard <= 0 or size.down <= 0 {
+    fail statement.mistake("a hull's length, beam and depth have to be above zero")
+  }
+
+  hull
+}
+
 fn Reader.read_mount(edit self, edit statement: Statement) {
   name = @mount_names.declare(edit statement)
-  if name == hull { fail statement.mistake("a mount can't be named {hull}") }
+  if name == no_mount { fail statement.mistake("a mount can't be named {no_mount}") }
   pivot = if statement.accept("pivot") { @point_names.read(edit statement) } else { none }
   var positions = List<Position>(), position_names = Names { kind: "position" }
   while not statement.is_finished() {
@@ -201,7 +243,7 @@ fn Reader.read_measurement(edit self, edit statement: Statement) -> (Measurement
     if accept_axes(edit statement) is some(stated) {
       statement.set_once(edit axes, "the choice of axes", stated)
     } else if statement.accept("on") {
-      stated: Carrier = if statement.accept(hull) {
+      stated: Carrier = if statement.accept(no_mount) {
         :hull
       } else {
         :mount(@mount_names.read(edit statement))
@@ -315,7 +357,7 @@ fn Reader.check_mounts(self) {
   for unstated in @unstated_carriers {
     from = @points[unstated.from]
     mount = @mounts[from.mount else continue].name
-    message = "{from.name} is on {mount}, so say whether this is 'on {mount}' or 'on {hull}'"
+    message = "{from.name} is on {mount}, so say whether this is 'on {mount}' or 'on {no_mount}'"
     fail Mistake { line: unstated.line, message }
   }
 

@@ -1,4 +1,4 @@
-import ./helpers { complaint }
+import ./helpers { complaint, millimeters, surveyed }
 
 test "a survey names its ship and its reference, once each" {
   expect read("reference a\nship R/V Sea Tern").ship == "R/V Sea Tern"
@@ -66,4 +66,17 @@ test "a check needs a tolerance and two points" {
   expect complaint("tolerance 5 mm").starts_with("1: a tolerance is a length and then an angle")
   expect complaint("tolerance -5 mm 1 deg") == "1: a tolerance can't be negative"
   expect complaint("check ref from ref 1 m up") == "1: a check has to start from another point"
+}
+
+test "a hull is a box around the reference" {
+  sides = "hull 3 m forward, 2 m aft, 1 m port, 4 m starboard, 5 m up"
+  expect surveyed("{sides}, 6 m down").0.hull
+    == Hull { least: millimeters(-2000, -1000, -5000), most: millimeters(3000, 4000, 6000) }
+  expect complaint(sides).starts_with("1: a hull has one length each for")
+  expect complaint("{sides}, -5 m down")
+    == "1: a hull's length, beam and depth have to be above zero"
+}
+
+test "a ship's name can't break a drawing" {
+  expect read("reference a\nship {each("", "a\u{1}b", "a\u{ffff}")}") fails Mistake { line: 2, .. }
 }
