@@ -5,7 +5,7 @@ import vectors { Vec2, vec2 }
 import ./geometry { Direction, Offset, Pose }
 import ./layout { Layout }
 import ./report
-import ./survey { Arrangement, Hull, PointId, Survey, at_rest, reference }
+import ./survey { Arrangement, Hull, PointId, Survey, at_rest, positions_in_words, reference }
 
 pub table View | title: Str                  | down_the_page: Direction | up_the_page: Direction {
   top          | "Top view"                  | :starboard               | :port
@@ -87,11 +87,6 @@ fn px(pixels: F64) -> Text { pixels.to_fixed(1) }
 fn xy(spot: Spot) -> Text { "{px(spot.x)},{px(spot.y)}" }
 
 pub fn Sheet.draw(self, survey: Survey, layout: Layout, arrangement: Arrangement) -> Text {
-  var positions = ""
-  for id, mount in survey.mounts {
-    positions.add(", {mount.name} {mount.positions[arrangement[id]].name}")
-  }
-
   poses = List.filled_by(survey.points.size, id => layout.pose(PointId(id), arrangement))
   var parts = @grid()
   if survey.hull is some(hull) { parts.push(@outline(hull)) }
@@ -106,7 +101,7 @@ pub fn Sheet.draw(self, survey: Survey, layout: Layout, arrangement: Arrangement
     <svg xmlns="http://www.w3.org/2000/svg" viewBox="0 0 {px(@width)} {px(height)}" width="{px(@width)}" height="{px(height)}" font-family="sans-serif" font-size="11" fill="#334155">
     <rect width="100%" height="100%" fill="white"/>
     <text x="{margin}" y="36" font-size="20" font-weight="bold">{survey.ship}</text>
-    <text x="{margin}" y="58" font-size="14">{@view.title}{positions}</text>
+    <text x="{margin}" y="58" font-size="14">{@view.title}{positions_in_words(survey.mounts, arrangement)}</text>
     {parts}
     <text x="{margin}" y="{px(height - 34.0)}">Forward is to the right, and {@view.up_the_page.name} is at the top. Squares are {@square_meters()} m. Lengths are from {survey.points[reference].name}.</text>
     <text x="{margin}" y="{px(height - 16.0)}">● sensor, with a line along its own forward axis · ■ surveyed point · <tspan fill="#c2410c">orange is on a mount, and ○ is where it rests</tspan></text>

@@ -16,7 +16,7 @@ test "a lowered sensor is drawn where it is, inside the plot" {
     """)
   sheet = Sheet(survey, layout, :side)
   svg = sheet.draw(survey, layout, [1])
-  expect svg.contains("from starboard, keel lowered<") and svg.contains(">35.000 m down<")
+  expect svg.contains("from starboard, with keel lowered<") and svg.contains(">35.000 m down<")
   expect sheet.spot(layout.pose(id_of(survey, "adcp"), [1]).at).y < sheet.plot_bottom
 }
 

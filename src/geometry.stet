@@ -143,6 +143,8 @@ pub table Axes | word: Str {
   own          | "own-axes"
 }
 
+pub fn Axes.from_word(word: Str) -> Axes? { Axes.all.first_where(axes => axes.word == word) }
+
 // Returns where a measurement that starts here ends.
 pub fn Pose.follow(self, measured: Pose, axes: Axes) -> Pose {
   match axes {

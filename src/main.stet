@@ -8,6 +8,7 @@ import ./output_folder
 import ./outputs
 import ./report
 import ./routes
+import ./settings_file
 import ./statements { Mistake }
 import ./survey { Survey }
 import ./survey_file
@@ -16,9 +17,12 @@ import ./survey_file
 data Options { command: Command }
 
 type Command =
-  | check(survey: cli.File)  // print where each point is, and compare the routes
+  // print where each point is, and compare the routes
+  | check(survey: cli.File)
   // write settings and drawings for every mount position
   | write(survey: cli.File, folder: cli.File)
+  // convert a settings file back, and compare it with the survey
+  | back(survey: cli.File, settings: cli.File)
 
 Options is cli.Cli { command as "COMMAND" }
 
@@ -61,7 +65,7 @@ fn refuse_disagreements(survey: Survey, layout: Layout) {
   pairs = found.size.with_noun("pair of routes disagrees", "pairs of routes disagree")
   fail Failure {
     trouble: :disagreement,
-    message: "{pairs} beyond tolerance, so no settings are written",
+    message: "{pairs} beyond tolerance, so the survey can't be used",
   }
 }
 
@@ -102,10 +106,32 @@ fn write(file: cli.File, folder: cli.File) {
   print("Wrote {folder}: {systems}, in {positions} of the mounts.\n")
 }
 
+fn back(survey_name: cli.File, settings_name: cli.File) {
+  (survey, layout) = load(survey_name)
+  text = read_input(settings_name)
+  settings = settings_file.read_back(survey, layout, text) catch mistake {
+    fail mistake_in(settings_name, mistake)
+  }
+
+  print(report.read_back(survey, layout, settings))
+  refuse_disagreements(survey, layout)
+  differing = settings.rows.count(row => not row.is_as_surveyed)
+  if differing > 0 {
+    entries = differing.with_noun("entry differs", "entries differ")
+    fail Failure {
+      trouble: :disagreement,
+      message: "{entries} from the survey by more than rounding",
+    }
+  }
+
+  print("\nEvery entry matches the survey, within rounding.\n")
+}
+
 fn run(command: Command) {
   match command {
     :check(file) => check(file)
     :write(file, folder) => write(file, folder)
+    :back(file, settings) => back(file, settings)
   }
 }
 

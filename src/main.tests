@@ -75,7 +75,7 @@ test "write makes settings and drawings for every combination of positions" with
       for (pole_at, usbl) in [("up", 20), ("half", 21), ("down", 22)] {
         for view in ["top", "side"] {
           svg = read_file("out/keel={keel_at}/pole={pole_at}/{view}.svg") else ""
-          expect svg.contains(", keel {keel_at}, pole {pole_at}<")
+          expect svg.contains(", with keel {keel_at}, with pole {pole_at}<")
         }
 
         text = read_file("out/keel={keel_at}/pole={pole_at}/sonar.csv") else ""
@@ -140,7 +140,7 @@ test "routes that disagree are reported, and nothing is written" with scenarios 
       granite > gnss (line 5)
           10.0120 m forward  1.5000 m port       20.0000 m up    2.000 deg bow-down
 
-    offsets: 1 pair of routes disagrees beyond tolerance, so no settings are written
+    offsets: 1 pair of routes disagrees beyond tolerance, so the survey can't be used
 
     """
   second_route = "check gnss from granite 10.012 m forward, 1.5 m port, 20 m up\n"
@@ -160,5 +160,41 @@ test "a route within tolerance isn't averaged in" with scenarios {
     expect run_command("write survey two").exit_code == 0
     expect read_file("one/checksums.txt") == read_file("two/checksums.txt")
     expect run_command("check survey").stdout.ends_with("within tolerance, with 1 check.\n")
+  })
+}
+
+test "back converts settings to places, and notices when the survey has changed" with scenarios {
+  stdout = """
+    From granite, with keel lowered:
+      gnss  10.0000 m forward  1.5000 m port       20.0000 m up    2.000 deg bow-down
+      adcp   0.0000 m forward  0.0000 m starboard   8.0000 m down
+
+    Every entry matches the survey, within rounding.
+
+    """
+  with_survey(small_survey + keel + sonar, () => {
+    expect run_command("write survey out").exit_code == 0
+    expect run_command("back survey out/keel=lowered/sonar.csv") == CommandResult { stdout }
+
+    write_file("survey", small_survey + keel.replace("3 m down", "3.001 m down") + sonar)
+    expect run_command("back survey out/keel=flush/sonar.csv").exit_code == 0
+    result = run_command("back survey out/keel=lowered/sonar.csv")
+    expect result.exit_code == 1
+    expect result.stdout.ends_with(
+      "but surveyed at   0.0000 m forward  0.0000 m starboard   8.0010 m down\n"
+    )
+    expect result.stderr == "offsets: 1 entry differs from the survey by more than rounding\n"
+  })
+}
+
+const example: Str = embed "../examples/petrel.survey"
+
+test "the example's settings convert back" with scenarios {
+  with_survey(example, () => {
+    expect run_command("write survey out").exit_code == 0
+    for folder in ["drop-keel=flush/pole=stowed", "drop-keel=lowered/pole=deployed"] {
+      expect run_command("back survey out/{folder}/navigation.csv").exit_code == 0
+      expect run_command("back survey out/{folder}/acoustics.csv").exit_code == 0
+    }
   })
 }

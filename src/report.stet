@@ -5,7 +5,8 @@ import ./conventions { Conventions, Directions, Senses }
 import ./geometry { Direction, Offset, Pose, Sense }
 import ./layout { Layout }
 import ./routes { Disagreement }
-import ./survey { Survey, at_rest, reference }
+import ./settings_file { ReadBack }
+import ./survey { Arrangement, Survey, at_rest, positions_in_words, reference }
 
 const ship_conventions = Conventions {
   directions: Directions { x: :forward, y: :starboard, z: :down },
@@ -48,12 +49,15 @@ fn format_poses(rows: [List<Text>]) -> Text {
   aligned.lines().map(line => "  {line.trim_end()}\n").join("")
 }
 
+fn heading(survey: Survey, arrangement: Arrangement) -> Text {
+  "From {survey.points[reference].name}{positions_in_words(survey.mounts, arrangement)}:\n"
+}
+
 // Lists every point at rest, and then those that move in each other position.
 pub fn places(survey: Survey, layout: Layout) -> Text {
   var rows = List<List<Text>>()
   for id, point in survey.points { rows.push([point.name] + pose_cells(layout.at_rest(id))) }
-  resting = survey.mounts.map(mount => ", with {mount.name} {mount.positions[0].name}").join("")
-  var text = "From {survey.points[reference].name}{resting}:\n{format_poses(rows)}"
+  var text = heading(survey, at_rest(survey.mounts)) + format_poses(rows)
 
   for mount_id, mount in survey.mounts {
     var arrangement = at_rest(survey.mounts)
@@ -84,4 +88,18 @@ pub fn disagreement(survey: Survey, pair: Disagreement) -> Text {
   }
 
   text
+}
+
+pub fn read_back(survey: Survey, layout: Layout, settings: ReadBack) -> Text {
+  var rows = List<List<Text>>()
+  for row in settings.rows {
+    rows.push([survey.points[row.point].name] + pose_cells(row.pose))
+    if not row.is_as_surveyed {
+      rows.push(
+        [Text("  but surveyed at")] + pose_cells(layout.pose(row.point, settings.arrangement))
+      )
+    }
+  }
+
+  heading(survey, settings.arrangement) + format_poses(rows)
 }

@@ -1,9 +1,13 @@
 // One system's settings for one arrangement of the mounts: a CSV file below a few comments, which
 // say how to read it.
 import decimal
-import ./conventions_text
+import ./conventions { Conventions, Numbers }
+import ./conventions_text { Draft }
+import ./geometry { Axes, Pose }
 import ./layout { Layout }
-import ./survey { Arrangement, Entry, Survey, System }
+import ./statements { Mistake }
+import ./survey { Arrangement, Entry, PointId, Survey, System }
+import ./survey_file
 
 const column_names = "entry,from,axes,x,y,z,roll,pitch,yaw"
 
@@ -38,4 +42,102 @@ fn row(
   }
 
   text + "\n"
+}
+
+// A settings file that has been converted back, by the conventions at its top.
+pub data ReadBack { arrangement: Arrangement, rows: List<Row> }
+
+// Where one row puts its point, from the reference, and whether the survey puts it there too.
+pub data Row { point: PointId, pose: Pose, is_as_surveyed: Bool }
+
+pub fn read_back(survey: Survey, layout: Layout, text: Str) -> ReadBack {
+  lines = text.trim_prefix("\u{feff}").lines()
+  columns_at = lines.find_where(line => not line.starts_with("#")) else lines.size
+  if lines.get(columns_at) != column_names {
+    fail Mistake { line: columns_at + 1, message: "expected the line '{column_names}'" }
+  }
+
+  (conventions, arrangement) = read_comments(survey, lines[..columns_at])
+  var rows = List<Row>()
+  for at in columns_at + 1..lines.size {
+    if lines[at].is_blank() { continue }
+    (entry, numbers) = read_row(survey, conventions, lines[at], at + 1)
+    measured = conventions.pose(numbers)
+    rows.push(Row {
+      point: entry.to,
+      pose: layout.pose(entry.from, arrangement).follow(measured, entry.axes),
+      is_as_surveyed: conventions.is_within_rounding(measured, layout.measure(entry, arrangement)),
+    })
+  }
+
+  if rows.is_empty() { fail Mistake { line: none, message: "it has no entries" } }
+  ReadBack { arrangement, rows }
+}
+
+// Reads the comments as one statement, in which each keeps its line number.
+fn read_comments(survey: Survey, comments: [Str]) -> (Conventions, Arrangement) {
+  var text = "file"
+  for comment in comments {
+    is_title = comment.starts_with("# ship ") or comment.starts_with("# system ")
+    text.add(if is_title { "\n" } else { " {comment.trim_prefix("#")}\n" })
+  }
+
+  var statement = copy statements.split(text)[0], draft = Draft {}
+  var positions = List<Size?>.filled(survey.mounts.size, none)
+  while not statement.is_finished() {
+    if draft.accept(edit statement) { continue }
+    if not statement.accept("with") { fail statement.expected("a convention or 'with'") }
+    survey_file.read_with(edit statement, survey.mounts, edit positions)
+  }
+
+  var arrangement = Arrangement()
+  for id, mount in survey.mounts {
+    arrangement.push(
+      positions[id] else fail statement.lacks("with {mount.name} {mount.positions[0].name}")
+    )
+  }
+
+  (draft.finish(statement), arrangement)
+}
+
+// A mount can take a point several times `max_length` from another, but nowhere near this.
+const max_entry_length = 100 * geometry.max_length
+
+fn read_row(survey: Survey, conventions: Conventions, text: Str, line: Int) -> (Entry, Numbers) {
+  cells = text.split(',').list()
+  if cells.size != 9 {
+    fail Mistake { line, message: "expected 9 cells, but found {cells.size}" }
+  }
+
+  entry = Entry {
+    to: read_point(survey, cells[0], line),
+    from: read_point(survey, cells[1], line),
+    axes: Axes.from_word(cells[2])
+      else fail Mistake { line, message: "expected ship-axes or own-axes" },
+  }
+
+  max_length = max_entry_length / conventions.length_step()
+  max_angle = geometry.nearest(conventions.steps_per_turn())
+  var numbers = Numbers { lengths: [0; 3], angles: [0; 3] }
+  for at in 0..3 {
+    numbers.lengths[at] = read_number(cells[3 + at], conventions.length_places, max_length, line)
+    numbers.angles[at] = read_number(cells[6 + at], conventions.angle_places, max_angle, line)
+  }
+
+  (entry, numbers)
+}
+
+fn read_point(survey: Survey, name: Str, line: Int) -> PointId {
+  survey.points.find_where(point => point.name == name)
+    else fail Mistake { line, message: "the survey has no point named {name}" }
+}
+
+fn read_number(cell: Str, places: Int, limit: Int, line: Int) -> Int {
+  count = decimal.read(cell, places) else fail Mistake {
+    line,
+    message: "expected a number with {places} places, but found '{cell}'",
+  }
+
+  if not -limit <= count <= limit { fail Mistake { line, message: "{cell} is too large" } }
+  count
 }

@@ -81,3 +81,23 @@ test "two sensors on a swinging pole stay put in each other's axes, even on a ro
     """
   expect rows(text, [0]) == rows(text, [1])
 }
+
+test "a damaged settings file is refused, with its line" {
+  (survey, layout) = surveyed("""
+    mount keel position flush position lowered 2 m down
+    sensor adcp from ref 5 m down on keel
+    system a origin ref, {down_positive}
+    """)
+  (good, bad, line, message) = each(
+    ("keel lowered", "keel gone", 3, "expected a position of keel, but found 'gone'"),
+    ("# with keel lowered", "#", 1, "this file needs a line such as 'with keel flush'"),
+    ("x,y,z", "y,x,z", 10, "expected the line 'entry,from,axes,x,y,z,roll,pitch,yaw'"),
+    ("adcp,", "sonar,", 11, "the survey has no point named sonar"),
+    ("7.000", "7,000", 11, "expected 9 cells, but found 10"),
+    ("7.000", "7.0001", 11, "expected a number with 3 places, but found '7.0001'"),
+    ("7.000", "-7e12", 11, "-7e12 is too large"),
+  )
+  text = write(survey, layout, survey.systems[0], [1]).replace(good, bad)
+  expect read_back(survey, layout, text) fails Mistake(mistake)
+    and mistake == Mistake { line, message }
+}

@@ -41,6 +41,16 @@ pub type Arrangement = List<Size>
 
 pub fn at_rest(mounts: [Mount]) -> Arrangement { List.filled(mounts.size, Size(0)) }
 
+// As in ", with keel lowered, with pole stowed".
+pub fn positions_in_words(mounts: [Mount], arrangement: Arrangement) -> Text {
+  var words = ""
+  for id, mount in mounts {
+    words.add(", with {mount.name} {mount.positions[arrangement[id]].name}")
+  }
+
+  words
+}
+
 pub data Measurement {
   line: Int,
   from: PointId,

@@ -240,7 +240,7 @@ fn Reader.read_measurement(edit self, edit statement: Statement) -> (Measurement
   var positions = List<Size?>.filled(@mounts.size, none)
   while not statement.is_finished() {
     if amounts.accept(edit statement) { continue }
-    if accept_axes(edit statement) is some(stated) {
+    if statement.accept_as(Axes.from_word) is some(stated) {
       statement.set_once(edit axes, "the choice of axes", stated)
     } else if statement.accept("on") {
       stated: Carrier = if statement.accept(no_mount) {
@@ -274,7 +274,7 @@ fn Reader.read_measurement(edit self, edit statement: Statement) -> (Measurement
 }
 
 // Reads the `MOUNT POSITION` that follows `with`.
-fn read_with(edit statement: Statement, mounts: [Mount], edit positions: [Size?]) {
+pub fn read_with(edit statement: Statement, mounts: [Mount], edit positions: [Size?]) {
   id = statement.read_as("a mount", word => mounts.find_where(mount => mount.name == word))
   mount = mounts[id]
   position = statement.read_as("a position of {mount.name}", word => {
@@ -321,12 +321,8 @@ fn Reader.read_system(edit self, edit statement: Statement) {
 
 fn Reader.read_origin(edit self, edit statement: Statement) -> Origin {
   point = @point_names.read(edit statement)
-  stated = accept_axes(edit statement)
+  stated = statement.accept_as(Axes.from_word)
   Origin { point, axes: @axes_or_default(stated, point, statement.current_line()) }
-}
-
-fn accept_axes(edit statement: Statement) -> Axes? {
-  statement.accept_as(word => Axes.all.first_where(axes => axes.word == word))
 }
 
 // A level point's own axes are the ship's. `check_axes` refuses the default for any other.
