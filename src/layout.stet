@@ -1,7 +1,7 @@
 // Chains a survey's measurements together, to find each point's place from the reference, wherever
 // the mounts are.
 import graph
-import ./geometry { Direction, Pose }
+import ./geometry { Direction, Offset, Pose }
 import ./statements { Mistake }
 import ./survey { Arrangement, Entry, Measurement, Mount, MountId, Point, PointId }
 
@@ -55,6 +55,20 @@ pub fn Layout.pose(self, point: PointId, arrangement: Arrangement) -> Pose {
 }
 
 pub fn Layout.measure(self, entry: Entry, arrangement: Arrangement) -> Pose {
+  // Where mounts only slide, an entry in the ship's axes gains the travel of the point that it's
+  // to, and loses that of the point that it's from.
+  claim if entry.axes == :ship
+      and @slide(entry.from, arrangement) is some(from_travel)
+      and @slide(entry.to, arrangement) is some(to_travel) {
+    every direction: Direction {
+      result.at.along(direction)
+        == @at_rest(entry.to).at.along(direction)
+          + to_travel.along(direction)
+          - @at_rest(entry.from).at.along(direction)
+          - from_travel.along(direction)
+    }
+  }
+
   // A swing turns both ends and the axes together. Working that out could tip a rounding.
   if entry.axes == :own and @places[entry.from].mount == @places[entry.to].mount {
     return @at_rest(entry.from).measure(@at_rest(entry.to), :own)
@@ -89,6 +103,41 @@ fn Layout.carried_back(self, pose: Pose, point: PointId, arrangement: Arrangemen
   if position.swing is some(swing) { raised.swung(@pivot(mount), swing.inverse()) } else { raised }
 }
 
-fn Layout.pivot(self, mount: MountId) -> geometry.Offset {
+fn Layout.pivot(self, mount: MountId) -> Offset {
   @at_rest(@mounts[mount].pivot else panic("a mount that swings has a pivot")).at
+}
+
+// How far a point has traveled from rest, or none if it has swung.
+spec fn Layout.slide(self, point: PointId, arrangement: Arrangement) -> Offset? {
+  mount = @places.get(point)?.mount else return Offset {}
+  position = try (try @mounts.get(mount)).positions.get(try arrangement.get(mount))
+  if position.swing is none { position.travel } else { none }
+}
+
+// Whether a point is on the hull, or on a mount that's in the same position in both arrangements.
+pub spec fn Layout.stays_put(
+  self,
+  point: PointId,
+  first: Arrangement,
+  second: Arrangement,
+) -> Bool {
+  mount = @places.get(point)?.mount else return true
+  first.get(mount) == second.get(mount)
+}
+
+// Moving mounts changes nothing in an entry that has neither end on one of them.
+pub fn other_entries_are_identical(
+  layout: Layout,
+  entry: Entry,
+  first: Arrangement,
+  second: Arrangement,
+) -> ProofOnly<Bool> {
+  claim if layout.stays_put(entry.from, first, second)
+      and layout.stays_put(entry.to, first, second) {
+    result
+  }
+
+  before = layout.measure(entry, first)
+  after = layout.measure(entry, second)
+  proof_only(identical(before, after))
 }

@@ -13,6 +13,10 @@ import ./statements { Mistake }
 import ./survey { Survey }
 import ./survey_file
 
+// Nothing is written until the routes have been compared and found to agree.
+claim before output_folder.replace(_, _) { routes.disagreements(_, _) returned [] }
+claim never uses files except [read_input, output_folder.replace]
+
 // Turns one survey of a ship's instruments into settings for each onboard system.
 data Options { command: Command }
 
