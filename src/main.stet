@@ -102,7 +102,7 @@ fn write(file: cli.File, folder: cli.File) {
       error.Error(failure) => "{failure}"
     }
 
-    fail Failure { trouble: :not_written, message: "can't replace {folder}: {reason}" }
+    fail Failure { trouble: :not_written, message: "can't write {folder}: {reason}" }
   }
 
   systems = survey.systems.size.with_noun("system", "systems")

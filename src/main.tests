@@ -104,7 +104,7 @@ test "a file that was added or edited is never destroyed" with scenarios {
     if was_written { expect run_command("write survey out").exit_code == 0 }
     write_file("out/{name}", "mine")
     stderr =
-      "offsets: can't replace out: that would destroy {name}, which isn't as offsets wrote it\n"
+      "offsets: can't write out: that would destroy {name}, which isn't as offsets wrote it\n"
     expect run_command("write survey out") == CommandResult { exit_code: 3, stderr }
     expect read_file("out/{name}") == "mine"
   })

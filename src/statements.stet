@@ -88,10 +88,13 @@ pub fn Statement.read_name(edit self) -> Text {
   })
 }
 
-pub fn Statement.read_rest(edit self) -> Text {
-  rest = @words[@words_read..].map(word => word.text).join(" ")
-  @words_read = @words.size
-  rest
+// Reads free text, which stops at the end of the line so that it can't swallow a statement that was
+// indented by mistake.
+pub fn Statement.read_rest_of_line(edit self) -> Text {
+  line = @current_line()
+  rest = @words[@words_read..].filter(word => word.line == line).map(word => word.text)
+  @words_read += rest.size
+  rest.join(" ")
 }
 
 // Fills a slot that may only be given once.

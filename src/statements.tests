@@ -13,7 +13,8 @@ fn complaint(text: Str) -> Text {
 test "indented lines continue a statement, past comments and blank lines" {
   var statements = split("\u{feff}# title\r\nship A, B # C\r\n\r\n# more\n\tD\npoint")
   expect statements.map(found => (found.keyword, found.line)) == [("ship", 2), ("point", 6)]
-  expect statements[0].read_rest() == "A B D"
+  expect statements[0].read_rest_of_line() == "A B"
+  expect statements[0].accept("D") and statements[0].is_finished()
 }
 
 test "lengths are exact in every unit" {

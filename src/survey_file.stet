@@ -13,13 +13,18 @@ type Keyword = ship | reference | point | sensor | hull | mount | check | tolera
 const no_mount = "hull"
 
 // The names of one kind of thing, numbered in the order that they're declared.
-type Names { kind: Text, ids: Map<Text, Size> = Map(), lines: Map<Text, Int> = Map() }
+type Names {
+  kind: Text,
+  advice: Text = "",
+  ids: Map<Text, Size> = Map(),
+  lines: Map<Text, Int> = Map(),
+}
 
 // Some disks don't tell capitals apart, so neither may two names differ only by those.
 fn Names.declare(edit self, edit statement: Statement) -> Text {
   name = statement.read_name()
   if @lines.get(name.lower_ascii()) is some(line) {
-    fail statement.mistake("there's already a {@kind} named {name}, on line {line}")
+    fail statement.mistake("there's already a {@kind} named {name}, on line {line}{@advice}")
   }
 
   @lines[name.lower_ascii()] = statement.line
@@ -38,7 +43,10 @@ type Unstated { from: PointId, line: Int }
 
 type Reader {
   points: List<Point> = [],
-  point_names: Names = Names { kind: "point" },
+  point_names: Names = Names {
+    kind: "point",
+    advice: ". A second route to it starts with 'check'",
+  },
   mounts: List<Mount> = [],
   mount_names: Names = Names { kind: "mount" },
   systems: List<System> = [],
@@ -52,7 +60,9 @@ pub fn read(text: Str) -> Survey {
   for statement in statements.split(text) {
     keyword = Keyword.from_name(statement.keyword) else {
       keywords = Keyword.all.map(known => known.name).join(", ")
-      fail statement.mistake("'{statement.keyword}' isn't one of {keywords}")
+      fail statement.mistake(
+        "'{statement.keyword}' isn't one of {keywords}. Indent it if it continues a statement"
+      )
     }
 
     // Points and sensors share their names, and stay in the file's order.
@@ -119,7 +129,8 @@ fn required(by_keyword: Map<Keyword, List<Statement>>, keyword: Keyword) -> Stat
 }
 
 fn read_ship(take statement: Statement) -> Text {
-  name = statement.read_rest()
+  name = statement.read_rest_of_line()
+  statement.finish()
   if name.is_empty() or name.char_list().any(is_unprintable) {
     fail statement.mistake("the ship needs a name that can be printed")
   }

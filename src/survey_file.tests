@@ -14,7 +14,7 @@ test "a survey names its ship and its reference, once each" {
 
 test "a point has one name and one measurement" {
   expect complaint("point a from ref 1 m up\nsensor A from ref 1 m up")
-    == "2: there's already a point named A, on line 3"
+    == "2: there's already a point named A, on line 3. A second route to it starts with 'check'"
   expect complaint("point a 1 m up") == "1: expected 'from', but found '1'"
   expect complaint("point a from ref") == "1: expected a length or an angle, but found nothing"
 }
@@ -79,4 +79,11 @@ test "a hull is a box around the reference" {
 
 test "a ship's name can't break a drawing" {
   expect read("reference a\nship {each("", "a\u{1}b", "a\u{ffff}")}") fails Mistake { line: 2, .. }
+}
+
+test "the ship's name doesn't swallow a statement that's indented by mistake" {
+  expect read("reference a\nship Tern\n  sensor b from a 1 m up") fails Mistake {
+    line: 3,
+    message: "expected the end of this ship, but found 'sensor'",
+  }
 }
