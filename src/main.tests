@@ -1,5 +1,7 @@
 // These tests run the real main on a simulated machine.
-import server/scenarios { CommandResult, check_all_or_nothing, read_file, run_command, write_file }
+import server/scenarios {
+  CommandResult, check_all_or_nothing, check_concurrent, read_file, run_command, write_file,
+}
 
 fn with_survey(text: Str, scene: fn()) {
   scenarios.run(main, autostart: false, files: [("survey", text)], scene)
@@ -196,5 +198,13 @@ test "the example's settings convert back" with scenarios {
       expect run_command("back survey out/{folder}/navigation.csv").exit_code == 0
       expect run_command("back survey out/{folder}/acoustics.csv").exit_code == 0
     }
+  })
+}
+
+test "two writes at once act as if one ran after the other" with scenarios {
+  with_survey(small_survey + sonar, () => {
+    expect run_command("write survey out").exit_code == 0
+    write_file("other", small_survey + keel + sonar)
+    check_concurrent("write survey out", "write other out", busy: ["it's busy"])
   })
 }

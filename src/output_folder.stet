@@ -40,11 +40,8 @@ fn refuse_foreign_files(folder: Path) {
 
 // `fill` is given a function that takes each file's name and text.
 pub fn replace(folder: Path, fill: fn(fn(Str, Str) fails error.Error) fails error.Error) {
-  claim before file_trees.save_tree_with(replaced, _, _) {
-    refuse_foreign_files(replaced) returned _
-  }
+  claim if succeeds { refuse_foreign_files(folder) returned _ }
 
-  refuse_foreign_files(folder)
   options = system.TreeOptions {
     max_total_bytes: Size.largest(),
     max_entries: Size.largest(),
@@ -60,5 +57,8 @@ pub fn replace(folder: Path, fill: fn(fn(Str, Str) fails error.Error) fails erro
     })
 
     tree.add_file(list_name, add => add(list))
+
+    // Here no other run can be replacing the folder, and the swap comes right after.
+    refuse_foreign_files(folder)
   })
 }
