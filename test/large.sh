@@ -1,0 +1,44 @@
+#!/bin/sh
+# Runs the built program on surveys that are far larger than a real ship's.
+set -eu
+
+survey() {
+  echo 'ship Giant'
+  echo 'reference p0'
+  echo 'tolerance 100 mm, 1 deg'
+  echo 'system all origin p0, axes forward port up, positive port-up bow-up bow-port'
+  awk "BEGIN { $1 }"
+}
+
+# A chain of 5,000 sensors, whose first link has a second route.
+survey '
+  for (i = 1; i <= 5000; i++) print "sensor p" i " from p" (i - 1) " 1.001 m aft"
+  print "check p1 from p0 1 m aft"
+' > chain
+"$PROGRAM" write chain chain-out
+grep -q '^p5000,p0,ship-axes,-5005.000,0.000,0.000,' chain-out/all.csv
+"$PROGRAM" back chain chain-out/all.csv > /dev/null
+
+# A network in which every sensor is checked from its neighbors on both sides.
+survey '
+  for (i = 1; i <= 100; i++) {
+    print "sensor p" i " from p0 " i " m aft"
+    for (j = i - 3; j <= i + 3; j++) {
+      if (j < 1 || j > 100 || j == i) continue
+      print "check p" i " from p" j " " (i - j) " m aft, " (i * j % 17 - 8) / 10 " mm up"
+    }
+  }
+' > network
+"$PROGRAM" check network | grep -q 'routes agree within tolerance, with 588 checks'
+
+# The most combinations of mount positions that are allowed.
+survey '
+  for (m = 0; m < 4; m++) {
+    print "mount m" m " position at0"
+    for (k = 1; k < 10; k++) print "  position at" k " " k " m down"
+    print "sensor s" m " from p0 " m " m aft on m" m
+  }
+' > mounts
+"$PROGRAM" write mounts mounts-out | grep -q '10,000 arrangements'
+grep -q '^s2,p0,ship-axes,-2.000,0.000,-7.000,' mounts-out/m0=at9/m1=at0/m2=at7/m3=at1/all.csv
+[ "$(grep -c '\.csv$' mounts-out/checksums.txt)" = 10000 ]
