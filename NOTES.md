@@ -8,6 +8,8 @@
   same, unless the mount swings and the entry is in the ship's axes.
 - **Should settings be written while routes disagree?** They aren't, since nobody knows which route
   is right.
+- **Can a mount ride on another mount?** Not here. Describe the pair as one mount, with a position
+  for each combination, if everything on it moves together.
 
 ## Rules that must always hold
 1. Converting a system's settings back gives the place and tilt that were surveyed, within rounding.
@@ -17,3 +19,27 @@
    identical.
 5. Every system gets settings for every mount position, and none is left over from an older survey.
 6. Writing settings never destroys a file of mine.
+
+## Other rules
+- A route starts at the reference, and follows measurements and checks in the direction that they
+  were taken. It may end with a loop back to a point that it has passed. Any two routes to a point
+  are compared, so checks that each pass can still disagree with each other, or add up.
+- Past 64 different routes to one point, a new one is compared with those and with the furthest out
+  along and around each axis, and only the furthest out are followed on.
+- The tolerance is a straight-line distance, and the size of the one turn between two tilts. A
+  difference that equals it passes.
+- A point's place comes from its own `point` or `sensor` statement.
+- A movement that's smaller than a system's last digit may not show in its settings.
+- Lengths round to the nearest last digit, with ties away from zero. No angle is written as -180°
+  or 360°. Where the middle turn is a right angle, the last turn is written as 0.
+- A name has ASCII letters, digits, - and _, and can't start with -. Two of a kind can't differ only
+  by capitals.
+- A mount needs two positions or more, and something on it. Each position after the first has to
+  move it. It swings first, and then travels. Its pivot can't be on another mount.
+- No length is over 10 km, nor is a point at rest further than that from the reference on any axis.
+  No angle is over a full turn. `write` refuses over 10,000 combinations of mount positions.
+- A refused `write` leaves the earlier folder as it was, with its older settings.
+- The output folder's parent has to exist, and the folder can't be a link or `.`. Its checksums.txt
+  is how `write` knows its own files. A second `write` to it at the same time fails as busy.
+- `back` goes by the conventions and mount positions at the top of the settings file, and judges only
+  the rows that the file has.
