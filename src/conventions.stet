@@ -1,5 +1,4 @@
 // How one onboard system writes a place and a tilt, and the conversions to and from its numbers.
-import arrays
 import math { tau }
 import ./geometry { Direction, LengthPlaces, LengthUnit, Offset, Order, Pose, Sense, Tilt, Turn }
 

@@ -1,10 +1,12 @@
+import ./helpers { map_three }
+
 const down_positive = Conventions {
   directions: Directions { x: :forward, y: :starboard, z: :down },
   senses: Senses { roll: :port_up, pitch: :bow_up, yaw: :bow_starboard },
 }
 
 fn tilted(degrees: [F64; 3]) -> Pose {
-  Pose { tilt: Order.yaw_pitch_roll.tilt(arrays.map(degrees, angle => angle.to_radians())) }
+  Pose { tilt: Order.yaw_pitch_roll.tilt(map_three(degrees, angle => angle.to_radians())) }
 }
 
 test "lengths follow a system's axes, unit and digits" {
@@ -49,7 +51,7 @@ test "any system's numbers convert back within rounding" (
   is_square: Bool,
 ) {
   degrees =
-    arrays.map(turns, turn => if is_square { F64(turn % 4) * 90.0 } else { F64(turn) / 91.7 })
+    map_three(turns, turn => if is_square { F64(turn % 4) * 90.0 } else { F64(turn) / 91.7 })
   at = Offset { forward: Int(place[0]) * 50, starboard: Int(place[1]) * 50, down: place[2] }
   pose = Pose { ..tilted(degrees), at }
   expect system.is_within_rounding(round_trip(system, pose), pose)

@@ -1,7 +1,6 @@
 // Places and tilts in the one frame that the program works in: x is forward, y is starboard and z
 // is down. Lengths are whole nanometers, so that sums of measurements are exact, and a mount that
 // slides can't change the last digit of an entry whose ends moved together.
-import arrays
 import vectors
 import extra/space
 
@@ -113,8 +112,8 @@ pub table Order  | turns: [Turn; 3]      | euler: space.EulerOrder {
 
 // `radians` holds the roll, the pitch and the yaw, whatever the order.
 pub fn Order.tilt(self, radians: [F64; 3]) -> Tilt {
-  [first, second, third] = arrays.map(@turns, turn => radians[Int(turn)])
-  space.Quat.from_euler(@euler, first, second, third)
+  [first, second, third] = @turns
+  space.Quat.from_euler(@euler, radians[Int(first)], radians[Int(second)], radians[Int(third)])
 }
 
 // Undoes `tilt`.

@@ -37,7 +37,7 @@ test "angles give the tilt back, even at or near a right angle" {
 }
 
 test "measuring undoes following" (start: [i32; 3], step: [i32; 3], turns: [i8; 6], axes: Axes) {
-  radians = arrays.map(turns, turn => F64(turn) / 20.0)
+  radians = turns.map(turn => F64(turn) / 20.0)
   from = Pose {
     at: Offset { forward: start[0], starboard: start[1], down: start[2] },
     tilt: Order.yaw_pitch_roll.tilt([radians[0], radians[1], radians[2]]),

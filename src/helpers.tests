@@ -30,3 +30,7 @@ pub fn id_of(survey: Survey, name: Str) -> PointId {
 pub fn millimeters(forward: Int, starboard: Int, down: Int) -> Offset {
   Offset { forward: forward * 1_000_000, starboard: starboard * 1_000_000, down: down * 1_000_000 }
 }
+
+pub fn map_three<T: Plain, R: Plain>(items: [T; 3], change: fn(T) -> R) -> [R; 3] {
+  [change(items[0]), change(items[1]), change(items[2])]
+}

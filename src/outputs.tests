@@ -1,9 +1,8 @@
 // Generates a survey as text, and compares every settings file with a plain model. The model has
 // its own matrices, knows the conventions only by their words, and calls nothing of the program's.
-import arrays
 import ./conventions { Conventions }
 import ./conventions_text
-import ./helpers { surveyed }
+import ./helpers { map_three, surveyed }
 
 // Forward, starboard and down, in meters.
 type Triple = [F64; 3]
@@ -34,7 +33,7 @@ table direction(word: Str) -> Triple {
 // A sense such as port-up names a side, and the way that the side goes.
 fn turned(axes: [Triple; 3], sense: Str, radians: F64) -> [Triple; 3] {
   [side, way] = sense.replace("bow", "forward").split('-').map(direction) else panic("two words")
-  arrays.map(Frame {}.axes, axis => {
+  map_three(Frame {}.axes, axis => {
     (of_side, of_way) = (dot(axis, side), dot(axis, way))
     to_side = of_side * radians.cos() - of_way * radians.sin()
     to_way = of_side * radians.sin() + of_way * radians.cos()
@@ -65,7 +64,7 @@ fn lowered(frame: Frame, on: Carrier, by: F64) -> Frame {
       swing = turned(Frame {}.axes, "bow-up", 90.0.to_radians() * by)
       hinge = [0.0, 4.0, 0.0]
       at = moved(hinge, along(swing, moved(frame.at, hinge, -1.0)))
-      Frame { at, axes: arrays.map(frame.axes, axis => along(swing, axis)) }
+      Frame { at, axes: map_three(frame.axes, axis => along(swing, axis)) }
     }
   }
 }
