@@ -6,8 +6,8 @@ in that system's own origin, axes and angle conventions, with top and side drawi
 Build it with `stet release -o out/offsets`, and then try the example:
 
     out/offsets check examples/petrel.survey
-    out/offsets write examples/petrel.survey /tmp/petrel
-    out/offsets back examples/petrel.survey /tmp/petrel/drop-keel=lowered/pole=stowed/acoustics.csv
+    out/offsets write examples/petrel.survey out/petrel
+    out/offsets back examples/petrel.survey out/petrel/drop-keel=lowered/pole=stowed/acoustics.csv
 
 - `check` prints where each point is, and compares the routes to it.
 - `write` makes a folder for each combination of mount positions, with a CSV file for each system,
