@@ -43,3 +43,5 @@
   is how `write` knows its own files. A second `write` to it at the same time fails as busy.
 - `back` goes by the conventions and mount positions at the top of the settings file, and judges only
   the rows that the file has.
+- `back` passes a row if each of its numbers is within half a digit of the survey's. Other angles
+  pass only if the tilt as a whole is within half a digit, as it can be near a right angle.

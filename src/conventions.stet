@@ -104,16 +104,25 @@ fn Conventions.signed(self, turn: Turn, angle: F64) -> F64 {
   if @senses.of(turn).is_positive { angle } else { -angle }
 }
 
+// The roll, the pitch and the yaw, counted in their last digit but not yet rounded.
+fn Conventions.exact_angles(self, tilt: Tilt) -> [F64; 3] {
+  var angles = @order.radians(tilt)
+  for at, turn in Turn.all {
+    angles[at] = @signed(turn, angles[at]) / tau * @steps_per_turn()
+  }
+
+  angles
+}
+
 fn Conventions.angles(self, tilt: Tilt) -> [Int; 3] {
-  radians = @order.radians(tilt)
+  exact = @exact_angles(tilt)
   full_turn = @steps_per_turn()
   var angles = [0; 3]
   for at, turn in Turn.all {
-    steps = @signed(turn, radians[at]) / tau * full_turn
     angles[at] = if turn == :yaw and @yaw_range == :compass {
-      round_to_compass(steps, full_turn)
+      round_to_compass(exact[at], full_turn)
     } else {
-      round_to_signed(steps, full_turn)
+      round_to_signed(exact[at], full_turn)
     }
   }
 
@@ -139,13 +148,36 @@ fn Conventions.tilt(self, angles: [Int; 3]) -> Tilt {
   @order.tilt(radians)
 }
 
-// Whether rounding to this system's digits could account for the difference between two poses:
-// half a digit on each axis, and half a digit for each of the three angles.
-pub fn Conventions.is_within_rounding(self, first: Pose, second: Pose) -> Bool {
-  apart = first.at.minus(second.at)
-  Direction.all.all(direction => 2 * apart.along(direction) <= @length_step())
-    and geometry.degrees_between(first.tilt, second.tilt)
-      <= 1.5 * 360.0 / @steps_per_turn() + geometry.negligible_degrees
+// Whether rounding could account for the difference between a system's numbers and a pose.
+pub fn Conventions.is_rounding_of(self, numbers: Numbers, pose: Pose) -> Bool {
+  claim result
+    == (is_nearest(numbers.lengths[0], @length_step(), pose.at.along(@directions.x))
+      and is_nearest(numbers.lengths[1], @length_step(), pose.at.along(@directions.y))
+      and is_nearest(numbers.lengths[2], @length_step(), pose.at.along(@directions.z))
+      and @are_rounded_angles(numbers.angles, pose.tilt))
+
+  apart = @offset(numbers.lengths).minus(pose.at)
+  2 * max(apart.forward.abs(), max(apart.starboard.abs(), apart.down.abs())) <= @length_step()
+    and @are_rounded_angles(numbers.angles, pose.tilt)
+}
+
+// With an allowance for floating point, which holds about a ten-thousandth of the finest digit.
+const half_digit = 0.501
+
+fn Conventions.are_rounded_angles(self, angles: [Int; 3], tilt: Tilt) -> Bool {
+  full_turn = @steps_per_turn()
+  digits_apart = geometry.degrees_between(@tilt(angles), tilt) / 360.0 * full_turn
+
+  // Where the middle turn is near a right angle, very different angles give the same tilt.
+  if digits_apart <= half_digit { return true }
+
+  // Three roundings can add up to more than a digit, so each angle is also judged alone.
+  for at, exact in @exact_angles(tilt) {
+    ahead = (F64(angles[at]) - exact).floor_mod(full_turn)
+    if min(ahead, full_turn - ahead) > half_digit { return false }
+  }
+
+  digits_apart <= 3.0 * half_digit
 }
 
 // Whatever a system's axes, unit and digits, its lengths convert back to within half a digit.

@@ -54,11 +54,41 @@ test "any system's numbers convert back within rounding" (
     map_three(turns, turn => if is_square { F64(turn % 4) * 90.0 } else { F64(turn) / 91.7 })
   at = Offset { forward: Int(place[0]) * 50, starboard: Int(place[1]) * 50, down: place[2] }
   pose = Pose { ..tilted(degrees), at }
-  expect system.is_within_rounding(round_trip(system, pose), pose)
+  back = round_trip(system, pose)
+  expect Direction.all.all(way => 2 * back.at.minus(pose.at).along(way) <= system.length_step())
+  expect geometry.degrees_between(back.tilt, pose.tilt)
+    <= 1.5 * 360.0 / system.steps_per_turn() + geometry.negligible_degrees
+  expect system.is_rounding_of(system.numbers(pose), pose)
 }
 
 test "more than rounding is noticed" {
-  expect not down_positive.is_within_rounding(Pose {}, Pose { at: Offset { down: 500_001 } })
-  expect not down_positive.is_within_rounding(Pose {}, Pose { at: Offset { down: -500_001 } })
-  expect not down_positive.is_within_rounding(Pose {}, tilted([0.0016, 0.0, 0.0]))
+  zeros = Numbers { lengths: [0; 3], angles: [0; 3] }
+  expect not down_positive.is_rounding_of(zeros, Pose { at: Offset { down: 500_001 } })
+  expect not down_positive.is_rounding_of(zeros, Pose { at: Offset { down: -500_001 } })
+  expect not down_positive.is_rounding_of(zeros, tilted([0.0016, 0.0, 0.0]))
+  expect not down_positive.is_rounding_of(zeros, tilted([0.0, 0.0, -0.00051]))
+  expect down_positive.is_rounding_of(zeros, tilted([0.0005, -0.0005, 0.0005]))
+}
+
+test "any one number that's a digit off is noticed" (system: Conventions, turns: [i8; 3]) {
+  // These stay within a right angle, where a tilt has only one set of angles.
+  angles = map_three(turns, turn => geometry.nearest(F64(turn) / 600.0 * system.steps_per_turn()))
+  exact = Numbers { lengths: [7, -8, 9], angles }
+  pose = system.pose(exact)
+  expect system.is_rounding_of(exact, pose)
+  for at in 0..3 {
+    for change in [-1, 1] {
+      var longer = copy exact, turned = copy exact
+      longer.lengths[at] += change
+      turned.angles[at] += change
+      expect not system.is_rounding_of(longer, pose)
+      expect not system.is_rounding_of(turned, pose)
+    }
+  }
+}
+
+test "at a right angle, a yaw and the roll that does the same are the same tilt" {
+  numbers = Numbers { lengths: [0; 3], angles: [10_000, 90_000, 40_000] }
+  expect down_positive.is_rounding_of(numbers, tilted([0.0, 90.0, 30.0]))
+  expect not down_positive.is_rounding_of(numbers, tilted([0.0, 90.0, 30.001]))
 }

@@ -189,6 +189,17 @@ test "back converts settings to places, and notices when the survey has changed"
   })
 }
 
+test "back notices an angle that's one digit off" with scenarios {
+  (surveyed, exit_code) = each(("45.04", 0), ("44.96", 0), ("45.06", 1), ("45.1", 1), ("44.9", 1))
+  text =
+    small_survey + sonar + "  angles deg 1 place\nsensor adcp from granite 45 deg bow-starboard"
+  with_survey(text, () => {
+    expect run_command("write survey out").exit_code == 0
+    write_file("survey", text.replace("45 deg", "{surveyed} deg"))
+    expect run_command("back survey out/sonar.csv").exit_code == exit_code
+  })
+}
+
 const example: Str = embed "../examples/petrel.survey"
 
 test "the example's settings convert back" with scenarios {

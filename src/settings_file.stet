@@ -66,7 +66,7 @@ pub fn read_back(survey: Survey, layout: Layout, text: Str) -> ReadBack {
     rows.push(Row {
       point: entry.to,
       pose: layout.pose(entry.from, arrangement).follow(measured, entry.axes),
-      is_as_surveyed: conventions.is_within_rounding(measured, layout.measure(entry, arrangement)),
+      is_as_surveyed: conventions.is_rounding_of(numbers, layout.measure(entry, arrangement)),
     })
   }
 
