@@ -3,12 +3,14 @@ import ./layout { Layout }
 import ./survey { PointId, Survey }
 import ./survey_file
 
-// Reads statements that follow two lines, which name the ship and its reference, `ref`.
-pub fn surveyed(text: Str) -> (Survey, Layout) {
-  survey = survey_file.read("ship Tern\nreference ref\n{text}")
+pub fn loaded(text: Str) -> (Survey, Layout) {
+  survey = survey_file.read(text)
   layout = Layout(survey.points, survey.mounts)
   (survey, layout)
 }
+
+// Reads statements that follow two lines, which name the ship and its reference, `ref`.
+pub fn surveyed(text: Str) -> (Survey, Layout) { loaded("ship Tern\nreference ref\n{text}") }
 
 // Returns the mistake in those statements, counting lines from the first of them.
 pub fn complaint(text: Str) -> Text {

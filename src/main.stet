@@ -132,6 +132,9 @@ fn back(survey_name: cli.File, settings_name: cli.File) {
 }
 
 fn run(command: Command) {
+  // No command succeeds unless the routes have been compared and found to agree.
+  claim if succeeds { routes.disagreements(_, _) returned [] }
+
   match command {
     :check(file) => check(file)
     :write(file, folder) => write(file, folder)

@@ -2,6 +2,8 @@
 import server/scenarios {
   CommandResult, check_all_or_nothing, check_concurrent, read_file, run_command, write_file,
 }
+import ./conventions { Conventions }
+import ./model { Frame, SettingsFile, Shot, build, distance }
 
 fn with_survey(text: Str, scene: fn()) {
   scenarios.run(main, autostart: false, files: [("survey", text)], scene)
@@ -197,6 +199,84 @@ test "back notices an angle that's one digit off" with scenarios {
     expect run_command("write survey out").exit_code == 0
     write_file("survey", text.replace("45 deg", "{surveyed} deg"))
     expect run_command("back survey out/sonar.csv").exit_code == exit_code
+  })
+}
+
+test "back refuses a survey whose routes disagree, though its settings match" with scenarios {
+  with_survey(small_survey + sonar, () => {
+    expect run_command("write survey out").exit_code == 0
+    write_file("survey", small_survey + sonar + tolerance + "check mast from granite 20 m up")
+    result = run_command("back survey out/sonar.csv")
+    expect result.exit_code == 1 and result.stderr.starts_with("Two routes to mast differ by")
+    expect not result.stdout.contains("matches")
+  })
+}
+
+// Places are printed to a tenth of a millimeter, and angles to a thousandth of a degree.
+fn expect_line_to_say(line: Str, label: Str, frame: Frame) {
+  words = line.trim().strip_prefix("{label} ") else panic("'{line}' isn't about {label}")
+  printed = Frame.from_words(words.words().list())
+  expect distance(printed.at, frame.at) <= 0.000_087
+  expect printed.turn_from(frame) <= 0.0015.to_radians()
+}
+
+// The settings may be from an older survey, in which one sensor was somewhere else.
+test "back prints where the model says that each row leads" (
+  shots: [Shot; 4],
+  older_shot: Shot?,
+  conventions: Conventions,
+  origin: u8,
+  is_own: Bool,
+) with scenarios {
+  ship = build(shots)
+  older = build([shots[0], shots[1], older_shot else shots[2], shots[3]])
+  from = Int(origin) % ship.resting.size
+  with_survey(older.with_system(from, is_own, conventions), () => {
+    expect run_command("write survey out").exit_code == 0
+    write_file("survey", ship.with_system(from, is_own, conventions))
+    for folder in ["keel=up/pole=up", "keel=down/pole=up", "keel=up/pole=down"] {
+      file = SettingsFile { text: read_file("out/{folder}/s.csv") else "" }
+      result = run_command("back survey out/{folder}/s.csv")
+      lines = result.stdout.lines()
+      var next = 1, differs = false
+      for to, row in file.rows() {
+        end = file.follow(row, ship.frame(from, folder))
+        surveyed = ship.frame(to, folder)
+        expect_line_to_say(lines[next], "p{to}", end)
+        next += 1
+        if lines.get(next) is some(line) and line.contains("but surveyed at") {
+          expect_line_to_say(line, "but surveyed at", surveyed)
+          next += 1
+          differs = true
+        } else {
+          expect distance(end.at, surveyed.at) <= 3.0.sqrt() * file.half_digit("lengths") + 1e-7
+          expect end.turn_from(surveyed) <= 3.01 * file.half_digit("angles")
+        }
+      }
+
+      expect file.rows().size == ship.resting.size
+      expect result.exit_code == if differs { 1 } else { 0 }
+      if older_shot is none { expect not differs }
+    }
+  })
+}
+
+test "check prints where the model puts each point" (shots: [Shot; 5]) with scenarios {
+  ship = build(shots)
+  with_survey(ship.text, () => {
+    [resting, keel_down, pole_down] = run_command("check survey").stdout
+        .split_text("\n\n")
+        .map(part => Text(part))
+      else panic("there's a list for each position")
+    for (list, folder) in [(resting, ""), (keel_down, "keel=down"), (pole_down, "pole=down")] {
+      for point in 0..ship.resting.size {
+        line = list.lines().first_where(found => found.starts_with("  p{point} "))
+        expect (line is not none) == (folder == "" or ship.is_lowered(point, folder))
+        if line is some(found) {
+          expect_line_to_say(found, "p{point}", ship.frame(point, folder))
+        }
+      }
+    }
   })
 }
 
