@@ -114,17 +114,22 @@ fn Search.run(edit self, survey: Survey, layout: Layout, checks: [Leg]) -> List<
 }
 
 fn Search.keep_if_new(edit self, start: RouteId, leg: Leg, end: Pose) {
-  exactly = Tolerance { length: 0, degrees: 0.0 }
-  if @ending_at[leg.to].any(
-    id => not @routes[id].is_loop and agree(@routes[id].end, end, exactly)
-  ) {
-    return
-  }
-
+  if @ending_at[leg.to].any(id => @stands_in(id, start, end)) { return }
   is_loop = leg.to == reference or @stops(start).any(stop => stop.point == leg.to)
   @ending_at[leg.to].push(@routes.size)
   @routes.push(Route { point: leg.to, end, last_leg: (start, leg.measurement.line), is_loop })
   if @ending_at[leg.to].size > routes_always_kept { @drop_inner_routes(leg.to, is_loop) }
+}
+
+// Whether a known route can stand in for one that goes on from `start` to `end`. It has to end in
+// the same place, and be free to go on wherever that one is.
+fn Search.stands_in(self, known: RouteId, start: RouteId, end: Pose) -> Bool {
+  route = @routes[known]
+  if route.is_loop or route.end != end { return false }
+  (previous, _) = route.last_leg else return true
+  if previous == start { return true }
+  passed = Set.of(@stops(start).map(stop => stop.point))
+  @stops(previous).all(stop => passed.has(stop.point))
 }
 
 // Loops are judged apart from the other routes, since they can't go on in their place.

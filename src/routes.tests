@@ -1,4 +1,5 @@
 import ./helpers { surveyed }
+import ./route_model { Style, drawn, just_under, least_tolerance }
 
 // Returns the lines of each pair of routes that disagree, counting from the first line of `text`.
 fn found(text: Str) -> List<Text> {
@@ -68,6 +69,33 @@ test "a check allows for where the mounts were" {
   adcp = "mount keel position in position out 3 m down\nsensor adcp from ref 5 m down on keel\n"
   expect found(adcp + "check adcp from ref 8 m down with keel out") == []
   expect found(adcp + "check adcp from ref 8 m down") == ["[2] [3]"]
+}
+
+// Both routes to b end in the same place, but only the one that hasn't passed a can go on through
+// it.
+test "a route isn't lost because another ends in the same place" {
+  expect found("""
+    point a from ref 1 m up
+    point b from a 1 m up
+    point c from a 1 m aft
+    check b from ref 2 m up
+    check a from b 1.004 m down
+    check c from a 1 m aft, 4 mm down
+    """)
+    == ["[1, 3] [4, 5, 6]"]
+}
+
+test "routes disagree just when walking every one of them says so" (seeds: [Int; 8]) {
+  for style in Style.all {
+    for seed in seeds {
+      (survey, layout) = drawn(style, seed)
+      least = least_tolerance(survey, layout)
+      expect disagreements(Survey { ..survey, tolerance: least }, layout) == []
+      for tolerance in just_under(least) {
+        expect disagreements(Survey { ..survey, tolerance }, layout) != []
+      }
+    }
+  }
 }
 
 // Each leg of a traverse is measured twice, so there are up to 2^40 routes to its end. The two that
