@@ -133,6 +133,11 @@ pub fn degrees_between(first: Tilt, second: Tilt) -> F64 {
   first.inverse().times(second).to_rotation_vector().length().to_degrees()
 }
 
+// That turn as its axis, in the ship's frame, times its radians.
+pub fn turn_between(first: Tilt, second: Tilt) -> vectors.Vec3<F64> {
+  second.times(first.inverse()).to_rotation_vector()
+}
+
 // Where something is, and how it's tilted.
 pub data Pose { at: Offset = Offset {}, tilt: Tilt = level() }
 

@@ -3,7 +3,7 @@
 import graph
 import ./geometry { Direction, Offset, Pose }
 import ./statements { Mistake }
-import ./survey { Arrangement, Entry, Measurement, Mount, MountId, Point, PointId }
+import ./survey { Arrangement, Entry, Leg, Measurement, Mount, MountId, Point, PointId }
 
 type Place { at_rest: Pose, mount: MountId? }
 
@@ -85,6 +85,20 @@ pub fn Layout.follow(self, start: Pose, measurement: Measurement, to: PointId) -
     to,
     measurement.arrangement,
   )
+}
+
+// Returns where a route that has reached `start` ends after one more leg. What the leg doesn't give
+// is as surveyed.
+pub fn Layout.arrival(self, start: Pose, leg: Leg) -> Pose {
+  var end = @follow(start, leg.measurement, leg.to)
+  if not leg.gives_place() { end.at = @at_rest(leg.to).at }
+  if not leg.gives_tilt() { end.tilt = @at_rest(leg.to).tilt }
+  end
+}
+
+pub fn Layout.has_swung(self, point: PointId, arrangement: Arrangement) -> Bool {
+  mount = @places[point].mount else return false
+  @mounts[mount].positions[arrangement[mount]].swing is not none
 }
 
 // Moves a pose from rest, as the mount that `point` is on moves it.

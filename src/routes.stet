@@ -25,7 +25,7 @@ pub fn disagreements(survey: Survey, layout: Layout) -> List<Disagreement> {
   var search = Search(survey, layout, tolerance)
   blunders = failed.map(check => {
     start = check.measurement.from
-    search.disagreement(check.to, start, check, arrival(layout, layout.at_rest(start), check))
+    search.disagreement(check.to, start, check, layout.arrival(layout.at_rest(start), check))
   })
 
   blunders + search.run(survey, layout, passed)
@@ -33,23 +33,13 @@ pub fn disagreements(survey: Survey, layout: Layout) -> List<Disagreement> {
 
 // Whether a check ends where the survey puts its point.
 fn closes(layout: Layout, check: Leg, tolerance: Tolerance) -> Bool {
-  end = arrival(layout, layout.at_rest(check.measurement.from), check)
+  end = layout.arrival(layout.at_rest(check.measurement.from), check)
   agree(end, layout.at_rest(check.to), tolerance)
 }
 
 fn agree(first: Pose, second: Pose, tolerance: Tolerance) -> Bool {
-  first.at.minus(second.at).vector().length() <= F64(tolerance.length) + geometry.negligible_length
-    and geometry.degrees_between(first.tilt, second.tilt)
-      <= tolerance.degrees + geometry.negligible_degrees
-}
-
-// A check with no lengths says nothing about the place, and one with no angles nothing about the
-// tilt.
-fn arrival(layout: Layout, start: Pose, leg: Leg) -> Pose {
-  var end = layout.follow(start, leg.measurement, leg.to)
-  if leg.is_check and leg.measurement.offset is none { end.at = layout.at_rest(leg.to).at }
-  if leg.is_check and leg.measurement.tilt is none { end.tilt = layout.at_rest(leg.to).tilt }
-  end
+  first.at.minus(second.at).vector().length() <= tolerance.most_nanometers()
+    and geometry.degrees_between(first.tilt, second.tilt) <= tolerance.most_degrees()
 }
 
 type RouteId = Size
@@ -97,7 +87,7 @@ fn Search.run(edit self, survey: Survey, layout: Layout, checks: [Leg]) -> List<
     goes_on = not route.is_loop and @ending_at[route.point].has(next)
     for leg in legs_from[route.point] {
       if not goes_on or reported_lines.has(leg.measurement.line) { continue }
-      end = arrival(layout, route.end, leg)
+      end = layout.arrival(route.end, leg)
       if @ending_at[leg.to].first_where(id => not agree(@routes[id].end, end, @tolerance))
           is some(other) {
         found.push(@disagreement(other, next, leg, end))
@@ -148,7 +138,7 @@ fn Search.drop_inner_routes(edit self, point: PointId, is_loop: Bool) {
 // How far `end` is from `surveyed` along each axis, and around each.
 fn drift(surveyed: Pose, end: Pose) -> [F64; 6] {
   shift = end.at.minus(surveyed.at).vector()
-  turn = end.tilt.times(surveyed.tilt.inverse()).to_rotation_vector()
+  turn = geometry.turn_between(surveyed.tilt, end.tilt)
   [shift.x, shift.y, shift.z, turn.x, turn.y, turn.z]
 }
 

@@ -75,5 +75,14 @@ pub data Entry { from: PointId, to: PointId, axes: Axes }
 // A measurement, and the point that it ends at.
 pub data Leg { to: PointId, measurement: Measurement, is_check: Bool }
 
+// A check with no lengths says nothing about the place, and one with no angles nothing about the
+// tilt.
+pub fn Leg.gives_place(self) -> Bool { not @is_check or @measurement.offset is not none }
+pub fn Leg.gives_tilt(self) -> Bool { not @is_check or @measurement.tilt is not none }
+
 // How far apart two routes to a point may end, in nanometers and in degrees.
 pub data Tolerance { length: Int, degrees: F64 }
+
+// A difference that equals the tolerance passes, however floating point rounds it.
+pub fn Tolerance.most_nanometers(self) -> F64 { F64(@length) + geometry.negligible_length }
+pub fn Tolerance.most_degrees(self) -> F64 { @degrees + geometry.negligible_degrees }

@@ -1,0 +1,36 @@
+import ./helpers { surveyed }
+import ./route_model { Style, drawn, just_under, least_tolerance, legs_of }
+import ./survey { Survey }
+
+fn is_cleared(survey: Survey, layout: Layout, tolerance: Tolerance) -> Bool {
+  doubts(layout, survey.points.size, legs_of(survey), tolerance).is_empty()
+}
+
+test "routes that disagree are never cleared" (seed: Int) {
+  for style in Style.all {
+    for offset in 0..10 {
+      (survey, layout) = drawn(style, seed +% offset)
+      for tolerance in just_under(least_tolerance(survey, layout)) {
+        expect not is_cleared(survey, layout, tolerance)
+      }
+    }
+  }
+}
+
+test "plain routes are cleared right up to the tolerance" (seed: Int) {
+  (survey, layout) = drawn(:plain, seed)
+  least = least_tolerance(survey, layout)
+  expect is_cleared(survey, layout, Tolerance { ..least, degrees: least.degrees * 1.000_001 })
+}
+
+// The loops are 4 mm off, one each, and no route goes on from one.
+test "sights back along a traverse don't add up" {
+  var text = "tolerance 4 mm, 0 deg\npoint p0 from ref 1 m up"
+  for at in 0..30 {
+    text.add("\npoint p{at + 1} from p{at} 1 m aft\ncheck p{at} from p{at + 1} 1.004 m forward")
+  }
+
+  (survey, layout) = surveyed(text)
+  expect is_cleared(survey, layout, Tolerance { length: 4_000_000, degrees: 0.0 })
+  expect not is_cleared(survey, layout, Tolerance { length: 3_999_000, degrees: 0.0 })
+}
