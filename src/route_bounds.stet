@@ -9,6 +9,7 @@ import graph
 import vectors { Vec3, vec3 }
 import ./geometry
 import ./layout { Layout }
+import ./path_bound { Step }
 import ./survey { Leg, PointId, Tolerance, reference }
 
 // In nanometers for a place. For a tilt it's the axis of the turn, times its radians.
@@ -99,6 +100,8 @@ type Network {
   links_to: List<List<Link>>,
   // Points that routes can pass in more than one order share a group. Others have their own.
   groups: graph.Components,
+  // Each point's number within its group, in the survey's order.
+  ranks: List<Size>,
 }
 
 fn Network.new(point_count: Size, legs: [Leg]) -> Network {
@@ -117,7 +120,14 @@ fn Network.new(point_count: Size, legs: [Leg]) -> Network {
     }
   })
 
-  Network { links_to, groups: needs.strongly_connected_components() }
+  groups = needs.strongly_connected_components()
+  var ranks = List<Size>(), sizes = List.filled(groups.count, Size(0))
+  for group in groups.labels {
+    ranks.push(sizes[group])
+    sizes[group] += 1
+  }
+
+  Network { links_to, groups, ranks }
 }
 
 // For each point, a bound on `measure` of any route's drift. That may be its size, or how far it
@@ -125,27 +135,24 @@ fn Network.new(point_count: Size, legs: [Leg]) -> Network {
 fn Network.furthest(self, effects: [Effect], measure: fn(Drift) -> F64) -> List<F64> {
   gains = effects.map(effect => measure(effect.error) + effect.slack)
 
-  // These are for the routes that may go on. One enters a group once, and then each point in it at
-  // most once.
+  // These are for the routes that may go on. One enters a group once, and takes a path through it.
   var onward = List.filled(@links_to.size, 0.0)
   for group in 0..@groups.count {
-    var entering = 0.0, inside = 0.0
+    var entering = 0.0, steps = List<Step>()
     for point in @groups.members(group) {
-      var greatest = 0.0
       for link in @links_to[point] {
         if link.closes_loop { continue }
         if not effects[link.leg].keeps {
           entering = max(entering, gains[link.leg])
         } else if @groups.labels[link.from] == group {
-          greatest = max(greatest, gains[link.leg])
+          steps.push(Step { from: @ranks[link.from], to: @ranks[point], gain: gains[link.leg] })
         } else {
           entering = max(entering, onward[link.from] + gains[link.leg])
         }
       }
-
-      inside += greatest
     }
 
+    inside = path_bound.most_gain(@groups.members(group).size, steps)
     for point in @groups.members(group) { onward[point] = entering + inside }
   }
 
