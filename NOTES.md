@@ -8,6 +8,11 @@
   same, unless the mount swings and the entry is in the ship's axes.
 - **Should settings be written while routes disagree?** They aren't, since nobody knows which route
   is right.
+- **What if the routes are too many to compare?** If a bound can't show that they agree, and a search
+  can't follow them all or find two that disagree, the survey is refused, with exit code 1. So a
+  good survey can be refused. That takes a point with over 64 routes, and over a thousand in a survey
+  of up to 50 measurements. It also takes checks of tilt, legs measured with a mount swung, checks
+  that run both ways around a ring of points, or routes within a hair of the tolerance.
 - **Can a mount ride on another mount?** Not here. Describe the pair as one mount, with a position
   for each combination, if everything on it moves together.
 
@@ -24,8 +29,7 @@
 - A route starts at the reference, and follows measurements and checks in the direction that they
   were taken. It may end with a loop back to a point that it has passed. Any two routes to a point
   are compared, so checks that each pass can still disagree with each other, or add up.
-- Past 64 different routes to one point, a new one is compared with those and with the furthest out
-  along and around each axis, and only the furthest out are followed on.
+- Where routes disagree, each measurement ends at most one reported pair, which may not be the widest.
 - The tolerance is a straight-line distance, and the size of the one turn between two tilts. A
   difference that equals it passes.
 - A point's place comes from its own `point` or `sensor` statement.

@@ -63,7 +63,14 @@ fn print(text: Str) {
 fn refuse_disagreements(survey: Survey, layout: Layout) {
   claim if succeeds { routes.disagreements(survey, layout) returned [] }
 
-  found = routes.disagreements(survey, layout)
+  found = routes.disagreements(survey, layout) catch too_many {
+    point = survey.points[too_many.point].name
+    fail Failure {
+      trouble: :disagreement,
+      message: "the routes to {point} may disagree beyond tolerance, and are too many to compare, so the survey can't be used. Leave out some checks that lead there",
+    }
+  }
+
   if found.is_empty() { return }
   for pair in found { io.print_error(report.disagreement(survey, pair)) }
   pairs = found.size.with_noun("pair of routes disagrees", "pairs of routes disagree")

@@ -1,9 +1,11 @@
 // Compares the routes by which a survey reaches each point. A route starts at the reference, and
 // follows measurements and checks in the direction that they were taken. Nothing here moves a
 // point.
+import vectors { vec3 }
 import ./geometry { Pose }
 import ./layout { Layout }
-import ./survey { Leg, PointId, Survey, Tolerance, reference }
+import ./route_bounds { Drift }
+import ./survey { Leg, Point, PointId, Survey, Tolerance, reference }
 
 // A route's arrival at a point, by the measurement on that line.
 pub data Stop { point: PointId, line: Int }
@@ -11,8 +13,11 @@ pub data Stop { point: PointId, line: Int }
 // Two routes that end at the same point, and where each puts it with the mounts at rest.
 pub data Disagreement { first: List<Stop>, first_end: Pose, second: List<Stop>, second_end: Pose }
 
+// No two routes were found to disagree, but those to this point may, and are too many to compare.
+pub data TooManyRoutes { point: PointId }
+
 pub fn disagreements(survey: Survey, layout: Layout) -> List<Disagreement> {
-  claim if result.is_empty() and survey.tolerance is some(tolerance) {
+  claim if succeeds and result.is_empty() and survey.tolerance is some(tolerance) {
     every check in survey.checks { closes(layout, check, tolerance) }
   }
 
@@ -20,15 +25,61 @@ pub fn disagreements(survey: Survey, layout: Layout) -> List<Disagreement> {
   tolerance = survey.tolerance else return []
   failed = survey.checks.filter(check => not closes(layout, check, tolerance))
   passed = survey.checks.filter(check => closes(layout, check, tolerance))
-
-  // Checks that each pass may still disagree with one another, or add up along a route.
-  var search = Search(survey, layout, tolerance)
+  surveyed = Search(layout, survey.points, tolerance, [], usual_routes_kept)
   blunders = failed.map(check => {
     start = check.measurement.from
-    search.disagreement(check.to, start, check, layout.arrival(layout.at_rest(start), check))
+    surveyed.disagreement(check.to, start, check, layout.arrival(layout.at_rest(start), check))
   })
 
-  blunders + search.run(survey, layout, passed)
+  // Checks that each pass may still disagree with one another, or add up along a route.
+  legs = placing_legs(survey.points) + passed
+  limits = [usual_routes_kept, Size((max_comparisons / max(legs.size, 1)).isqrt())]
+  others = compare_routes(layout, survey.points, legs, tolerance, limits) catch too_many {
+    if blunders.is_empty() { fail too_many }
+    List<Disagreement>()
+  }
+
+  blunders + others
+}
+
+fn placing_legs(points: [Point]) -> List<Leg> {
+  var legs = List<Leg>()
+  for to, point in points {
+    legs.push(Leg { to, measurement: point.measurement else continue, is_check: false })
+  }
+
+  legs
+}
+
+// The number of routes can double at each point, so a search only keeps so many. A quick one finds
+// most disagreements, and a second keeps as many as about a second's comparisons allow.
+const usual_routes_kept = 64
+const max_comparisons = 50_000_000
+
+// Searches with each of `limits` in turn, for as long as they rise and the answer is in doubt.
+fn compare_routes(
+  layout: Layout,
+  points: [Point],
+  legs: [Leg],
+  tolerance: Tolerance,
+  limits: [Size],
+) -> List<Disagreement> {
+  // Routes only pass if the bounds leave no doubt, or a search has followed every one.
+  claim if succeeds and result.is_empty() {
+    route_bounds.doubts(layout, points.size, legs, tolerance) returned []
+      or Search.has_followed_all(_) returned true
+  }
+
+  doubts = route_bounds.doubts(layout, points.size, legs, tolerance)
+  doubt = doubts.first() else return []
+  for at, routes_kept in limits {
+    if at > 0 and routes_kept <= limits[at - 1] { break }
+    var search = Search(layout, points, tolerance, doubts.map(each => each.direction), routes_kept)
+    found = search.run(layout, legs)
+    if not found.is_empty() or search.has_followed_all() { return found }
+  }
+
+  fail TooManyRoutes { point: doubt.point }
 }
 
 // Whether a check ends where the survey puts its point.
@@ -53,16 +104,28 @@ type Route {
   is_loop: Bool = false,
 }
 
-// The number of routes can double at each point. Past this many, a new one is still compared, but
-// it's only kept while it's the furthest out along an axis or around one.
-const routes_always_kept = 64
+type Search {
+  // The first routes are the ones that place the points, so a point's id is also its route's.
+  routes: List<Route> = [],
+  ending_at: List<List<RouteId>> = [],
+  tolerance: Tolerance,
+  // Past this many routes to a point, a new one is still compared, but it's only kept while it's
+  // the furthest out along one of `directions`, or around one.
+  routes_kept: Size,
+  directions: List<Drift>,
+  has_dropped_any: Bool = false,
+}
 
-// The first routes are the ones that place the points, so a point's id is also its route's.
-type Search { routes: List<Route>, ending_at: List<List<RouteId>>, tolerance: Tolerance }
-
-fn Search.new(survey: Survey, layout: Layout, tolerance: Tolerance) -> Search {
-  var search = Search { routes: [], ending_at: [], tolerance }
-  for id, point in survey.points {
+fn Search.new(
+  layout: Layout,
+  points: [Point],
+  tolerance: Tolerance,
+  doubted: [Drift],
+  routes_kept: Size,
+) -> Search {
+  directions = doubted + [vec3(1.0, 0.0, 0.0), vec3(0.0, 1.0, 0.0), vec3(0.0, 0.0, 1.0)]
+  var search = Search { tolerance, routes_kept, directions }
+  for id, point in points {
     last_leg = point.measurement.map(measurement => (measurement.from, measurement.line))
     search.routes.push(Route { point: id, end: layout.at_rest(id), last_leg })
     search.ending_at.push([id])
@@ -71,15 +134,12 @@ fn Search.new(survey: Survey, layout: Layout, tolerance: Tolerance) -> Search {
   search
 }
 
-// Extends every route by every leg, and reports each leg at most once.
-fn Search.run(edit self, survey: Survey, layout: Layout, checks: [Leg]) -> List<Disagreement> {
-  var legs_from = List.filled(survey.points.size, List<Leg>())
-  for to, point in survey.points {
-    measurement = point.measurement else continue
-    legs_from[measurement.from].push(Leg { to, measurement, is_check: false })
-  }
+fn Search.has_followed_all(self) -> Bool { not @has_dropped_any }
 
-  for check in checks { legs_from[check.measurement.from].push(check) }
+// Extends every route by every leg, and reports each leg at most once.
+fn Search.run(edit self, layout: Layout, legs: [Leg]) -> List<Disagreement> {
+  var legs_from = List.filled(@ending_at.size, List<Leg>())
+  for leg in legs { legs_from[leg.measurement.from].push(leg) }
 
   var found = List<Disagreement>(), reported_lines = Set<Int>(), next: RouteId = 0
   while next < @routes.size {
@@ -108,7 +168,7 @@ fn Search.keep_if_new(edit self, start: RouteId, leg: Leg, end: Pose) {
   is_loop = leg.to == reference or @stops(start).any(stop => stop.point == leg.to)
   @ending_at[leg.to].push(@routes.size)
   @routes.push(Route { point: leg.to, end, last_leg: (start, leg.measurement.line), is_loop })
-  if @ending_at[leg.to].size > routes_always_kept { @drop_inner_routes(leg.to, is_loop) }
+  if @ending_at[leg.to].size > @routes_kept { @drop_inner_routes(leg.to, is_loop) }
 }
 
 // Whether a known route can stand in for one that goes on from `start` to `end`. It has to end in
@@ -125,21 +185,19 @@ fn Search.stands_in(self, known: RouteId, start: RouteId, end: Pose) -> Bool {
 // Loops are judged apart from the other routes, since they can't go on in their place.
 fn Search.drop_inner_routes(edit self, point: PointId, is_loop: Bool) {
   rivals = @ending_at[point].filter(id => @routes[id].is_loop == is_loop)
-  drifts = rivals.map(id => drift(@routes[point].end, @routes[id].end))
-  var kept = Set.of(@ending_at[point][..routes_always_kept])
-  for way in 0..6 {
-    if drifts.find_min_by(each_way => each_way[way]) is some(at) { kept.add(rivals[at]) }
-    if drifts.find_max_by(each_way => each_way[way]) is some(at) { kept.add(rivals[at]) }
+  surveyed = @routes[point].end
+  shifts = rivals.map(id => @routes[id].end.at.minus(surveyed.at).vector())
+  turns = rivals.map(id => geometry.turn_between(surveyed.tilt, @routes[id].end.tilt))
+  var kept = Set.of(@ending_at[point][..@routes_kept])
+  for drifts in [shifts, turns] {
+    for way in @directions {
+      if drifts.find_min_by(drift => drift.dot(way)) is some(at) { kept.add(rivals[at]) }
+      if drifts.find_max_by(drift => drift.dot(way)) is some(at) { kept.add(rivals[at]) }
+    }
   }
 
+  if not rivals.all(id => kept.has(id)) { @has_dropped_any = true }
   @ending_at[point] = @ending_at[point].filter(id => kept.has(id) or @routes[id].is_loop != is_loop)
-}
-
-// How far `end` is from `surveyed` along each axis, and around each.
-fn drift(surveyed: Pose, end: Pose) -> [F64; 6] {
-  shift = end.at.minus(surveyed.at).vector()
-  turn = geometry.turn_between(surveyed.tilt, end.tilt)
-  [shift.x, shift.y, shift.z, turn.x, turn.y, turn.z]
 }
 
 fn Search.stops(self, id: RouteId) -> List<Stop> {

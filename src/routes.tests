@@ -1,5 +1,6 @@
+import random
 import ./helpers { surveyed }
-import ./route_model { Style, drawn, just_under, least_tolerance }
+import ./route_model { Style, drawn, just_under, least_tolerance, legs_of }
 
 // Returns the lines of each pair of routes that disagree, counting from the first line of `text`.
 fn found(text: Str) -> List<Text> {
@@ -98,6 +99,21 @@ test "routes disagree just when walking every one of them says so" (seeds: [Int;
   }
 }
 
+// With room for so few routes, most of these searches drop some.
+test "routes that disagree never pass, however few a search keeps" (seed: Int) {
+  for style in Style.all {
+    (survey, layout) = drawn(style, seed)
+    for tolerance in just_under(least_tolerance(survey, layout)) {
+      pairs = compare_routes(layout, survey.points, legs_of(survey), tolerance, [1, 2]) catch _ {
+        continue
+      }
+
+      expect pairs != []
+        and pairs.all(pair => not agree(pair.first_end, pair.second_end, tolerance))
+    }
+  }
+}
+
 // Each leg of a traverse is measured twice, so there are up to 2^40 routes to its end. The two that
 // are furthest apart differ by the sum of the legs' differences.
 test "the worst of very many routes is found" (micrometers: [u8; 40], is_short: [Bool; 40]) {
@@ -122,4 +138,108 @@ test "the worst of very many routes is found, right at the tolerance" {
   }
 
   expect found(text).is_empty() == not is_over
+}
+
+// Each leg is measured again, and that's off by so many micrometers forward, to port and up.
+fn traverse(errors: [[Int; 3]]) -> Text {
+  var text = "point p0 from ref 1 m up"
+  for at, error in errors {
+    text.add("\npoint p{at + 1} from p{at} 5 m forward\ncheck p{at + 1} from p{at}")
+    text.add(" {5_000_000 + error[0]}e-6 m forward, {error[1]}e-6 m port, {error[2]}e-6 m up")
+  }
+
+  text
+}
+
+// The widest pair of routes splits the errors by a plane. Each such split is near a plane that has
+// two of the errors in it, and those two may go either way.
+fn widest_micrometers(errors: [[Int; 3]]) -> F64 {
+  arrows = errors.map(error => vec3(F64(error[0]), F64(error[1]), F64(error[2])))
+  var widest = 0.0
+  for at, first in arrows {
+    for second in arrows[..at] {
+      across = first.cross(second)
+      var rest = vec3(0.0, 0.0, 0.0)
+      for arrow in arrows {
+        rest = rest + arrow * F64(Int(arrow.dot(across) > 0.0) - Int(arrow.dot(across) < 0.0))
+      }
+
+      for both in [first + second, first - second] {
+        widest = max(widest, max((rest + both).length(), (rest - both).length()))
+      }
+    }
+  }
+
+  widest
+}
+
+test "the worst of very many routes is found, in whatever direction it lies" (seed: Int) {
+  var rng = random.new(seed), errors = List<[Int; 3]>()
+  for _ in 0..25 {
+    errors.push([rng.between(-9000, 9000), rng.between(-9000, 9000), rng.between(-9000, 9000)])
+  }
+
+  widest = widest_micrometers(errors)
+  for (micrometers, agrees) in [(widest + 0.01, true), (widest - 0.2, false)] {
+    (survey, layout) = surveyed("{traverse(errors)}\ntolerance {micrometers / 1000.0} mm, 0 deg")
+    expect disagreements(survey, layout).is_empty() == agrees
+  }
+}
+
+test "two of 256 routes that are 5.52 mm apart, on a slant, are found" {
+  errors = [
+    [-500, 800, 0],
+    [800, -100, 0],
+    [200, -800, 0],
+    [100, -800, 0],
+    [-800, 600, 0],
+    [800, 100, 0],
+    [-100, -700, 0],
+    [-600, 400, 0],
+  ]
+  expect found(traverse(errors)).size > 0
+  for (millimeters, agrees) in [("5.51", false), ("5.53", true)] {
+    (survey, layout) = surveyed("{traverse(errors)}\ntolerance {millimeters} mm, 0 deg")
+    expect disagreements(survey, layout).is_empty() == agrees
+  }
+}
+
+// Where a bound is loose, the direction that it doubts may not be the one that matters.
+test "a search keeps the furthest routes along each axis, and around each" {
+  step = each(
+    "1 mm forward",
+    "1 mm port",
+    "1 mm up",
+    "0.02 deg port-up",
+    "0.02 deg bow-up",
+    "0.02 deg bow-port",
+  )
+  sign = each("", "-")
+  var text = "point p0 from ref 1 m up"
+  for at in 0..8 {
+    text.add("\npoint p{at + 1} from p{at} own-axes 0 m up")
+    text.add("\ncheck p{at + 1} from p{at} own-axes {sign}{step}")
+  }
+
+  (survey, layout) = surveyed("{text}\ntolerance 7.5 mm, 0.15 deg")
+  var search = Search(layout, survey.points, Tolerance { length: 7_500_000, degrees: 0.15 }, [], 1)
+  expect search.run(layout, legs_of(survey)).map(pair => pair.second.size) == [9]
+  expect not search.has_followed_all()
+}
+
+// Each sensor's tilt is measured twice, and the next is on an arm from it. The routes are at most
+// 5 mm apart, but the bound allows for the arms to move either way.
+test "routes that the bounds doubt are all followed, or else the survey is refused" {
+  var text = "sensor p0 from ref 1 m up"
+  for at in 0..7 {
+    text.add("\nsensor p{at + 1} from p{at} own-axes 1 m forward")
+    text.add("\ncheck p{at + 1} from p{at} own-axes 1 m forward, 0.012 deg bow-up")
+  }
+
+  expect found(text) == []
+  (survey, layout) = surveyed("{text}\ntolerance 5 mm, 0.1 deg")
+  tolerance = Tolerance { length: 5_000_000, degrees: 0.1 }
+  expect compare_routes(layout, survey.points, legs_of(survey), tolerance, [
+    64,
+  ]) fails TooManyRoutes { point: 8 }
 }

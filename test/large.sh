@@ -31,6 +31,24 @@ survey '
 ' > network
 "$PROGRAM" check network | grep -q 'routes agree within tolerance, with 588 checks'
 
+# Two of its routes are 91 mm apart. No search finds those among so many, but they mustn't pass.
+sed 's/^tolerance 100 mm/tolerance 80 mm/' network > tighter
+code=0
+"$PROGRAM" write tighter tighter-out 2> err || code=$?
+[ "$code" = 1 ]
+[ ! -e tighter-out ]
+grep -q '^offsets: the routes to p[0-9]* may disagree beyond tolerance, and are too many' err
+
+# A traverse whose 1,000 legs are each measured twice, with errors in every direction.
+survey '
+  for (i = 1; i <= 1000; i++) {
+    print "sensor p" i " from p" (i - 1) " 1 m aft"
+    print "check p" i " from p" (i - 1) " " 1000 + (i % 7 - 3) / 20 " mm aft"
+    print "  " (i % 11 - 5) / 40 " mm port, " (i % 13 - 6) / 40 " mm up"
+  }
+' > traverse
+"$PROGRAM" check traverse | grep -q 'routes agree within tolerance, with 1,000 checks'
+
 # The most combinations of mount positions that are allowed.
 survey '
   for (m = 0; m < 4; m++) {
