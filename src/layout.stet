@@ -10,6 +10,13 @@ type Place { at_rest: Pose, mount: MountId? }
 pub type Layout { places: List<Place>, mounts: List<Mount> }
 
 pub fn Layout.new(points: [Point], mounts: [Mount]) -> Layout {
+  // Each point rides on the mount that the survey names, which moves as the survey says.
+  claim if succeeds {
+    identical(result.mounts, mounts)
+      and result.places.size == points.size
+      and every id, point in points { result.places[id].mount == point.mount }
+  }
+
   places = points.map(point => Place { at_rest: Pose {}, mount: point.mount })
   var layout = Layout { places, mounts: copy mounts }
   for id in placing_order(points, mounts) {

@@ -17,6 +17,19 @@ import ./survey_file
 claim before output_folder.replace(_, _) { routes.disagreements(_, _) returned [] }
 claim never uses files except [read_input, output_folder.replace]
 
+// What's written is the survey that was compared, laid out from its points and mounts alone. So no
+// check has a part in where anything is.
+claim before outputs.each_file(survey, layout, _, _) {
+  any Layout.new(points, mounts) returned made {
+    identical(points, survey.points)
+      and identical(mounts, survey.mounts)
+      and identical(made, layout)
+  }
+    and any routes.disagreements(compared, made) returned found {
+      identical(compared, survey) and identical(made, layout) and found.is_empty()
+    }
+}
+
 // Turns one survey of a ship's instruments into settings for each onboard system.
 data Options { command: Command }
 

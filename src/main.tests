@@ -167,6 +167,42 @@ test "a route within tolerance isn't averaged in" with scenarios {
   })
 }
 
+// A second measurement of one of the model's sensors, from the reference.
+data Recheck { to: u8, tenths_of_mm: [i8; 3], degrees: i8?, is_lowered: Bool, is_at_top: Bool }
+
+// The tolerance is wide enough that every one of these passes, however it tilts what follows.
+test "checks change no byte that's written, and no place that's printed" (
+  shots: [Shot; 4],
+  rechecks: [Recheck; 3],
+  conventions: Conventions,
+) with scenarios {
+  ship = build(shots)
+  plain = ship.with_system(2, true, conventions)
+  var checked = plain + "tolerance 2000 m, 180 deg\n"
+  for recheck in rechecks {
+    to = Int(recheck.to) % ship.resting.size
+    at = ship.frame(to, if recheck.is_lowered { "keel=down/pole=down" } else { "" }).at
+    var line = "check p{to} from ref"
+    for axis, way in ["forward", "starboard", "down"] {
+      line.add(" {(at[axis] + F64(recheck.tenths_of_mm[axis]) / 1e4).to_fixed(6)} m {way}")
+    }
+
+    if recheck.degrees is some(degrees) { line.add(" {degrees} deg bow-up") }
+    if recheck.is_lowered { line.add(" with keel down, with pole down") }
+    checked = if recheck.is_at_top { "{line}\n{checked}" } else { "{checked}{line}\n" }
+  }
+
+  with_survey(plain, () => {
+    write_file("checked", checked)
+    expect run_command("write survey one").exit_code == 0
+    expect run_command("write checked two").exit_code == 0
+    expect read_file("one/checksums.txt") is some(list) and read_file("two/checksums.txt") == list
+    expect run_command("check checked").stdout
+      == run_command("check survey").stdout
+        + "\nThe routes agree within tolerance, with 3 checks.\n"
+  })
+}
+
 test "back converts settings to places, and notices when the survey has changed" with scenarios {
   stdout = """
     From granite, with keel lowered:

@@ -44,6 +44,33 @@ fn row(
   text + "\n"
 }
 
+// Routes are never averaged: with any other checks and tolerance, a file is the same.
+pub proof fn checks_change_no_setting(
+  survey: Survey,
+  other: Survey,
+  layout: Layout,
+  system: System,
+  arrangement: Arrangement,
+) {
+  require identical(other, Survey { ..survey, checks: other.checks, tolerance: other.tolerance })
+
+  claim write(other, layout, system, arrangement) == write(survey, layout, system, arrangement)
+}
+
+// Moving mounts leaves the text of a row as it was, unless one of its ends is on one of them.
+pub proof fn other_rows_are_identical(
+  survey: Survey,
+  layout: Layout,
+  system: System,
+  entry: Entry,
+  first: Arrangement,
+  second: Arrangement,
+) {
+  require layout.stays_put(entry.from, first, second), layout.stays_put(entry.to, first, second)
+
+  claim row(survey, layout, system, entry, first) == row(survey, layout, system, entry, second)
+}
+
 // A settings file that has been converted back, by the conventions at its top.
 pub data ReadBack { arrangement: Arrangement, rows: List<Row> }
 

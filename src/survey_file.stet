@@ -221,6 +221,10 @@ fn Reader.read_point(edit self, id: PointId, edit statement: Statement) {
 }
 
 fn Reader.read_check(edit self, edit statement: Statement) -> Leg {
+  // Reading a check changes no point, mount or system.
+  claim identical(@points, old @points) and identical(@mounts, old @mounts)
+  claim identical(@systems, old @systems)
+
   to = @point_names.read(edit statement)
   (measurement, carrier) = @read_measurement(edit statement)
   if carrier is not none {
