@@ -11,22 +11,55 @@ const max_arrangements = 10_000
 
 // Every combination of the mounts' positions.
 pub fn arrangements(mounts: [Mount]) -> List<Arrangement> {
+  // None is left out.
+  claim if succeeds {
+    every wanted: Arrangement {
+      if fits(wanted, mounts) { result.has(wanted) }
+    }
+  }
+
   var combinations: List<Arrangement> = [[]]
-  for mount in mounts {
+  for id, mount in mounts {
+    invariant every wanted: Arrangement {
+      if fits(wanted, mounts) { combinations.has(wanted[..id]) }
+    }
+
     if combinations.size * mount.positions.size > max_arrangements {
       message = "the mounts have over {max_arrangements.with_commas()} combinations of positions"
       fail Mistake { line: mount.line, message }
     }
 
     var longer = List<Arrangement>()
-    for combination in combinations {
-      for position in 0..mount.positions.size { longer.push(combination + [position]) }
+    for at, combination in combinations {
+      invariant every wanted: Arrangement {
+        if fits(wanted, mounts) and combinations[..at].has(wanted[..id]) {
+          longer.has(wanted[..id + 1])
+        }
+      }
+
+      for position in 0..mount.positions.size {
+        invariant every wanted: Arrangement {
+          if fits(wanted, mounts)
+              and (combinations[..at].has(wanted[..id])
+                or combination == wanted[..id] and wanted[id] < position) {
+            longer.has(wanted[..id + 1])
+          }
+        }
+
+        longer.push(combination + [position])
+      }
     }
 
     combinations = longer
   }
 
   combinations
+}
+
+// Whether an arrangement gives each mount one of its positions.
+spec fn fits(arrangement: [Size], mounts: [Mount]) -> Bool {
+  arrangement.size == mounts.size
+    and every id, mount in mounts { arrangement[id] < mount.positions.size }
 }
 
 pub fn each_file<E>(

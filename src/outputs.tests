@@ -1,6 +1,6 @@
 // Generates a survey as text, and compares every settings file with the plain model.
 import ./conventions { Conventions }
-import ./helpers { loaded }
+import ./helpers { loaded, surveyed }
 import ./model { Frame, SettingsFile, Shot, build, dot, moved }
 
 fn expect_row_to_lead_to(target: Frame, start: Frame, file: SettingsFile, row: Str) {
@@ -10,6 +10,19 @@ fn expect_row_to_lead_to(target: Frame, start: Frame, file: SettingsFile, row: S
   }
 
   expect end.turn_from(target) <= 3.0 * file.half_digit("angles") + 1e-12
+}
+
+type Count = Int where 2 <= it <= 5
+
+test "each combination of positions is listed once" (counts: [Count; 3]) {
+  var text = ""
+  for id, count in counts {
+    text.add("point p{id} from ref 1 m up on m{id}\nmount m{id} position rest\n")
+    for position in 1..count { text.add("  position at{position} {position} m down\n") }
+  }
+
+  all = arrangements(surveyed(text).0.mounts)
+  expect all.size == counts[0] * counts[1] * counts[2] and Set.of(all).keys().size == all.size
 }
 
 test "every entry is where the model puts it, and only a lowered sensor's entries change" (
