@@ -17,9 +17,23 @@ pub fn Layout.new(points: [Point], mounts: [Mount]) -> Layout {
       and every id, point in points { result.places[id].mount == point.mount }
   }
 
+  // Each point is just where its own measurement puts it, so nothing is averaged in.
+  claim if succeeds {
+    every id in 0..points.size { result.is_placed(points, id) }
+  }
+
   places = points.map(point => Place { at_rest: Pose {}, mount: point.mount })
   var layout = Layout { places, mounts: copy mounts }
-  for id in placing_order(points, mounts) {
+  order = placing_order(points, mounts)
+  for at, id in order {
+    invariant identical(layout.mounts, mounts) and layout.places.size == points.size
+    invariant every other, point in points { layout.places[other].mount == point.mount }
+    invariant every other, point in points {
+      if point.measurement is none { identical(layout.places[other].at_rest, Pose {}) }
+    }
+
+    invariant every done in 0..at { layout.is_placed(points, order[done]) }
+
     point = points[id]
     measurement = point.measurement else continue
     pose = layout.follow(layout.at_rest(measurement.from), measurement, id)
@@ -34,25 +48,94 @@ pub fn Layout.new(points: [Point], mounts: [Mount]) -> Layout {
   layout
 }
 
+// The reference is at zero, and a measurement in the ship's axes spans exactly its two ends, with
+// the mounts where they were at the time. This says nothing of one that a tilt or a swing turns.
+spec fn Layout.is_placed(self, points: [Point], id: PointId) -> Bool {
+  measurement = points[id].measurement else return identical(@places[id].at_rest, Pose {})
+  if measurement.axes == :own { return true }
+  from_travel = @slide(measurement.from, measurement.arrangement) else return true
+  to_travel = @slide(id, measurement.arrangement) else return true
+  from = @places.get(measurement.from)?.at_rest.at else return false
+  to = @places[id].at_rest.at
+  offset = measurement.offset else Offset {}
+  to.forward + to_travel.forward == from.forward + from_travel.forward + offset.forward
+    and to.starboard + to_travel.starboard
+      == from.starboard + from_travel.starboard + offset.starboard
+    and to.down + to_travel.down == from.down + from_travel.down + offset.down
+}
+
+// A list of n numbers that has each of 0..n has no room for a repeat.
+proof fn has_no_repeats(order: [u32]) {
+  require order.size < 1 << 32, every id in 0..order.size { order.has(u32(id)) }
+
+  claim every later in 0..order.size {
+    every earlier in 0..later { order[earlier] != order[later] }
+  }
+
+  pigeonhole_in_range(
+    range_list(0, order.size),
+    id => order.find(u32.wrap(id)) else 0,
+    0,
+    order.size,
+  )
+}
+
 // Puts each point after those that it's found from: where its measurement starts, and the pivot of
 // a mount that had swung either end of it.
 fn placing_order(points: [Point], mounts: [Mount]) -> List<u32> {
-  needs = graph.Graph.of(points, (edit edges, point) => {
-    measurement = point.measurement else return
-    edges.add(measurement.from)
-    for carrier in [point.mount, points[measurement.from].mount] {
-      id = carrier else continue
-      has_swung = mounts[id].positions[measurement.arrangement[id]].swing is not none
-      if has_swung and mounts[id].pivot is some(pivot) { edges.add(pivot) }
-    }
-  })
+  claim if succeeds {
+    result.size == points.size
+      and (every id in 0..points.size {
+        any at in 0..result.size { result[at] == id }
+      })
+      and every at, id in result {
+        id < points.size
+          and (every earlier in 0..at { result[earlier] != id })
+          and if points[id].measurement is some(measurement) {
+            any earlier in 0..at { result[earlier] == measurement.from }
+          }
+      }
+  }
 
-  needs.reverse_toposort() catch cycle {
+  var edges = List<(Int, Int)>()
+  for to, point in points {
+    invariant every done in 0..to {
+      if points[done].measurement is some(measurement) { edges.has((done, Int(measurement.from))) }
+    }
+
+    measurement = point.measurement else continue
+    edges.push((to, measurement.from))
+    edges.append(pivots_needed(point, measurement, points, mounts).map(pivot => (to, pivot)))
+  }
+
+  needs =
+    graph.Graph.from_edges(points.size, edges) else panic("a survey only names its own points")
+  order = needs.reverse_toposort() catch cycle {
     names = cycle.nodes.map(id => points[id].name).join(" needs ")
     first = points[cycle.nodes[0]]
     message = "{names} needs {first.name}, so none of them is tied to the reference"
     fail Mistake { line: first.measurement?.line, message }
   }
+
+  proof has_no_repeats(order)
+  order
+}
+
+// The pivots of the mounts that had swung either end of a point's measurement.
+fn pivots_needed(
+  point: Point,
+  measurement: Measurement,
+  points: [Point],
+  mounts: [Mount],
+) -> List<Int> {
+  var pivots = List<Int>()
+  for carrier in [point.mount, points[measurement.from].mount] {
+    id = carrier else continue
+    has_swung = mounts[id].positions[measurement.arrangement[id]].swing is not none
+    if has_swung and mounts[id].pivot is some(pivot) { pivots.push(pivot) }
+  }
+
+  pivots
 }
 
 pub fn Layout.at_rest(self, point: PointId) -> Pose { @places[point].at_rest }
