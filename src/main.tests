@@ -114,6 +114,36 @@ test "a file that was added or edited is never destroyed" with scenarios {
   })
 }
 
+test "a note that's added to the list of checksums is never destroyed" with scenarios {
+  with_survey(small_survey + sonar, () => {
+    expect run_command("write survey out").exit_code == 0
+    list = read_file("out/checksums.txt") else ""
+    edited = each(list + "Loaded on Monday.\n", list.replace("sonar.csv", "sonar.csv (loaded)"))
+    write_file("out/checksums.txt", edited)
+    expect run_command("write survey out").exit_code == 3
+    expect read_file("out/checksums.txt") == edited
+  })
+}
+
+test "a file that's named in place of the folder is never destroyed" with scenarios {
+  with_survey(small_survey + sonar, () => {
+    expect run_command("write survey survey").exit_code == 3
+    expect read_file("survey") == small_survey + sonar
+  })
+}
+
+test "a folder from which a file was deleted is still replaced" with scenarios {
+  with_survey(small_survey + sonar, () => {
+    expect run_command("write survey out").exit_code == 0
+    write_file("survey", small_survey + keel + sonar)
+    expect run_command("write survey other").exit_code == 0
+    write_file("copy/checksums.txt", read_file("out/checksums.txt") else "")
+    write_file("copy/top.svg", read_file("out/top.svg") else "")
+    expect run_command("write survey copy").exit_code == 0
+    expect read_file("copy/checksums.txt") == read_file("other/checksums.txt")
+  })
+}
+
 test "whatever fails, the folder holds the old settings or the new ones" with scenarios {
   with_survey(small_survey + sonar, () => {
     expect run_command("write survey out").exit_code == 0

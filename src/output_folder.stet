@@ -20,9 +20,15 @@ fn checksum_line(name: Str, contents: [u8]) -> Text {
   "{codec.hex(sha256.sha256(contents))}  {name}"
 }
 
+fn is_checksum_line(line: Str) -> Bool {
+  (checksum, some(name)) = line.cut_text("  ") else return false
+  checksum.size == 64 and codec.from_hex(checksum) is not none and not name.contains(" ")
+}
+
 fn listed_lines(folder: Path) -> Set<Text> {
   bytes = io.read("{folder}/{list_name}") catch io.Error { reason: :missing, .. } { return Set() }
   lines = bytes.utf8()?.strip_prefix(list_title) else fail ForeignFile { name: list_name }
+  if not lines.lines().all(is_checksum_line) { fail ForeignFile { name: list_name } }
   Set.of(lines.lines().map(line => Text(line)))
 }
 
