@@ -107,6 +107,7 @@ test "every mark and label is where the model puts its point" (shots: [Shot; 4])
   svg = Sheet(survey, layout, view).draw(survey, layout, arrangement.map(at => Size(at)))
   picture = Picture(svg, down_the_page)
   expect svg.contains("Forward is to the right, and {top} is at the top.")
+  expect svg.contains("Lengths are from ref.") and svg.contains(">0.000 m forward<")
 
   hinge = [0.0, 4.0, 0.0]
   squares = picture.having("<rect x=").map(line => spot_of(line, "x", "y") + vec2(3.0, 3.0))

@@ -62,3 +62,13 @@ test "a pole swings about its pivot, and may be surveyed in either position" {
   expect layout.pose(usbl, [1]).at == millimeters(-1000, 7000, 4500)
   expect geometry.degrees_between(layout.pose(usbl, [1]).tilt, geometry.level()) < 1e-9
 }
+
+test "what's measured from a swung pole waits for the pivot, wherever that's listed" {
+  (survey, layout) = surveyed("""
+    sensor usbl from ref 5 m aft on pole
+    point mark from usbl ship-axes 1 m port on hull with pole deployed
+    mount pole pivot hinge position stowed position deployed 90 deg bow-up
+    point hinge from ref 1 m aft
+    """)
+  expect layout.at_rest(id_of(survey, "mark")).at == millimeters(-1000, -1000, 4000)
+}

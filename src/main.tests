@@ -77,9 +77,9 @@ test "write makes settings and drawings for every combination of positions" with
       == CommandResult { stdout: "Wrote out: 1 system, in 6 arrangements of the mounts.\n" }
     for (keel_at, adcp) in [("flush", 25), ("lowered", 28)] {
       for (pole_at, usbl) in [("up", 20), ("half", 21), ("down", 22)] {
-        for view in ["top", "side"] {
+        for (view, title) in [("top", "Top view"), ("side", "Side view, from starboard")] {
           svg = read_file("out/keel={keel_at}/pole={pole_at}/{view}.svg") else ""
-          expect svg.contains(", with keel {keel_at}, with pole {pole_at}<")
+          expect svg.contains(">{title}, with keel {keel_at}, with pole {pole_at}<")
         }
 
         text = read_file("out/keel={keel_at}/pole={pole_at}/sonar.csv") else ""

@@ -34,3 +34,12 @@ test "sights back along a traverse don't add up" {
   expect is_cleared(survey, layout, Tolerance { length: 4_000_000, degrees: 0.0 })
   expect not is_cleared(survey, layout, Tolerance { length: 3_999_000, degrees: 0.0 })
 }
+
+// The routes may be 2 apart in every direction, which no number of patches shows to be under 2.
+test "running out of patches leaves a doubt" {
+  (survey, _) = surveyed("point a from ref 1 m up")
+  network = Network(2, legs_of(survey))
+  effects = [Effect { keeps: true, error: Vec3.zero(), slack: 1.0 }]
+  expect network.doubt(effects, 2.01) is none
+  expect network.doubt(effects, 2.000_001) is not none
+}

@@ -18,7 +18,8 @@ pub data TooManyRoutes { point: PointId }
 
 pub fn disagreements(survey: Survey, layout: Layout) -> List<Disagreement> {
   claim if succeeds and result.is_empty() and survey.tolerance is some(tolerance) {
-    every check in survey.checks { closes(layout, check, tolerance) }
+    compare_routes(layout, survey.points, _, _, _) returned []
+      and every check in survey.checks { closes(layout, check, tolerance) }
   }
 
   // A survey that has checks has a tolerance.
@@ -175,7 +176,7 @@ fn Search.keep_if_new(edit self, start: RouteId, leg: Leg, end: Pose) {
 // the same place, and be free to go on wherever that one is.
 fn Search.stands_in(self, known: RouteId, start: RouteId, end: Pose) -> Bool {
   route = @routes[known]
-  if route.is_loop or route.end != end { return false }
+  if route.end != end { return false }
   (previous, _) = route.last_leg else return true
   if previous == start { return true }
   passed = Set.of(@stops(start).map(stop => stop.point))

@@ -16,6 +16,7 @@ test "the tolerance is a distance, and reaching it exactly is allowed" {
   expect found(mast + "check mast from ref 20.003 m up, 4 mm port") == []
   expect found(mast + "check mast from ref 20.003 m up, 4.001 mm port") == ["[1] [2]"]
   expect found(mast + "check mast from ref 0.1 deg bow-up") == []
+  expect found(mast + "check mast from ref 0.100001 deg bow-up") == ["[1] [2]"]
   expect found(mast + "check mast from ref 0.08 deg bow-up, 0.08 deg port-up") == ["[1] [2]"]
 }
 
