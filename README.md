@@ -17,6 +17,7 @@ Build it with `stet release -o out/offsets`, and then try the example:
   agrees with it.
 
 It exits with 1 if routes or settings disagree, 2 for a mistake in the input, and 3 if it can't write.
+It also exits with 1 if routes may disagree and are too many to compare (see NOTES.md).
 
 ## Writing a survey
 
@@ -89,22 +90,48 @@ A system has these lines, of which the first three are required:
 
 ## What's proved, and what's tested
 
-Proved, for every input:
+The proofs hold for every input, on runs that don't panic. They start from a survey that has been
+read: reading its text is only tested. The tests compare generated surveys with a separate model,
+under generated conventions.
 
-- Whatever a system's axes, unit and places, its lengths convert back to within half of their last
-  digit.
-- Moving mounts leaves an entry's place and tilt identical, unless one of its ends is on one of them.
-- When mounts slide, an entry in the ship's axes changes by exactly the travel of the point that it's
-  to, less that of the point that it's from.
-- No file is written until the routes have been compared, with no disagreement found. Given a
-  tolerance, that comparison skips no `check`. Working out how far off a check is, and comparing
-  longer routes, are only tested.
+**Settings convert back.**
 
-Only tested:
+- Proved: whatever a system's axes, unit and places, its lengths convert back to within half of their
+  last digit. The comparison that `back` uses fails a length just when it's further off than that.
+- Only tested: all angles, including that `back` notices one that's a digit off; the text of the
+  settings files; and the places that `check` and `back` print.
 
-- Reading a survey, chaining it, swinging mounts, all angles, and the text of the settings files.
-  Generated surveys are compared with a separate model, under generated conventions.
-- That routes are never averaged. The code that places points isn't given the checks.
-- That every combination of positions is written, that the folder holds all old or all new files
-  after a crash or a second run at once, and that your own files in it are kept.
-- The drawings.
+**Routes that disagree are reported.**
+
+- Proved: no command succeeds, and no file is written, until the routes have been compared with no
+  disagreement found. The survey that's written is the one that was compared. Given a tolerance, that
+  comparison skips no `check`, and passes only if a bound has cleared the routes or a search says
+  that it followed them all.
+- Only tested: how far off a check is, that the bound is never too small, that the search misses no
+  route, and that routes which agree do pass. On small surveys, both are compared with a walk of every
+  route, right at the tolerance. On traverses with millions of routes, the verdict is compared with a
+  formula for the widest pair.
+
+**Routes are never averaged.**
+
+- Proved: the points are placed without the checks, and given those places, a settings file's text
+  is the same with any checks and tolerance. A point that's measured in the ship's axes, with neither
+  end swung, is exactly where its own measurement puts it.
+- Only tested: placing a point in another's own axes or across a swing, and the whole way from a
+  survey's text to the folder, where adding checks changes no byte of any file.
+
+**Lowering a mount changes only its own entries.**
+
+- Proved: moving mounts leaves the text of an entry's row identical, unless one of its ends is on one
+  of them. When mounts slide, an entry in the ship's axes changes, before rounding, by exactly the
+  travel of the point that it's to, less that of the point that it's from.
+- Only tested: how an entry changes when a mount swings, or when it's in a point's own axes.
+
+**Every position is written, and your files are kept.**
+
+- Proved: the list of mount positions to write leaves out no combination.
+- Only tested: that each gets its files, that the folder holds all old or all new files after a crash
+  or a second run at once, and that your own files in it are kept.
+
+**The drawings** are only tested. They're read back by their own grid and caption, and each marker,
+resting mark and label is compared with the model.
