@@ -1,4 +1,6 @@
 // These tests run the real main on a simulated machine.
+import codec
+import sha256
 import server/scenarios {
   CommandResult, check_all_or_nothing, check_concurrent, read_file, run_command, write_file,
 }
@@ -122,6 +124,30 @@ test "a note that's added to the list of checksums is never destroyed" with scen
     write_file("out/checksums.txt", edited)
     expect run_command("write survey out").exit_code == 3
     expect read_file("out/checksums.txt") == edited
+  })
+}
+
+test "a file isn't destroyed because its checksum was added to the list" with scenarios {
+  name = each("notes.txt", "sonar.csv")
+  with_survey(small_survey + sonar, () => {
+    expect run_command("write survey out").exit_code == 0
+    write_file("out/{name}", "mine")
+    list = read_file("out/checksums.txt") else ""
+    write_file("out/checksums.txt", "{list}{codec.hex(sha256.sha256("mine"))}  {name}\n")
+    expect run_command("write survey out").exit_code == 3
+    expect read_file("out/{name}") == "mine"
+  })
+}
+
+test "a folder of the user's isn't destroyed because it's empty" with scenarios {
+  was_written = each(true, false)
+  with_survey(small_survey + sonar, () => {
+    if was_written { expect run_command("write survey out").exit_code == 0 }
+    write_file("out/cruise-12/x", "")
+    scenarios.remove_file("out/cruise-12/x")
+    stderr =
+      "offsets: can't write out: that would destroy cruise-12, which isn't as offsets wrote it\n"
+    expect run_command("write survey out") == CommandResult { exit_code: 3, stderr }
   })
 }
 
