@@ -1,0 +1,72 @@
+import system { FakeDisk }
+import unix { FakeProcess }
+
+const written = ["top.svg", "k=in/a.csv", "k=out/p=up/a.csv"]
+const names = ["top.svg", "k=in/a.csv", "a.csv", "k=in/notes.txt", "k/a.csv", "k=out/p=down/a.csv"]
+const folders = ["k=in", "k=out/p=up", "k", "k=in/old", "p=up", "top"]
+
+// What a user may do in the folder. A number picks one of those names, or a line of the list.
+type Change =
+  | save(u8)
+  | save_and_list(u8)
+  | make_folder(u8)
+  | delete(u8)
+  | repeat_line(u8)
+  | drop_line(u8)
+
+fn make(change: Change) {
+  var lines = io.read_text("out/checksums.txt").lines().map(line => "{line}\n")
+  match change {
+    :save(at) => save_mine(names[Int(at) % names.size])
+    :save_and_list(at) => {
+      name = names[Int(at) % names.size]
+      save_mine(name)
+      lines.retain(line => not line.ends_with("  {name}\n"))
+      lines.push("{codec.hex(sha256.sha256("mine"))}  {name}\n")
+    }
+    :make_folder(at) => io.make_folders(path_of(folders[Int(at) % folders.size]))
+    :delete(at) => io.remove(path_of(written[Int(at) % written.size]))
+    :repeat_line(at) => lines.push(lines[Int(at) % lines.size])
+    :drop_line(at) => _ = lines.remove(Int(at) % lines.size)
+  }
+
+  io.save("out/checksums.txt", lines.join(""))
+}
+
+fn path_of(name: Str) -> Path {
+  folder: Path = "out"
+  folder.inside(name) else panic("the test's names are plain")
+}
+
+fn save_mine(name: Str) {
+  if name.cut_last('/') is (folder, some(_)) { io.make_folders(path_of(folder)) }
+  io.save(path_of(name), "mine")
+}
+
+// Each name in the folder, with its text if it's a file.
+fn contents() -> List<(Text, Text?)> {
+  var found = List<(Text, Text?)>()
+  for entry in io.walk("out", _ => true) {
+    found.push((entry.name, if entry.stat.kind == :file { io.read_text(entry.path) } else { none }))
+  }
+
+  found
+}
+
+test "a folder is replaced just when all that's in it is as it was written" (changes: [Change?; 3])
+    with Fs, Disk, FileInfo, FileControl = FakeDisk.new(), Process = FakeProcess {} {
+  replace("out", add => {
+    for name in written { add(name, "old") }
+  })
+
+  ours = contents()
+  for change in changes { make(change else continue) }
+  before = contents()
+  is_all_ours = before.all(entry => ours.has(entry))
+  replace("out", add => add("b.csv", "new")) catch ForeignFile(_) {
+    expect not is_all_ours and contents() == before
+    return
+  }
+
+  expect is_all_ours and contents().map(((name, _)) => name) == ["b.csv", "checksums.txt"]
+}
