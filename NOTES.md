@@ -44,7 +44,9 @@
   No angle is over a full turn. `write` refuses over 10,000 combinations of mount positions.
 - A refused `write` leaves the earlier folder as it was, with its older settings.
 - The output folder's parent has to exist, and the folder can't be a link or `.`. Its checksums.txt
-  is how `write` knows its own files. A second `write` to it at the same time fails as busy.
+  is how `write` knows its own files, and any edit to that list stops `write`. An earlier version's
+  list, with no seal, is trusted if all its lines are checksums. A second `write` to the folder at
+  the same time fails as busy.
 - `back` goes by the conventions and mount positions at the top of the settings file, and judges only
   the rows that the file has.
 - `back` passes a row if each of its numbers is within half a digit of the survey's. Other angles

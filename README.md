@@ -12,7 +12,7 @@ Build it with `stet release -o out/offsets`, and then try the example:
 - `check` prints where each point is, and compares the routes to it.
 - `write` makes a folder for each combination of mount positions, with a CSV file for each system,
   top.svg and side.svg. It replaces the whole of an earlier run's folder, but refuses if you've added
-  or edited a file there.
+  a file or a folder there, or edited a file.
 - `back` converts a settings file back to places on the ship, and says whether the survey still
   agrees with it.
 

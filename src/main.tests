@@ -170,6 +170,17 @@ test "a folder from which a file was deleted is still replaced" with scenarios {
   })
 }
 
+test "a folder whose list has no seal, as an earlier version wrote it, is still replaced"
+    with scenarios {
+  title = "# Written by offsets, which replaces this folder if nothing in it has changed.\n"
+  (note, exit_code) = each(("", 0), ("Loaded on Monday.\n", 3), ("Loaded  on Monday.\n", 3))
+  with_survey(small_survey + sonar, () => {
+    write_file("out/top.svg", "old")
+    write_file("out/checksums.txt", "{title}{codec.hex(sha256.sha256("old"))}  top.svg\n{note}")
+    expect run_command("write survey out").exit_code == exit_code
+  })
+}
+
 test "whatever fails, the folder holds the old settings or the new ones" with scenarios {
   with_survey(small_survey + sonar, () => {
     expect run_command("write survey out").exit_code == 0

@@ -9,38 +9,65 @@ import system
 
 const list_name = "checksums.txt"
 
-const list_title =
-  "# Written by offsets, which replaces this folder if nothing in it has changed.\n"
+const list_title = "# Written by offsets, which replaces this folder if nothing in it has changed."
 
-// A file in the output folder that this program didn't write, or that has been edited since.
+// A file or folder that this program didn't write, or that has been edited since.
 pub data ForeignFile { name: Text }
 
+fn checksum(contents: [u8]) -> Text { codec.hex(sha256.sha256(contents)) }
+
 // The form that `sha256sum -c` reads.
-fn checksum_line(name: Str, contents: [u8]) -> Text {
-  "{codec.hex(sha256.sha256(contents))}  {name}"
+fn checksum_line(name: Str, contents: [u8]) -> Text { "{checksum(contents)}  {name}\n" }
+
+// The title ends with a checksum of the lines below it, so a line of the user's can't pass as ours.
+fn sealed(lines: Str) -> Text { "{list_title} Seal: {checksum(lines)}\n{lines}" }
+
+// Returns each listed file's checksum, by its name. An earlier version's list has no seal.
+fn read_list(folder: Path) -> Map<Text, Text> {
+  bytes = io.read("{folder}/{list_name}") catch io.Error { reason: :missing, .. } { return Map() }
+  edited = ForeignFile { name: list_name }
+  text = bytes.utf8() else fail edited
+  (title, some(lines)) = text.cut('\n') else fail edited
+  if text != sealed(lines) and title != list_title { fail edited }
+  var listed = Map<Text, Text>()
+  for line in lines.lines() {
+    (sum, some(name)) = line.cut_text("  ") else fail edited
+    if sum.size != 64 or codec.from_hex(sum) is none or name.contains(" ") { fail edited }
+    listed[name] = sum
+  }
+
+  listed
 }
 
-fn is_checksum_line(line: Str) -> Bool {
-  (checksum, some(name)) = line.cut_text("  ") else return false
-  checksum.size == 64 and codec.from_hex(checksum) is not none and not name.contains(" ")
-}
+// The folders that hold these files, at any depth.
+fn folders_of(names: [Text]) -> Set<Text> {
+  var folders = Set<Text>()
+  for name in names {
+    for at, byte in name.bytes {
+      if byte == '/' { folders.add(name[..at]) }
+    }
+  }
 
-fn listed_lines(folder: Path) -> Set<Text> {
-  bytes = io.read("{folder}/{list_name}") catch io.Error { reason: :missing, .. } { return Set() }
-  lines = bytes.utf8()?.strip_prefix(list_title) else fail ForeignFile { name: list_name }
-  if not lines.lines().all(is_checksum_line) { fail ForeignFile { name: list_name } }
-  Set.of(lines.lines().map(line => Text(line)))
+  folders
 }
 
 fn refuse_foreign_files(folder: Path) {
   if not io.exists(folder) { return }
-  listed = listed_lines(folder)
-  for entry in io.walk(folder, _ => true) {
+  listed = read_list(folder)
+  entries = io.walk(folder, _ => true)
+  for entry in entries {
     if entry.stat.kind == :folder or entry.name == list_name { continue }
     is_ours = entry.stat.kind == :file
       and not listed.is_empty()
-      and listed.has(checksum_line(entry.name, io.read(entry.path)))
+      and listed.get(entry.name) == checksum(io.read(entry.path))
     if not is_ours { fail ForeignFile { name: entry.name } }
+  }
+
+  our_folders = folders_of(listed.keys())
+  for entry in entries {
+    if entry.stat.kind == :folder and not our_folders.has(entry.name) {
+      fail ForeignFile { name: entry.name }
+    }
   }
 }
 
@@ -56,13 +83,13 @@ pub fn replace(folder: Path, fill: fn(fn(Str, Str) fails error.Error) fails erro
   }
 
   file_trees.save_tree_with(folder, options, (edit tree) => {
-    var list = Text(list_title)
+    var lines = ""
     fill((name, text) => {
       tree.add_file(name, add => add(text))
-      list.add("{checksum_line(name, text)}\n")
+      lines.add(checksum_line(name, text))
     })
 
-    tree.add_file(list_name, add => add(list))
+    tree.add_file(list_name, add => add(sealed(lines)))
 
     // Here no other run can be replacing the folder, and the swap comes right after.
     refuse_foreign_files(folder)
