@@ -39,3 +39,10 @@ expect_exit 3 "$PROGRAM" write survey .
 ln -s ../survey settings/link
 expect_exit 3 "$PROGRAM" write survey settings
 expect_text err 'would destroy link'
+
+# A recording that was saved in the folder is refused at once. This one takes no room on the disk.
+rm settings/link
+truncate -s 64G settings/raw.bin
+expect_exit 3 timeout 10 "$PROGRAM" write survey settings
+expect_text err 'would destroy raw.bin'
+rm settings/raw.bin
