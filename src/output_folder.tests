@@ -1,3 +1,4 @@
+import file_details
 import system { FakeDisk }
 import unix { FakeProcess }
 
@@ -69,4 +70,19 @@ test "a folder is replaced just when all that's in it is as it was written" (cha
   }
 
   expect is_all_ours and contents().map(((name, _)) => name) == ["b.csv", "checksums.txt"]
+}
+
+// A file of the user's may be of any size, and its name is enough to refuse it.
+test "no file is read unless one of that name was written" (saved: [u8; 2])
+    with Fs, Disk, FileInfo, FileControl = FakeDisk.new(), Process = FakeProcess {} {
+  replace("out", add => {
+    for name in written { add(name, "old") }
+  })
+
+  for at in saved { make(:save(at)) }
+  for entry in io.walk("out", _ => true) {
+    if names.has(entry.name) and not written.has(entry.name) { file_details.chmod(entry.path, 0) }
+  }
+
+  expect replace("out", add => add("b.csv", "new")) fails ForeignFile { .. }
 }
