@@ -58,8 +58,8 @@ fn refuse_foreign_files(folder: Path) {
   for entry in entries {
     if entry.stat.kind == :folder or entry.name == list_name { continue }
     is_ours = entry.stat.kind == :file
-      and not listed.is_empty()
-      and listed.get(entry.name) == checksum(io.read(entry.path))
+      and listed.get(entry.name) is some(sum)
+      and checksum(io.read(entry.path)) == sum
     if not is_ours { fail ForeignFile { name: entry.name } }
   }
 
