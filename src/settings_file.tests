@@ -82,6 +82,14 @@ test "two sensors on a swinging pole stay put in each other's axes, even on a ro
   expect rows(text, [0]) == rows(text, [1])
 }
 
+test "a sensor that faces aft has a positive yaw, in radians too" {
+  text = """
+    sensor camera from ref 180 deg {each("bow-starboard", "bow-port")}
+    system a origin ref, {down_positive}, angles rad
+    """
+  expect rows(text, []) == ["camera,ref,ship-axes,0.000,0.000,0.000,0.00000,0.00000,3.14159"]
+}
+
 test "a damaged settings file is refused, with its line" {
   (survey, layout) = surveyed("""
     mount keel position flush position lowered 2 m down
