@@ -44,6 +44,23 @@ test "no angle is written as -180 or 360" {
   expect down_positive.numbers(tilted([-180.0, 0.0, -179.9996])).angles == [180_000, 0, 180_000]
 }
 
+// Eighths of a turn reach each end of each angle's range, and the right angles between.
+test "a tilt has one set of numbers, however it's described" (system: Conventions, turns: [u8; 3]) {
+  [roll, pitch, yaw] = map_three(turns, turn => F64(turn % 8) * 45.0)
+  numbers = system.numbers(tilted([roll, pitch, yaw]))
+  for same in [
+    [roll - 360.0, pitch, yaw],
+    [roll, pitch - 360.0, yaw],
+    [roll, pitch, yaw - 360.0],
+    [roll - 180.0, 180.0 - pitch, yaw - 180.0],
+  ] {
+    expect system.numbers(tilted(same)) == numbers
+  }
+
+  half_turn = geometry.nearest(system.steps_per_turn() / 2.0)
+  expect not numbers.angles.has(-half_turn) and not numbers.angles.has(2 * half_turn)
+}
+
 test "any system's numbers convert back within rounding" (
   system: Conventions,
   place: [i32; 3],
