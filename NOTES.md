@@ -35,7 +35,8 @@
 - A point's place comes from its own `point` or `sensor` statement.
 - A movement that's smaller than a system's last digit may not show in its settings.
 - Lengths round to the nearest last digit, with ties away from zero. No angle is written as -180°
-  or 360°. Where the middle turn is a right angle, the last turn is written as 0.
+  or 360°, and a half turn is positive in radians too. Where the middle turn is exactly a right
+  angle, the last turn is written as 0.
 - A name has ASCII letters, digits, - and _, and can't start with -. Two of a kind can't differ only
   by capitals.
 - A mount needs two positions or more, and something on it. Each position after the first has to

@@ -129,9 +129,14 @@ fn Conventions.angles(self, tilt: Tilt) -> [Int; 3] {
   angles
 }
 
+// An allowance for floating point, which holds about a ten-thousandth of the finest digit.
+const negligible_digits = 0.001
+
 // These choose the range after rounding, so that no angle is written as -180 or 360.
 fn round_to_signed(steps: F64, full_turn: F64) -> Int {
-  geometry.nearest(if steps.round() <= -full_turn / 2.0 { steps + full_turn } else { steps })
+  // In radians a half turn falls between two digits, so rounding may take it inside the range.
+  wraps = min(steps.round(), steps - negligible_digits) <= -full_turn / 2.0
+  geometry.nearest(if wraps { steps + full_turn } else { steps })
 }
 
 fn round_to_compass(steps: F64, full_turn: F64) -> Int {
@@ -161,8 +166,7 @@ pub fn Conventions.is_rounding_of(self, numbers: Numbers, pose: Pose) -> Bool {
     and @are_rounded_angles(numbers.angles, pose.tilt)
 }
 
-// With an allowance for floating point, which holds about a ten-thousandth of the finest digit.
-const half_digit = 0.501
+const half_digit = 0.5 + negligible_digits
 
 fn Conventions.are_rounded_angles(self, angles: [Int; 3], tilt: Tilt) -> Bool {
   full_turn = @steps_per_turn()

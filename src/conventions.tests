@@ -57,6 +57,8 @@ test "a tilt has one set of numbers, however it's described" (system: Convention
     expect system.numbers(tilted(same)) == numbers
   }
 
+  // In whole radians, -3 is also the nearest to -145 degrees.
+  if system.angle_unit == :rad and system.angle_places == 0 { return }
   half_turn = geometry.nearest(system.steps_per_turn() / 2.0)
   expect not numbers.angles.has(-half_turn) and not numbers.angles.has(2 * half_turn)
 }
