@@ -305,6 +305,36 @@ test "back notices an angle that's one digit off" with scenarios {
   })
 }
 
+test "back notices settings that aren't the ones their system needs" with scenarios {
+  (was, now, said) = each(
+    (
+      "starboard down",
+      "starboard up",
+      "System sonar has 'axes forward starboard up' in the survey.\n",
+    ),
+    (
+      "origin mast",
+      "origin granite",
+      "System sonar needs gnss from granite ship-axes, which the file lacks.\n"
+        + "System sonar has no entry for gnss from mast ship-axes in the survey.\n",
+    ),
+    (
+      "point mast",
+      "sensor mast",
+      "System sonar needs mast from mast ship-axes, which the file lacks.\n",
+    ),
+    ("system sonar", "system radar", "The survey has no system named sonar.\n"),
+  )
+  with_survey(small_survey + sonar, () => {
+    expect run_command("write survey out").exit_code == 0
+    write_file("survey", (small_survey + sonar).replace(was, now))
+    result = run_command("back survey out/sonar.csv")
+    expect result.exit_code == 1 and not result.stdout.contains("matches")
+    expect result.stdout.contains("gnss  10.0000 m forward  1.5000 m port       20.0000 m up")
+    expect result.stderr == "{said}\noffsets: these aren't the settings that the survey asks for\n"
+  })
+}
+
 test "back refuses a survey whose routes disagree, though its settings match" with scenarios {
   with_survey(small_survey + sonar, () => {
     expect run_command("write survey out").exit_code == 0
