@@ -5,6 +5,7 @@ import server/scenarios {
   CommandResult, check_all_or_nothing, check_concurrent, read_file, run_command, write_file,
 }
 import ./conventions { Conventions }
+import ./conventions_text
 import ./model { Frame, SettingsFile, Shot, build, distance }
 
 fn with_survey(text: Str, scene: fn()) {
@@ -332,6 +333,39 @@ test "back notices settings that aren't the ones their system needs" with scenar
     expect result.exit_code == 1 and not result.stdout.contains("matches")
     expect result.stdout.contains("gnss  10.0000 m forward  1.5000 m port       20.0000 m up")
     expect result.stderr == "{said}\noffsets: these aren't the settings that the survey asks for\n"
+  })
+}
+
+// Each of a system's lines, and then whether it has each of three entries.
+fn system_lines(conventions: Conventions, origin: u8, entries: [Bool; 3]) -> List<Text> {
+  origins = ["mast", "granite", "gnss ship-axes", "gnss own-axes"]
+  optional = ["entry mast", "entry gnss from granite", "entry mast from gnss own-axes"]
+  conventions_text.lines(conventions)
+    + ["origin {origins[Int(origin) % 4]}"]
+    + List.filled_by(3, at => if entries[at] { "{optional[at]}" } else { "" })
+}
+
+test "after a system is edited, back passes just the file that write would make now" (
+  conventions: [Conventions; 2],
+  origins: [u8; 2],
+  entries: [[Bool; 3]; 2],
+) with scenarios {
+  [older, newer] = [0, 1].map(at => system_lines(conventions[at], origins[at], entries[at]))
+    else panic("there are two")
+  start = "{small_survey}system s entry gnss "
+  with_survey(start + older.join(" "), () => {
+    expect run_command("write survey old").exit_code == 0
+    for at, line in newer {
+      var edited = copy older
+      edited[at] = line
+      write_file("survey", start + edited.join(" "))
+      expect run_command("write survey new").exit_code == 0
+      [was, now] = ["old", "new"].map(folder => {
+        Set.of((read_file("{folder}/s.csv") else "").lines().map(row => Text(row)))
+      }) else panic("there are two")
+
+      expect run_command("back survey old/s.csv").exit_code == if was == now { 0 } else { 1 }
+    }
   })
 }
 
