@@ -48,7 +48,8 @@
   is how `write` knows its own files, and any edit to that list stops `write`. An earlier version's
   list, with no seal, is trusted if all its lines are checksums. A second `write` to the folder at
   the same time fails as busy.
-- `back` goes by the conventions and mount positions at the top of the settings file, and judges only
-  the rows that the file has.
+- `back` converts by the conventions and mount positions at the top of the settings file. If that has
+  a `# system` line, the survey needs a system of that name with the same conventions and entries,
+  in any order. Without one, only the file's own rows are judged. The ship's name isn't compared.
 - `back` passes a row if each of its numbers is within half a digit of the survey's. Other angles
   pass only if the tilt as a whole is within half a digit, as it can be near a right angle.

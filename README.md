@@ -14,7 +14,7 @@ Build it with `stet release -o out/offsets`, and then try the example:
   top.svg and side.svg. It replaces the whole of an earlier run's folder, but refuses if you've added
   a file or a folder there, or edited a file.
 - `back` converts a settings file back to places on the ship, and says whether the survey still
-  agrees with it.
+  agrees with it: in each number, and in its system's conventions and entries.
 
 It exits with 1 if routes or settings disagree, 2 for a mistake in the input, and 3 if it can't write.
 It also exits with 1 if routes may disagree and are too many to compare (see NOTES.md).
@@ -99,7 +99,8 @@ under generated conventions.
 - Proved: whatever a system's axes, unit and places, its lengths convert back to within half of their
   last digit. The comparison that `back` uses fails a length just when it's further off than that.
 - Only tested: all angles, including that `back` notices one that's a digit off; the text of the
-  settings files; and the places that `check` and `back` print.
+  settings files; that `back` notices other conventions or entries than the system's; and the places
+  that `check` and `back` print.
 
 **Routes that disagree are reported.**
 

@@ -139,6 +139,15 @@ fn back(survey_name: cli.File, settings_name: cli.File) {
 
   print(report.read_back(survey, layout, settings))
   refuse_disagreements(survey, layout)
+  misfits = settings.misfits(survey)
+  if settings.system is some(name) and not misfits.is_empty() {
+    io.print_error(report.misfits(survey, name, misfits))
+    fail Failure {
+      trouble: :disagreement,
+      message: "these aren't the settings that the survey asks for",
+    }
+  }
+
   differing = settings.rows.count(row => not row.is_as_surveyed)
   if differing > 0 {
     entries = differing.with_noun("entry differs", "entries differ")

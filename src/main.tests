@@ -336,6 +336,16 @@ test "back notices settings that aren't the ones their system needs" with scenar
   })
 }
 
+test "back notices a file that was cut short, unless it names no system" with scenarios {
+  (title, exit_code) = each(("# system sonar\n", 1), ("", 0))
+  with_survey(small_survey + keel + sonar, () => {
+    expect run_command("write survey out").exit_code == 0
+    text = read_file("out/keel=flush/sonar.csv") else ""
+    write_file("short", text.cut_text("adcp,").0.replace("# system sonar\n", title))
+    expect run_command("back survey short").exit_code == exit_code
+  })
+}
+
 // Each of a system's lines, and then whether it has each of three entries.
 fn system_lines(conventions: Conventions, origin: u8, entries: [Bool; 3]) -> List<Text> {
   origins = ["mast", "granite", "gnss ship-axes", "gnss own-axes"]

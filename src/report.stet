@@ -5,8 +5,8 @@ import ./conventions { Conventions, Directions, Senses }
 import ./geometry { Direction, Offset, Pose, Sense }
 import ./layout { Layout }
 import ./routes { Disagreement }
-import ./settings_file { ReadBack }
-import ./survey { Arrangement, Survey, at_rest, positions_in_words, reference }
+import ./settings_file { Misfit, ReadBack }
+import ./survey { Arrangement, Entry, Survey, at_rest, positions_in_words, reference }
 
 const ship_conventions = Conventions {
   directions: Directions { x: :forward, y: :starboard, z: :down },
@@ -93,13 +93,30 @@ pub fn disagreement(survey: Survey, pair: Disagreement) -> Text {
 pub fn read_back(survey: Survey, layout: Layout, settings: ReadBack) -> Text {
   var rows = List<List<Text>>()
   for row in settings.rows {
-    rows.push([survey.points[row.point].name] + pose_cells(row.pose))
+    rows.push([survey.points[row.entry.to].name] + pose_cells(row.pose))
     if not row.is_as_surveyed {
       rows.push(
-        [Text("  but surveyed at")] + pose_cells(layout.pose(row.point, settings.arrangement))
+        [Text("  but surveyed at")] + pose_cells(layout.pose(row.entry.to, settings.arrangement))
       )
     }
   }
 
   heading(survey, settings.arrangement) + format_poses(rows)
+}
+
+pub fn misfits(survey: Survey, system: Str, found: [Misfit]) -> Text {
+  found
+    .map(misfit => match misfit {
+      :unknown_system => "The survey has no system named {system}.\n"
+      :convention(line) => "System {system} has '{line}' in the survey.\n"
+      :missing_entry(entry) =>
+        "System {system} needs {entry_words(survey, entry)}, which the file lacks.\n"
+      :extra_entry(entry) =>
+        "System {system} has no entry for {entry_words(survey, entry)} in the survey.\n"
+    })
+    .join("")
+}
+
+fn entry_words(survey: Survey, entry: Entry) -> Text {
+  "{survey.points[entry.to].name} from {survey.points[entry.from].name} {entry.axes.word}"
 }

@@ -72,10 +72,16 @@ pub proof fn other_rows_are_identical(
 }
 
 // A settings file that has been converted back, by the conventions at its top.
-pub data ReadBack { arrangement: Arrangement, rows: List<Row> }
+pub data ReadBack {
+  // What the top of the file calls it. One that was typed by hand may name none.
+  system: Text?,
+  conventions: Conventions,
+  arrangement: Arrangement,
+  rows: List<Row>,
+}
 
 // Where one row puts its point, from the reference, and whether the survey puts it there too.
-pub data Row { point: PointId, pose: Pose, is_as_surveyed: Bool }
+pub data Row { entry: Entry, pose: Pose, is_as_surveyed: Bool }
 
 pub fn read_back(survey: Survey, layout: Layout, text: Str) -> ReadBack {
   lines = text.trim_prefix("\u{feff}").lines()
@@ -91,14 +97,39 @@ pub fn read_back(survey: Survey, layout: Layout, text: Str) -> ReadBack {
     (entry, numbers) = read_row(survey, conventions, lines[at], at + 1)
     measured = conventions.pose(numbers)
     rows.push(Row {
-      point: entry.to,
+      entry,
       pose: layout.pose(entry.from, arrangement).follow(measured, entry.axes),
       is_as_surveyed: conventions.is_rounding_of(numbers, layout.measure(entry, arrangement)),
     })
   }
 
   if rows.is_empty() { fail Mistake { line: none, message: "it has no entries" } }
-  ReadBack { arrangement, rows }
+  system = lines[..columns_at].filter_map(line => line.strip_prefix("# system ")).first()
+  ReadBack { system: system.map(name => Text(name.trim())), conventions, arrangement, rows }
+}
+
+// A way in which a file isn't the one that its system needs, wherever its rows lead.
+pub type Misfit =
+  | unknown_system
+  // The line that the survey has, and the file doesn't.
+  | convention(Text)
+  | missing_entry(Entry)
+  | extra_entry(Entry)
+
+pub fn ReadBack.misfits(self, survey: Survey) -> List<Misfit> {
+  name = @system else return []
+  system = survey.systems.first_where(known => known.name == name) else return [:unknown_system]
+  var misfits = List<Misfit>()
+  stated = conventions_text.lines(@conventions)
+  for line in conventions_text.lines(system.conventions) {
+    if not stated.has(line) { misfits.push(:convention(line)) }
+  }
+
+  needed = Set.of(system.entries)
+  found = Set.of(@rows.map(row => row.entry))
+  for entry in needed.difference(found) { misfits.push(:missing_entry(entry)) }
+  for entry in found.difference(needed) { misfits.push(:extra_entry(entry)) }
+  misfits
 }
 
 // Reads the comments as one statement, in which each keeps its line number.
