@@ -60,3 +60,13 @@ survey '
 "$PROGRAM" write mounts mounts-out | grep -q '10,000 arrangements'
 grep -q '^s2,p0,ship-axes,-2.000,0.000,-7.000,' mounts-out/m0=at9/m1=at0/m2=at7/m3=at1/all.csv
 [ "$(grep -c '\.csv$' mounts-out/checksums.txt)" = 10000 ]
+
+# A hull whose lengths would add up to more nanometers than an Int holds.
+survey '
+  printf "sensor p1 from p0 1 m up\nhull"
+  for (i = 0; i < 1000000; i++) printf " 1e4 m aft"
+' > hull
+code=0
+"$PROGRAM" check hull 2> err || code=$?
+[ "$code" = 2 ]
+grep -q 'a hull has one length each for' err
