@@ -144,6 +144,8 @@ fn is_unprintable(letter: Char) -> Bool {
 }
 
 fn read_hull(take statement: Statement) -> Hull {
+  claim never panics
+
   var hull = Hull { least: Offset {}, most: Offset {} }, given = List<Direction>()
   while statement.accept_amount() is some(amount) {
     :length(length) = amount else fail statement.mistake("a hull has no angles")
