@@ -103,7 +103,10 @@ pub fn Statement.set_once<T: Owned>(self, edit slot: T?, what: Str, take value: 
   slot = value
 }
 
-pub type Amount = length(Int) | radians(F64)
+// In nanometers.
+pub type Length = Int where -geometry.max_length <= it <= geometry.max_length
+
+pub type Amount = length(Length) | radians(F64)
 
 fn finite_number(word: Str) -> F64? {
   number = try word.to_float()

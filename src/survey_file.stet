@@ -1,7 +1,7 @@
 // Reads a survey from its text, and refuses whatever could be taken in two ways.
 import ./conventions_text { Draft }
-import ./geometry { Axes, Direction, Offset }
-import ./statements { Amounts, Mistake, Statement }
+import ./geometry { Axes, Offset }
+import ./statements { Amounts, Length, Mistake, Statement }
 import ./survey {
   Entry, Hull, Leg, Measurement, Mount, MountId, Point, PointId, Position, Survey, System,
   Tolerance,
@@ -146,28 +146,26 @@ fn is_unprintable(letter: Char) -> Bool {
 fn read_hull(take statement: Statement) -> Hull {
   claim never panics
 
-  var hull = Hull { least: Offset {}, most: Offset {} }, given = List<Direction>()
+  one_each = "a hull has one length each for forward, aft, starboard, port, down and up"
+  var lengths: [Length?; 6] = [none; 6]
   while statement.accept_amount() is some(amount) {
     :length(length) = amount else fail statement.mistake("a hull has no angles")
-    direction = statement.read_direction()
-    given.push(direction)
-    edit corner = if direction.is_positive { hull.most } else { hull.least }
-    corner = corner.plus(Offset.toward(direction, length))
+    edit slot = lengths[Int(statement.read_direction())]
+    if slot is not none { fail statement.mistake(one_each) }
+    slot = length
   }
 
   statement.finish()
-  if not Direction.all.all(direction => given.count(other => other == direction) == 1) {
-    fail statement.mistake(
-      "a hull has one length each for forward, aft, starboard, port, down and up"
-    )
-  }
-
-  size = hull.most.minus(hull.least)
-  if size.forward <= 0 or size.starboard <= 0 or size.down <= 0 {
+  [some(forward), some(aft), some(starboard), some(port), some(down), some(up)] =
+    lengths else fail statement.mistake(one_each)
+  if forward + aft <= 0 or starboard + port <= 0 or down + up <= 0 {
     fail statement.mistake("a hull's length, beam and depth have to be above zero")
   }
 
-  hull
+  Hull {
+    least: Offset { forward: -aft, starboard: -port, down: -up },
+    most: Offset { forward, starboard, down },
+  }
 }
 
 fn Reader.read_mount(edit self, edit statement: Statement) {
