@@ -244,3 +244,19 @@ test "routes that the bounds doubt are all followed, or else the survey is refus
     64,
   ]) fails TooManyRoutes { point: 8 }
 }
+
+// Eight marks each sight the other seven. The sights from p1 are 1 mm high, and the rest are within
+// 0.1 mm. A route leaves p1 once and has at most eight sights, so no two are over 2.6 mm apart.
+test "a small network that's measured both ways passes, if its routes agree" {
+  var text = ""
+  for to in 1..=8 {
+    text.add("point p{to} from ref {to} m aft\n")
+    for from in 1..=8 {
+      if from == to { continue }
+      micrometers = if from == 1 { 1000 } else { (from * 37 + to * to * 11) % 201 - 100 }
+      text.add("check p{to} from p{from} {to - from} m aft, {micrometers}e-3 mm up\n")
+    }
+  }
+
+  expect found(text) == []
+}
