@@ -23,6 +23,13 @@ test "plain routes are cleared right up to the tolerance" (seed: Int) {
   expect is_cleared(survey, layout, Tolerance { ..least, degrees: least.degrees * 1.000_001 })
 }
 
+test "in a small survey, so are checks of place that run both ways" (seed: Int) {
+  (drawn_survey, layout) = drawn(each(Style.looped, Style.mostly_exact), seed)
+  survey = Survey { ..drawn_survey, checks: drawn_survey.checks.filter(leg => leg.gives_place()) }
+  least = least_tolerance(survey, layout)
+  expect is_cleared(survey, layout, Tolerance { ..least, degrees: least.degrees * 1.000_001 })
+}
+
 // The loops are 4 mm off, one each, and no route goes on from one.
 test "sights back along a traverse don't add up" {
   var text = "tolerance 4 mm, 0 deg\npoint p0 from ref 1 m up"
