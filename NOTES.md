@@ -12,7 +12,8 @@
   can't follow them all or find two that disagree, the survey is refused, with exit code 1. So a
   good survey can be refused. That takes a point with over 64 routes, and over a thousand in a survey
   of up to 50 measurements. It also takes checks of tilt, legs measured with a mount swung, checks
-  that run both ways around a ring of points, or routes within a hair of the tolerance.
+  that run both ways among more than 12 points, or routes within a hair of the tolerance. The
+  alternative is to write with a warning, and risk settings from routes that disagree.
 - **Can a mount ride on another mount?** Not here. Describe the pair as one mount, with a position
   for each combination, if everything on it moves together.
 

@@ -1,14 +1,55 @@
-// Bounds what a path can gain if it passes no point twice. Finding the best such path would take
-// time that's exponential in the number of points.
+// Bounds what a path can gain if it passes no point twice. Finding the best such path takes time
+// that's exponential in the number of points, so that's only done for a few.
 
 // Points are numbered from 0, and `from` and `to` differ.
 pub data Step { from: Size, to: Size, gain: F64 }
+
+// The gain of a path or a step that doesn't exist.
+pub const impossible = -F64.infinity()
+
+// The work of `best_paths` doubles with each point.
+const max_exact_points = 12
+
+// For each point, the most that a path which ends there can have. `starts` holds what a path has
+// if it starts at each point.
+pub fn most_at_ends(starts: [F64], steps: [Step]) -> List<F64> {
+  if starts.size <= max_exact_points { return best_paths(starts, steps) }
+  best_start = starts.max() else panic("there are many points")
+  List.filled(starts.size, best_start + most_gain(starts.size, steps))
+}
+
+// Extends the best path through each set of points, to each of them. A set is a number's bits.
+fn best_paths(starts: [F64], steps: [Step]) -> List<F64> {
+  var best = copy starts
+  if steps.is_empty() { return best }
+  var gains = [[impossible; max_exact_points]; max_exact_points]
+  for step in steps {
+    gains[step.from][step.to] = max(gains[step.from][step.to], step.gain)
+  }
+
+  var through = List.filled(1 << starts.size, [impossible; max_exact_points])
+  for point, start in starts { through[1 << point][point] = start }
+  for passed in 0..through.size {
+    for last in 0..starts.size {
+      total = through[passed][last]
+      if total == impossible { continue }
+      best[last] = max(best[last], total)
+      for next in 0..starts.size {
+        if passed & (1 << next) != 0 { continue }
+        edit longer = through[passed | (1 << next)][next]
+        longer = max(longer, total + gains[last][next])
+      }
+    }
+  }
+
+  best
+}
 
 // The work of `within_window` triples with each point that a step can pass over.
 const max_span = 4
 
 // The path may start and end anywhere, and may have no steps.
-pub fn most_gain(point_count: Size, steps: [Step]) -> F64 {
+fn most_gain(point_count: Size, steps: [Step]) -> F64 {
   span = steps.map(step => (step.to - step.from).abs()).max() else return 0.0
 
   // It enters each point at most once.
@@ -22,8 +63,7 @@ pub fn most_gain(point_count: Size, steps: [Step]) -> F64 {
 // steps in which no point has over two, and only two points, the path's ends, have one.
 fn within_window(point_count: Size, steps: [Step], span: Int) -> F64 {
   // A path joins two points at most once, so only the best step between them counts.
-  never_chosen = -F64.infinity()
-  var gains = List.filled(point_count + span + 1, [never_chosen; max_span + 1])
+  var gains = List.filled(point_count + span + 1, [impossible; max_span + 1])
   for step in steps {
     edit gain = gains[max(step.from, step.to)][(step.to - step.from).abs()]
     gain = max(gain, step.gain)
@@ -34,10 +74,10 @@ fn within_window(point_count: Size, steps: [Step], span: Int) -> F64 {
   // so on through the window. Its top digit counts the ends that have been left behind.
   oldest_digit = 3.pow(span)
   ends_digit = 3 * oldest_digit
-  var best = List.filled(3 * ends_digit, never_chosen)
+  var best = List.filled(3 * ends_digit, impossible)
   best[0] = 0.0
   for gains_back in gains {
-    var slid = List.filled(best.size, never_chosen)
+    var slid = List.filled(best.size, impossible)
     for choice, total in best {
       ends = choice / ends_digit + choice / oldest_digit % 3 % 2
       if ends > 2 { continue }

@@ -3,8 +3,8 @@
 // that any route drifts in one direction takes a single pass over the legs, and enough directions
 // box all of the routes in.
 //
-// A bound is never too small. It's exact for places if the legs are in the ship's axes, no mount
-// had swung, and no ring of legs can be entered at two points.
+// A bound is never too small. It's exact for places if the legs all give one in the ship's axes, no
+// mount had swung, and routes can't pass more than a dozen points in either order.
 import graph
 import vectors { Vec3, vec3 }
 import ./geometry
@@ -138,8 +138,10 @@ fn Network.furthest(self, effects: [Effect], measure: fn(Drift) -> F64) -> List<
   // These are for the routes that may go on. One enters a group once, and takes a path through it.
   var onward = List.filled(@links_to.size, 0.0)
   for group in 0..@groups.count {
-    var entering = 0.0, steps = List<Step>()
+    var starts = List.filled(@groups.members(group).size, path_bound.impossible)
+    var steps = List<Step>()
     for point in @groups.members(group) {
+      edit entering = starts[@ranks[point]]
       for link in @links_to[point] {
         if link.closes_loop { continue }
         if not effects[link.leg].keeps {
@@ -152,8 +154,8 @@ fn Network.furthest(self, effects: [Effect], measure: fn(Drift) -> F64) -> List<
       }
     }
 
-    inside = path_bound.most_gain(@groups.members(group).size, steps)
-    for point in @groups.members(group) { onward[point] = entering + inside }
+    ends = path_bound.most_at_ends(starts, steps)
+    for point in @groups.members(group) { onward[point] = max(ends[@ranks[point]], 0.0) }
   }
 
   @links_to.map(links => {
