@@ -30,6 +30,13 @@ claim before outputs.each_file(survey, layout, _, _) {
     }
 }
 
+// It's written for the whole list of its mounts' positions.
+claim before outputs.each_file(survey, _, written, _) {
+  any outputs.arrangements(mounts) returned all {
+    identical(mounts, survey.mounts) and all == written
+  }
+}
+
 // Turns one survey of a ship's instruments into settings for each onboard system.
 data Options { command: Command }
 

@@ -18,8 +18,19 @@ pub data TooManyRoutes { point: PointId }
 
 pub fn disagreements(survey: Survey, layout: Layout) -> List<Disagreement> {
   claim if succeeds and result.is_empty() and survey.tolerance is some(tolerance) {
-    compare_routes(layout, survey.points, _, _, _) returned []
-      and every check in survey.checks { closes(layout, check, tolerance) }
+    every check in survey.checks { closes(layout, check, tolerance) }
+  }
+
+  // The routes that pass are those along every measurement and check, at the survey's own
+  // tolerance.
+  claim if succeeds and result.is_empty() and survey.tolerance is some(tolerance) {
+    any compare_routes(laid_out, points, legs, limit, _) returned [] {
+      identical(laid_out, layout)
+        and identical(points, survey.points)
+        and identical(limit, tolerance)
+        and (every check in survey.checks { includes(legs, check) })
+        and includes_measurements(legs, survey.points, survey.points.size)
+    }
   }
 
   // A survey that has checks has a tolerance.
@@ -43,9 +54,26 @@ pub fn disagreements(survey: Survey, layout: Layout) -> List<Disagreement> {
   blunders + others
 }
 
+spec fn includes(legs: [Leg], wanted: Leg) -> Bool {
+  any leg in legs { identical(leg, wanted) }
+}
+
+// Whether the legs have the measurement of each of the first `count` points.
+spec fn includes_measurements(legs: [Leg], points: [Point], count: Size) -> Bool {
+  every to in 0..count {
+    if points[to].measurement is some(measurement) {
+      includes(legs, Leg { to, measurement, is_check: false })
+    }
+  }
+}
+
 fn placing_legs(points: [Point]) -> List<Leg> {
+  claim includes_measurements(result, points, points.size)
+
   var legs = List<Leg>()
   for to, point in points {
+    invariant includes_measurements(legs, points, to)
+
     legs.push(Leg { to, measurement: point.measurement else continue, is_check: false })
   }
 
@@ -68,7 +96,11 @@ fn compare_routes(
   // Routes only pass if the bounds leave no doubt, or a search has followed every one.
   claim if succeeds and result.is_empty() {
     route_bounds.doubts(layout, points.size, legs, tolerance) returned []
-      or Search.has_followed_all(_) returned true
+      or Search.has_followed_all(_) returned true and Search.run(_, layout, legs) returned []
+  }
+
+  claim before Search.new(laid_out, searched, limit, _, _) {
+    identical(laid_out, layout) and identical(searched, points) and identical(limit, tolerance)
   }
 
   doubts = route_bounds.doubts(layout, points.size, legs, tolerance)
