@@ -19,6 +19,12 @@ survey '
 grep -q '^p5000,p0,ship-axes,-5005.000,0.000,0.000,' chain-out/all.csv
 "$PROGRAM" back chain chain-out/all.csv > /dev/null
 
+# Converting back takes a few seconds, and would take minutes if each row searched every point.
+survey 'for (i = 1; i <= 400000; i++) print "sensor p" i " from p0 1 m aft"' > many
+head -n 9 chain-out/all.csv > many.csv
+awk 'BEGIN { for (i = 1; i <= 400000; i++) print "p" i ",p0,ship-axes,-1,0,0,0,0,0" }' >> many.csv
+timeout 40 "$PROGRAM" back many many.csv > /dev/null
+
 # A network in which every sensor is checked from its neighbors on both sides.
 survey '
   for (i = 1; i <= 100; i++) {
