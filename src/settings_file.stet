@@ -91,10 +91,11 @@ pub fn read_back(survey: Survey, layout: Layout, text: Str) -> ReadBack {
   }
 
   (conventions, arrangement) = read_comments(survey, lines[..columns_at])
-  var rows = List<Row>()
+  var ids = Map<Text, PointId>(), rows = List<Row>()
+  for id, point in survey.points { ids[point.name] = id }
   for at in columns_at + 1..lines.size {
     if lines[at].is_blank() { continue }
-    (entry, numbers) = read_row(survey, conventions, lines[at], at + 1)
+    (entry, numbers) = read_row(ids, conventions, lines[at], at + 1)
     measured = conventions.pose(numbers)
     rows.push(Row {
       entry,
@@ -161,15 +162,20 @@ fn read_comments(survey: Survey, comments: [Str]) -> (Conventions, Arrangement) 
 // A mount can take a point several times `max_length` from another, but nowhere near this.
 const max_entry_length = 100 * geometry.max_length
 
-fn read_row(survey: Survey, conventions: Conventions, text: Str, line: Int) -> (Entry, Numbers) {
+fn read_row(
+  ids: Map<Text, PointId>,
+  conventions: Conventions,
+  text: Str,
+  line: Int,
+) -> (Entry, Numbers) {
   cells = text.split(',').list()
   if cells.size != 9 {
     fail Mistake { line, message: "expected 9 cells, but found {cells.size}" }
   }
 
   entry = Entry {
-    to: read_point(survey, cells[0], line),
-    from: read_point(survey, cells[1], line),
+    to: read_point(ids, cells[0], line),
+    from: read_point(ids, cells[1], line),
     axes: Axes.from_word(cells[2])
       else fail Mistake { line, message: "expected ship-axes or own-axes" },
   }
@@ -185,9 +191,8 @@ fn read_row(survey: Survey, conventions: Conventions, text: Str, line: Int) -> (
   (entry, numbers)
 }
 
-fn read_point(survey: Survey, name: Str, line: Int) -> PointId {
-  survey.points.find_where(point => point.name == name)
-    else fail Mistake { line, message: "the survey has no point named {name}" }
+fn read_point(ids: Map<Text, PointId>, name: Str, line: Int) -> PointId {
+  ids.get(name) else fail Mistake { line, message: "the survey has no point named {name}" }
 }
 
 fn read_number(cell: Str, places: Int, limit: Int, line: Int) -> Int {
