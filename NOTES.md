@@ -1,6 +1,22 @@
 # Notes
 
 ## Open questions
+- **Should a check of a pivot count toward what swings about it?** It doesn't: every route swings about
+  the pivot's own `point` statement, and routes are compared with the mounts at rest. Take a 5 mm
+  tolerance, a pole that swings 90°, and a check of its hinge that's 4 mm forward.
+  - A sensor that's measured from the reference while stowed passes, though the two hinges put it
+    5.66 mm apart when deployed. A half turn would double the hinge's difference.
+  - One that's measured exactly from the hinge, both stowed and deployed, is refused as 5.66 mm apart.
+
+  The alternative is for each route to take its own way to the pivot, and to compare routes in every
+  position. That would refuse the first survey and pass the second.
+- **May a route follow a measurement backward?** It can't, so a check's direction can change the
+  verdict. Say that checks from b put a 4 mm higher and c 4 mm lower than surveyed. That passes at
+  5 mm, but is refused as 8 mm if the first is written from a to b. Following both ways would refuse
+  both, and put more surveys among those with too many routes.
+- **Should `with keel lowered` be refused where neither end is on the keel?** It's allowed, as a note
+  of how things stood. So a sensor that's measured that way from the hull, with its `on keel`
+  forgotten, stays on the hull. Refusing would catch that, and the harmless note too.
 - **Which file formats do the onboard systems load?** SPEC.md names no product, so every system gets
   a CSV file in its own origin, axes, units and angles, to be typed in or imported.
 - **Does an entry change when both of its ends ride on the mount that's lowered?** SPEC.md says that
@@ -44,7 +60,8 @@
   move it. It swings first, and then travels. Its pivot can't be on another mount.
 - No length is over 10 km, nor is a point at rest further than that from the reference on any axis.
   No angle is over a full turn. `write` refuses over 10,000 combinations of mount positions.
-- A refused `write` leaves the earlier folder as it was, with its older settings.
+- A refused `write` leaves the earlier folder as it was, with its older settings. One that only fails
+  to print its last line exits with 3 too, but has written the new ones.
 - The output folder's parent has to exist, and the folder can't be a link or `.`. Its checksums.txt
   is how `write` knows its own files, and any edit to that list stops `write`. An earlier version's
   list, with no seal, is trusted if all its lines are checksums. A second `write` to the folder at

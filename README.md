@@ -106,12 +106,14 @@ under generated conventions.
 
 - Proved: no command succeeds, and no file is written, until the routes have been compared with no
   disagreement found. The survey that's written is the one that was compared. Given a tolerance, that
-  comparison skips no `check`, and passes only if a bound has cleared the routes or a search says
-  that it followed them all.
+  comparison is handed that tolerance and every measurement and `check`. It passes only if a bound
+  has cleared the routes, or a search of them says that it followed them all.
 - Only tested: how far off a check is, that the bound is never too small, that the search misses no
   route, and that routes which agree do pass. On small surveys, both are compared with a walk of every
   route, right at the tolerance. On traverses with millions of routes, the verdict is compared with a
   formula for the widest pair.
+- Not compared: routes that run against a measurement's direction, and what a check of a pivot would
+  mean for the points that swing about it (see NOTES.md).
 
 **Routes are never averaged.**
 
@@ -130,9 +132,9 @@ under generated conventions.
 
 **Every position is written, and your files are kept.**
 
-- Proved: the list of mount positions to write leaves out no combination.
+- Proved: the list of mount positions that's handed over to be written leaves out no combination.
 - Only tested: that each gets its files, that the folder holds all old or all new files after a crash
-  or a second run at once, and that your own files in it are kept.
+  or a second run at once, and that your own files and folders in it are kept.
 
 **The drawings** are only tested. They're read back by their own grid and caption, and each marker,
 resting mark and label is compared with the model.
