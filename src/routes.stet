@@ -29,7 +29,7 @@ pub fn disagreements(survey: Survey, layout: Layout) -> List<Disagreement> {
         and identical(points, survey.points)
         and identical(limit, tolerance)
         and (every check in survey.checks { includes(legs, check) })
-        and includes_measurements(legs, survey.points, survey.points.size)
+        and includes_measurements(legs, survey.points)
     }
   }
 
@@ -58,22 +58,19 @@ spec fn includes(legs: [Leg], wanted: Leg) -> Bool {
   any leg in legs { identical(leg, wanted) }
 }
 
-// Whether the legs have the measurement of each of the first `count` points.
-spec fn includes_measurements(legs: [Leg], points: [Point], count: Size) -> Bool {
-  every to in 0..count {
-    if points[to].measurement is some(measurement) {
+spec fn includes_measurements(legs: [Leg], points: [Point]) -> Bool {
+  every to, point in points {
+    if point.measurement is some(measurement) {
       includes(legs, Leg { to, measurement, is_check: false })
     }
   }
 }
 
 fn placing_legs(points: [Point]) -> List<Leg> {
-  claim includes_measurements(result, points, points.size)
+  claim includes_measurements(result, points)
 
   var legs = List<Leg>()
   for to, point in points {
-    invariant includes_measurements(legs, points, to)
-
     legs.push(Leg { to, measurement: point.measurement else continue, is_check: false })
   }
 
