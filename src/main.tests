@@ -60,6 +60,68 @@ test "check prints what moves in each other position" with scenarios {
   })
 }
 
+const drop_keel = """
+  ship Tern
+  reference granite
+  tolerance 5 mm, 0.05 deg
+  point keel from granite 5 m down
+  mount drop-keel
+    position flush
+    position lowered 2.8 m down
+  sensor adcp from keel on drop-keel 4 m forward
+
+  """
+
+const nav = """
+
+  system nav
+    origin granite
+    axes forward starboard down
+    positive port-up bow-up bow-starboard
+
+  """
+
+test "every command refuses a point that has 'with' and no 'on'" with scenarios {
+  (statement, position) = each(
+    ("sensor sounder from keel with drop-keel lowered 3 m forward, 2.8 m down", "lowered"),
+    ("point plate from keel with drop-keel flush 3 m forward", "flush"),
+  )
+  stderr = "offsets: survey:9: this was measured with drop-keel {position}, so say whether this is 'on drop-keel' or 'on hull'\n"
+  with_survey(drop_keel + statement + nav, () => {
+    for command in ["write survey out", "check survey", "back survey nav.csv"] {
+      expect run_command(command) == CommandResult { exit_code: 2, stderr }
+    }
+
+    expect read_file("out/checksums.txt") is none
+  })
+}
+
+test "'with' goes with any 'on', and a check needs none" with scenarios {
+  statements = """
+    sensor sounder from keel on drop-keel with drop-keel lowered 3 m forward, 2.8 m down
+    point mark from keel on hull with drop-keel lowered 2 m aft
+    check mark from granite with drop-keel lowered 2 m aft, 5.001 m down
+    """
+  stdout = """
+    From granite, with drop-keel flush:
+      granite  0.0000 m forward  0.0000 m starboard  0.0000 m down
+      keel     0.0000 m forward  0.0000 m starboard  5.0000 m down
+      adcp     4.0000 m forward  0.0000 m starboard  5.0000 m down
+      sounder  3.0000 m forward  0.0000 m starboard  5.0000 m down
+      mark     2.0000 m aft      0.0000 m starboard  5.0000 m down
+
+    With drop-keel lowered:
+      adcp     4.0000 m forward  0.0000 m starboard  7.8000 m down
+      sounder  3.0000 m forward  0.0000 m starboard  7.8000 m down
+
+    The routes agree within tolerance, with 1 check.
+
+    """
+  with_survey(drop_keel + statements + nav, () => {
+    expect run_command("check survey") == CommandResult { stdout }
+  })
+}
+
 const sonar = """
   system sonar
     origin mast
