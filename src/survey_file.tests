@@ -52,6 +52,32 @@ test "what's on a mount is never guessed" {
   expect complaint(with_plate + pole) == "3: a pivot can't be on another mount"
 }
 
+// The mounts that a statement mentions, by `with` or by where it starts, are the ones in doubt.
+test "a point rides on what it says, and may only leave that out if it mentions no mount" {
+  keyword = each("point", "sensor")
+  (from, start_mount) = each(("ref", ""), ("on-keel", "keel"), ("on-pole", "pole"))
+  keel = each("", "with keel in", "with keel out")
+  pole = each("", "with pole in", "with pole out")
+  on = each("", "on hull", "on keel", "on pole")
+  text = """
+    {keyword} new from {from} {keel} ship-axes
+      1 m aft {on} {pole}
+    mount keel position in position out 1 m down
+    mount pole pivot ref position in position out 90 deg bow-up
+    point on-keel from ref 1 m down on keel
+    point on-pole from ref 1 m port on pole
+    """
+  in_doubt = ["keel", "pole"].filter(mount => "{start_mount} {keel} {pole}".contains(mount))
+  if on == "" and not in_doubt.is_empty() {
+    said = complaint(text)
+    expect said.starts_with("1: ") and said.contains("'on hull'")
+    expect ["keel", "pole"].filter(mount => said.contains("'on {mount}'")) == in_doubt
+  } else {
+    (survey, _) = surveyed(text)
+    expect survey.points[1].mount == ["on keel", "on pole"].find(on)
+  }
+}
+
 test "a system needs an origin, and something to measure" {
   system = "system s axes port aft up, positive port-up bow-up bow-port"
   expect complaint("{system} origin ref") == "1: this system needs a line such as 'entry POINT'"
