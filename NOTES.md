@@ -14,9 +14,6 @@
   verdict. Say that checks from b put a 4 mm higher and c 4 mm lower than surveyed. That passes at
   5 mm, but is refused as 8 mm if the first is written from a to b. Following both ways would refuse
   both, and put more surveys among those with too many routes.
-- **Should `with keel lowered` be refused where neither end is on the keel?** It's allowed, as a note
-  of how things stood. So a sensor that's measured that way from the hull, with its `on keel`
-  forgotten, stays on the hull. Refusing would catch that, and the harmless note too.
 - **Which file formats do the onboard systems load?** SPEC.md names no product, so every system gets
   a CSV file in its own origin, axes, units and angles, to be typed in or imported.
 - **Does an entry change when both of its ends ride on the mount that's lowered?** SPEC.md says that
@@ -41,6 +38,8 @@
    identical.
 5. Every system gets settings for every mount position, and none is left over from an older survey.
 6. Writing settings never destroys a file of mine.
+7. Where I've said how a mount stood while I measured a point, the program never guesses what that
+   point rides on.
 
 ## Other rules
 - A route starts at the reference, and follows measurements and checks in the direction that they
@@ -50,6 +49,9 @@
 - The tolerance is a straight-line distance, and the size of the one turn between two tilts. A
   difference that equals it passes.
 - A point's place comes from its own `point` or `sensor` statement.
+- A `point` or `sensor` that has `with`, even for a first position, needs `on`. Any `on` will do, so
+  `with` can be a note of how things stood. The refusal offers the hull, and each mount that the
+  statement names or starts from.
 - A movement that's smaller than a system's last digit may not show in its settings.
 - Lengths round to the nearest last digit, with ties away from zero. No angle is written as -180°
   or 360°, and a half turn is positive in radians too. Where the middle turn is exactly a right

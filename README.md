@@ -72,7 +72,7 @@ A measurement can also say:
 | Words | Meaning |
 |-|-|
 | `ship-axes`, `own-axes` | Its lengths and angles are in the ship's axes, or in those of the point that it's from. Required if that point may be tilted |
-| `on MOUNT`, `on hull` | What it rides on. Required if it's measured from something on a mount, and otherwise the hull |
+| `on MOUNT`, `on hull` | What it rides on. A `point` or `sensor` needs it if it's measured from something on a mount, or has `with`. Otherwise it's on the hull |
 | `with MOUNT POSITION` | Where a mount was at the time, if not in its first position |
 
 A system has these lines, of which the first three are required:

@@ -41,6 +41,9 @@ fn Names.read(self, edit statement: Statement) -> Size {
 // that point, which may not have been read yet.
 type Unstated { from: PointId, line: Int }
 
+// A point that doesn't say what it's on, and the position that its `with` gives each mount.
+type UnstatedCarrier { from: PointId, line: Int, positions: List<Size?> }
+
 type Reader {
   points: List<Point> = [],
   point_names: Names = Names {
@@ -52,7 +55,7 @@ type Reader {
   systems: List<System> = [],
   system_names: Names = Names { kind: "system" },
   unstated_axes: List<Unstated> = [],
-  unstated_carriers: List<Unstated> = [],
+  unstated_carriers: List<UnstatedCarrier> = [],
 }
 
 pub fn read(text: Str) -> Survey {
@@ -211,12 +214,15 @@ fn read_position(edit statement: Statement, edit names: Names) -> Position {
 type Carrier = hull | mount(MountId)
 
 fn Reader.read_point(edit self, id: PointId, edit statement: Statement) {
-  (measurement, carrier) = @read_measurement(edit statement)
+  (measurement, carrier, positions) = @read_measurement(edit statement)
   @points[id].measurement = measurement
   match carrier {
     some(:mount(mount)) => @points[id].mount = mount
     some(:hull) => {}
-    none => @unstated_carriers.push(Unstated { from: measurement.from, line: statement.line })
+    none => {
+      unstated = UnstatedCarrier { from: measurement.from, line: statement.line, positions }
+      @unstated_carriers.push(unstated)
+    }
   }
 }
 
@@ -226,7 +232,7 @@ fn Reader.read_check(edit self, edit statement: Statement) -> Leg {
   claim identical(@systems, old @systems)
 
   to = @point_names.read(edit statement)
-  (measurement, carrier) = @read_measurement(edit statement)
+  (measurement, carrier, _) = @read_measurement(edit statement)
   if carrier is not none {
     fail statement.mistake("a check can't say what a point is on")
   }
@@ -248,7 +254,11 @@ fn read_tolerance(take statement: Statement) -> Tolerance {
   Tolerance { length, degrees: radians.to_degrees() }
 }
 
-fn Reader.read_measurement(edit self, edit statement: Statement) -> (Measurement, Carrier?) {
+// Also returns what its `on` says, and the position that its `with` gives each mount.
+fn Reader.read_measurement(
+  edit self,
+  edit statement: Statement,
+) -> (Measurement, Carrier?, List<Size?>) {
   if not statement.accept("from") { fail statement.expected("'from'") }
   from = @point_names.read(edit statement)
   var amounts = Amounts {}, axes: Axes? = none, carrier: Carrier? = none
@@ -285,7 +295,7 @@ fn Reader.read_measurement(edit self, edit statement: Statement) -> (Measurement
     arrangement: positions.map(position => position else 0),
   }
 
-  (measurement, carrier)
+  (measurement, carrier, positions)
 }
 
 // Reads the `MOUNT POSITION` that follows `with`.
@@ -363,15 +373,30 @@ fn Reader.check_axes(self) {
   }
 }
 
-// A forgotten `on` would leave a sensor behind when its mount is lowered.
-fn Reader.check_mounts(self) {
-  for unstated in @unstated_carriers {
-    from = @points[unstated.from]
-    mount = @mounts[from.mount else continue].name
-    message = "{from.name} is on {mount}, so say whether this is 'on {mount}' or 'on {no_mount}'"
-    fail Mistake { line: unstated.line, message }
+// A forgotten `on` would leave a sensor behind when its mount is lowered. So the hull is only the
+// default for a point that isn't measured from a mount, and doesn't say where one was.
+fn Reader.check_carrier(self, unstated: UnstatedCarrier) {
+  from = @points[unstated.from]
+  var reasons = List<Text>(), choices = List<Text>()
+  for id, mount in @mounts {
+    if from.mount == id {
+      reasons.push("{from.name} is on {mount.name}")
+    } else {
+      position = mount.positions[unstated.positions[id] else continue]
+      reasons.push("this was measured with {mount.name} {position.name}")
+    }
+
+    choices.push("'on {mount.name}'")
   }
 
+  if choices.is_empty() { return }
+  message =
+    "{reasons.join(" and ")}, so say whether this is {choices.join(", ")} or 'on {no_mount}'"
+  fail Mistake { line: unstated.line, message }
+}
+
+fn Reader.check_mounts(self) {
+  for unstated in @unstated_carriers { @check_carrier(unstated) }
   for id, mount in @mounts {
     if not @points.any(point => point.mount == id) {
       fail Mistake { line: mount.line, message: "no point or sensor is 'on {mount.name}'" }
