@@ -297,6 +297,80 @@ test "a route within tolerance isn't averaged in" with scenarios {
   })
 }
 
+// The hinge is on line 4, and its check on line 5.
+fn hinged(check: Str, positions: Str, usbl: Str) -> Text {
+  """
+    ship Tern
+    reference granite
+    tolerance 5 mm, 0.05 deg
+    point hinge from granite 10 m aft, 7 m starboard
+    check hinge from granite {check}
+    mount pole pivot hinge
+      position stowed
+      position deployed 90 deg bow-up
+      {positions}
+    sensor usbl {usbl} on pole
+    {nav}
+    """
+}
+
+test "every command reports a hinge whose check moves a sensor too far once it swings"
+    with scenarios {
+  stderr = """
+    Two routes to usbl differ by 5.66 mm, with pole deployed:
+      by hinge as surveyed (line 4)
+          10.0000 m aft  7.0000 m starboard  9.0000 m down  90.000 deg bow-up
+      by hinge as checked (line 5)
+          9.9960 m aft  7.0000 m starboard  9.0040 m down  90.000 deg bow-up
+
+    offsets: 1 pair of routes disagrees beyond tolerance, so the survey can't be used
+
+    """
+  usbl = "from granite 19 m aft, 7 m starboard"
+  with_survey(hinged("9.996 m aft, 7 m starboard", "", usbl), () => {
+    write_file("exact", hinged("10 m aft, 7 m starboard", "", usbl))
+    expect run_command("write exact old").exit_code == 0
+    for command in ["write survey out", "check survey", "back survey old/pole=stowed/nav.csv"] {
+      result = run_command(command)
+      expect result.exit_code == 1 and result.stderr == stderr
+    }
+
+    expect read_file("out/checksums.txt") is none
+  })
+}
+
+const ahead = "position ahead 180 deg bow-up"
+
+test "a sensor that's measured while swung may be in doubt at rest" with scenarios {
+  usbl = "from granite with pole ahead 1 m aft, 7 m starboard"
+  with_survey(hinged("9.997 m aft, 7 m starboard", ahead, usbl), () => {
+    result = run_command("write survey out")
+    expect result.exit_code == 1 and result.stdout == ""
+    expect result.stderr.starts_with("Two routes to usbl differ by 6.00 mm, with pole stowed:\n")
+  })
+}
+
+test "a hinge's check passes if it moves no point too far, and changes no file" with scenarios {
+  (check, positions, usbl, count) = each(
+    ("9.9965 m aft, 7.003 m starboard", "", "from granite 19 m aft, 7 m starboard", 2),
+    ("9.996 m aft, 7 m starboard", "", "from hinge 9 m aft", 2),
+    (
+      "9.997 m aft, 7 m starboard",
+      ahead,
+      "from granite with pole deployed 10 m aft, 7 m starboard, 9 m down",
+      3,
+    ),
+  )
+  text = hinged(check, positions, usbl)
+  with_survey(text, () => {
+    expect run_command("write survey out")
+      == CommandResult { stdout: "Wrote out: 1 system, in {count} arrangements of the mounts.\n" }
+    write_file("unchecked", text.replace("check hinge", "# check hinge"))
+    expect run_command("write unchecked plain").exit_code == 0
+    expect read_file("out/checksums.txt") == read_file("plain/checksums.txt")
+  })
+}
+
 // A second measurement of one of the model's sensors, from the reference.
 data Recheck { to: u8, tenths_of_mm: [i8; 3], degrees: i8?, is_lowered: Bool, is_at_top: Bool }
 
