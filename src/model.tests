@@ -31,7 +31,7 @@ pub table direction(word: Str) -> Triple {
 }
 
 // A sense such as port-up names a side, and the way that the side goes.
-fn turned(axes: [Triple; 3], sense: Str, radians: F64) -> [Triple; 3] {
+pub fn turned(axes: [Triple; 3], sense: Str, radians: F64) -> [Triple; 3] {
   [side, way] = sense.replace("bow", "forward").split('-').map(direction) else panic("two words")
   map_three(Frame {}.axes, axis => {
     (of_side, of_way) = (dot(axis, side), dot(axis, way))

@@ -1,5 +1,6 @@
 import random
-import ./helpers { surveyed }
+import ./helpers { loaded, surveyed }
+import ./pivot_model
 import ./route_model { Style, drawn, just_under, least_tolerance, legs_of }
 
 // Returns the lines of each pair of routes that disagree, counting from the first line of `text`.
@@ -96,6 +97,20 @@ test "routes disagree just when walking every one of them says so" (seeds: [Int;
       for tolerance in just_under(least) {
         expect disagreements(Survey { ..survey, tolerance }, layout) != []
       }
+    }
+  }
+}
+
+test "a check of a pivot passes just when it would move no point too far, in any position" (
+  seed: Int,
+) {
+  var rng = random.new(seed)
+  for _ in 0..10 {
+    rig = pivot_model.drawn(edit rng)
+    widest = rig.gaps().flat_map(gaps => gaps).max() else panic("a rig has points")
+    for (meters, agrees) in [(widest + 1e-6, true), (widest - 1e-6, false)] {
+      (survey, layout) = loaded(rig.text(meters))
+      expect disagreements(survey, layout).is_empty() == agrees
     }
   }
 }
