@@ -1,15 +1,6 @@
 # Notes
 
 ## Open questions
-- **Should a check of a pivot count toward what swings about it?** It doesn't: every route swings about
-  the pivot's own `point` statement, and routes are compared with the mounts at rest. Take a 5 mm
-  tolerance, a pole that swings 90°, and a check of its hinge that's 4 mm forward.
-  - A sensor that's measured from the reference while stowed passes, though the two hinges put it
-    5.66 mm apart when deployed. A half turn would double the hinge's difference.
-  - One that's measured exactly from the hinge, both stowed and deployed, is refused as 5.66 mm apart.
-
-  The alternative is for each route to take its own way to the pivot, and to compare routes in every
-  position. That would refuse the first survey and pass the second.
 - **May a route follow a measurement backward?** It can't, so a check's direction can change the
   verdict. Say that checks from b put a 4 mm higher and c 4 mm lower than surveyed. That passes at
   5 mm, but is refused as 8 mm if the first is written from a to b. Following both ways would refuse
@@ -40,12 +31,23 @@
 6. Writing settings never destroys a file of mine.
 7. Where I've said how a mount stood while I measured a point, the program never guesses what that
    point rides on.
+8. No settings are written if any one check of a pivot would move a point beyond tolerance, in any
+   position.
 
 ## Other rules
 - A route starts at the reference, and follows measurements and checks in the direction that they
   were taken. It may end with a loop back to a point that it has passed. Any two routes to a point
   are compared, so checks that each pass can still disagree with each other, or add up.
+- Routes are compared with the mounts at rest, swinging about each pivot as surveyed. That also says
+  where a check of a pivot ends, if it was taken with a mount swung.
 - Where routes disagree, each measurement ends at most one reported pair, which may not be the widest.
+- Each check of a pivot is also taken by itself. The pivot moves to where it ends, with its tilt left
+  alone, and the other points are worked out again from their own statements. Two routes disagree if
+  any point, in any position of its mount, is then beyond tolerance from its surveyed place. If the
+  pivot is the reference, every point moves with it.
+- Each such check gets a report of its own: the point and position with the widest gap, that gap, and
+  the lines of the check and of the pivot. One that already fails at the pivot is only reported there.
+  Once a chain of pivots has put a point 10,000 km out, the gap that's reported may not be the widest.
 - The tolerance is a straight-line distance, and the size of the one turn between two tilts. A
   difference that equals it passes.
 - A point's place comes from its own `point` or `sensor` statement.

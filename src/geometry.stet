@@ -74,6 +74,8 @@ pub fn Offset.vector(self) -> vectors.Vec3<F64> {
   vectors.vec3(F64(@forward), F64(@starboard), F64(@down))
 }
 
+pub fn Offset.distance(self, other: Offset) -> F64 { @minus(other).vector().length() }
+
 pub fn Offset.turned(self, tilt: Tilt) -> Offset {
   turned = tilt.rotate(@vector())
   Offset { forward: nearest(turned.x), starboard: nearest(turned.y), down: nearest(turned.z) }

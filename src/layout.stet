@@ -3,11 +3,12 @@
 import graph
 import ./geometry { Direction, Offset, Pose }
 import ./statements { Mistake }
-import ./survey { Arrangement, Entry, Leg, Measurement, Mount, MountId, Point, PointId }
+import ./survey { Arrangement, Entry, Leg, Measurement, Mount, MountId, Point, PointId, Position }
 
 type Place { at_rest: Pose, mount: MountId? }
 
-pub type Layout { places: List<Place>, mounts: List<Mount> }
+// `order` has each point after those that it's found from.
+pub type Layout { places: List<Place>, mounts: List<Mount>, order: List<u32> }
 
 pub fn Layout.new(points: [Point], mounts: [Mount]) -> Layout {
   // Each point rides on the mount that the survey names, which moves as the survey says.
@@ -23,8 +24,8 @@ pub fn Layout.new(points: [Point], mounts: [Mount]) -> Layout {
   }
 
   places = points.map(point => Place { at_rest: Pose {}, mount: point.mount })
-  var layout = Layout { places, mounts: copy mounts }
   order = placing_order(points, mounts)
+  var layout = Layout { places, mounts: copy mounts, order }
   for at, id in order {
     invariant identical(layout.mounts, mounts) and layout.places.size == points.size
     invariant every other, point in points { layout.places[other].mount == point.mount }
@@ -138,10 +139,41 @@ fn pivots_needed(
   pivots
 }
 
+// Each swing can double how far a point is moved, so a long chain of pivots could overflow. A point
+// that's 10,000 km out is beyond any tolerance already.
+const max_moved_length = 1000 * geometry.max_length
+
+// The layout if one point were at `place`, with the same tilt, and the others were worked out again
+// from their own measurements. That stops at a point which lands past `max_moved_length`.
+pub fn Layout.with_moved(self, points: [Point], moved: PointId, place: Offset) -> Layout {
+  var layout = copy self
+  layout.places[moved].at_rest.at = place
+  for id in @order {
+    if id == moved { continue }
+    measurement = points[id].measurement else continue
+    pose = layout.follow(layout.at_rest(measurement.from), measurement, id)
+    layout.places[id].at_rest = pose
+    if Direction.all.any(direction => pose.at.along(direction) > max_moved_length) { break }
+  }
+
+  layout
+}
+
 pub fn Layout.at_rest(self, point: PointId) -> Pose { @places[point].at_rest }
 
 pub fn Layout.pose(self, point: PointId, arrangement: Arrangement) -> Pose {
   @carried(@at_rest(point), point, arrangement)
+}
+
+// A point on the hull has just one position.
+pub fn Layout.position_count(self, point: PointId) -> Size {
+  @mounts[@places[point].mount else return 1].positions.size
+}
+
+// Where a point is with its own mount in that position.
+pub fn Layout.pose_in(self, point: PointId, position: Size) -> Pose {
+  mount = @places[point].mount else return @at_rest(point)
+  @carried_to(@at_rest(point), mount, @mounts[mount].positions[position])
 }
 
 pub fn Layout.measure(self, entry: Entry, arrangement: Arrangement) -> Pose {
@@ -194,7 +226,10 @@ pub fn Layout.has_swung(self, point: PointId, arrangement: Arrangement) -> Bool 
 // Moves a pose from rest, as the mount that `point` is on moves it.
 fn Layout.carried(self, pose: Pose, point: PointId, arrangement: Arrangement) -> Pose {
   mount = @places[point].mount else return pose
-  position = @mounts[mount].positions[arrangement[mount]]
+  @carried_to(pose, mount, @mounts[mount].positions[arrangement[mount]])
+}
+
+fn Layout.carried_to(self, pose: Pose, mount: MountId, position: Position) -> Pose {
   swung = if position.swing is some(swing) { pose.swung(@pivot(mount), swing) } else { pose }
   Pose { ..swung, at: swung.at.plus(position.travel) }
 }

@@ -319,9 +319,9 @@ test "every command reports a hinge whose check moves a sensor too far once it s
   stderr = """
     Two routes to usbl differ by 5.66 mm, with pole deployed:
       by hinge as surveyed (line 4)
-          10.0000 m aft  7.0000 m starboard  9.0000 m down  90.000 deg bow-up
+          10.0000 m aft      7.0000 m starboard  9.0000 m down  90.000 deg bow-up
       by hinge as checked (line 5)
-          9.9960 m aft  7.0000 m starboard  9.0040 m down  90.000 deg bow-up
+          9.9960 m aft      7.0000 m starboard  9.0040 m down  90.000 deg bow-up
 
     offsets: 1 pair of routes disagrees beyond tolerance, so the survey can't be used
 

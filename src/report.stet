@@ -4,7 +4,8 @@ import unicode
 import ./conventions { Conventions, Directions, Senses }
 import ./geometry { Direction, Offset, Pose, Sense }
 import ./layout { Layout }
-import ./routes { Disagreement }
+import ./pivots { Gap }
+import ./routes { Disagreement, Pair }
 import ./settings_file { Misfit, ReadBack }
 import ./survey { Arrangement, Entry, Survey, at_rest, positions_in_words, reference }
 
@@ -76,15 +77,43 @@ pub fn places(survey: Survey, layout: Layout) -> Text {
   text
 }
 
-pub fn disagreement(survey: Survey, pair: Disagreement) -> Text {
+pub fn disagreement(survey: Survey, found: Disagreement) -> Text {
+  match found {
+    :at_rest(pair) => pair_of_routes(survey, pair)
+    :through_swing(gap) => gap_from_pivot(survey, gap)
+  }
+}
+
+fn pair_of_routes(survey: Survey, pair: Pair) -> Text {
   point = survey.points[(pair.second.last() else panic("the second route has a leg")).point].name
-  millimeters = pair.first_end.at.minus(pair.second_end.at).vector().length() / 1e6
+  millimeters = pair.first_end.at.distance(pair.second_end.at) / 1e6
   degrees = geometry.degrees_between(pair.first_end.tilt, pair.second_end.tilt)
   var text =
     "Two routes to {point} differ by {millimeters.to_fixed(2)} mm and {degrees.to_fixed(4)} deg:\n"
   for (stops, end) in [(pair.first, pair.first_end), (pair.second, pair.second_end)] {
     legs = stops.map(stop => " > {survey.points[stop.point].name} (line {stop.line})").join("")
     text.add("  {survey.points[reference].name}{legs}\n  {format_poses([[""] + pose_cells(end)])}")
+  }
+
+  text
+}
+
+fn gap_from_pivot(survey: Survey, gap: Gap) -> Text {
+  (point, pivot) = (survey.points[gap.point], survey.points[gap.check.to])
+  position = if point.mount is some(id) {
+    "with {survey.mounts[id].name} {survey.mounts[id].positions[gap.position].name}"
+  } else {
+    "on the hull"
+  }
+
+  own = pivot.measurement else panic("moving the reference moves no point further than itself")
+  millimeters = gap.nanometers() / 1e6
+  var text = "Two routes to {point.name} differ by {millimeters.to_fixed(2)} mm, {position}:\n"
+  for (how, line, end) in [
+    ("surveyed", own.line, gap.surveyed),
+    ("checked", gap.check.measurement.line, gap.checked),
+  ] {
+    text.add("  by {pivot.name} as {how} (line {line})\n  {format_poses([[""] + pose_cells(end)])}")
   }
 
   text

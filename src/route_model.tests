@@ -113,6 +113,29 @@ pub fn least_tolerance(survey: Survey, layout: Layout) -> Tolerance {
   Tolerance { length: geometry.nearest(nanometers.ceil()), degrees }
 }
 
+// The least tolerance at which a drawn survey passes. Its one pivot is measured from the reference,
+// so to move that to where a check ends is to write that place in its statement.
+pub fn least_passing_tolerance(survey: Survey, layout: Layout) -> Tolerance {
+  var least = least_tolerance(survey, layout)
+  for check in survey.checks {
+    if check.to != survey.mounts[1].pivot or check.measurement.offset is none { continue }
+    end = layout.follow(layout.at_rest(check.measurement.from), check.measurement, check.to)
+    var points = copy survey.points
+    edit statement = points[check.to].measurement else panic("the pivot is measured")
+    statement.offset = end.at
+    moved = Layout(points, survey.mounts)
+    for point in 0..points.size {
+      for position in 0..2 {
+        arrangement: Arrangement = [position, position]
+        apart = moved.pose(point, arrangement).at.minus(layout.pose(point, arrangement).at)
+        least.length = max(least.length, geometry.nearest(apart.vector().length().ceil()))
+      }
+    }
+  }
+
+  least
+}
+
 // Tolerances that are just too tight, one in its length and one in its angle.
 pub fn just_under(least: Tolerance) -> List<Tolerance> {
   tighter = [

@@ -4,6 +4,7 @@
 import vectors { vec3 }
 import ./geometry { Pose }
 import ./layout { Layout }
+import ./pivots { Gap }
 import ./route_bounds { Drift }
 import ./survey { Leg, Point, PointId, Survey, Tolerance, reference }
 
@@ -11,7 +12,11 @@ import ./survey { Leg, Point, PointId, Survey, Tolerance, reference }
 pub data Stop { point: PointId, line: Int }
 
 // Two routes that end at the same point, and where each puts it with the mounts at rest.
-pub data Disagreement { first: List<Stop>, first_end: Pose, second: List<Stop>, second_end: Pose }
+pub data Pair { first: List<Stop>, first_end: Pose, second: List<Stop>, second_end: Pose }
+
+// Two routes may end too far apart. Or they reach a pivot within tolerance, and a swing makes that
+// too far for another point.
+pub type Disagreement = at_rest(Pair) | through_swing(Gap)
 
 // No two routes were found to disagree, but those to this point may, and are too many to compare.
 pub data TooManyRoutes { point: PointId }
@@ -40,18 +45,23 @@ pub fn disagreements(survey: Survey, layout: Layout) -> List<Disagreement> {
   surveyed = Search(layout, survey.points, tolerance, [], usual_routes_kept)
   blunders = failed.map(check => {
     start = check.measurement.from
-    surveyed.disagreement(check.to, start, check, layout.arrival(layout.at_rest(start), check))
+    surveyed.pair(check.to, start, check, layout.arrival(layout.at_rest(start), check))
   })
+
+  gaps = passed
+    .filter(check => pivots.is_pivot(survey.mounts, check.to))
+    .filter_map(check => pivots.widest_gap(layout, survey.points, check, tolerance))
 
   // Checks that each pass may still disagree with one another, or add up along a route.
   legs = placing_legs(survey.points) + passed
   limits = [usual_routes_kept, Size((max_comparisons / max(legs.size, 1)).isqrt())]
   others = compare_routes(layout, survey.points, legs, tolerance, limits) catch too_many {
-    if blunders.is_empty() { fail too_many }
-    List<Disagreement>()
+    if blunders.is_empty() and gaps.is_empty() { fail too_many }
+    List<Pair>()
   }
 
-  blunders + others
+  (blunders + others).map(pair => Disagreement.at_rest(pair))
+    + gaps.map(gap => Disagreement.through_swing(gap))
 }
 
 spec fn includes(legs: [Leg], wanted: Leg) -> Bool {
@@ -89,7 +99,7 @@ fn compare_routes(
   legs: [Leg],
   tolerance: Tolerance,
   limits: [Size],
-) -> List<Disagreement> {
+) -> List<Pair> {
   // Routes only pass if the bounds leave no doubt, or a search has followed every one.
   claim if succeeds and result.is_empty() {
     route_bounds.doubts(layout, points.size, legs, tolerance) returned []
@@ -119,7 +129,7 @@ fn closes(layout: Layout, check: Leg, tolerance: Tolerance) -> Bool {
 }
 
 fn agree(first: Pose, second: Pose, tolerance: Tolerance) -> Bool {
-  first.at.minus(second.at).vector().length() <= tolerance.most_nanometers()
+  first.at.distance(second.at) <= tolerance.most_nanometers()
     and geometry.degrees_between(first.tilt, second.tilt) <= tolerance.most_degrees()
 }
 
@@ -167,11 +177,11 @@ fn Search.new(
 fn Search.has_followed_all(self) -> Bool { not @has_dropped_any }
 
 // Extends every route by every leg, and reports each leg at most once.
-fn Search.run(edit self, layout: Layout, legs: [Leg]) -> List<Disagreement> {
+fn Search.run(edit self, layout: Layout, legs: [Leg]) -> List<Pair> {
   var legs_from = List.filled(@ending_at.size, List<Leg>())
   for leg in legs { legs_from[leg.measurement.from].push(leg) }
 
-  var found = List<Disagreement>(), reported_lines = Set<Int>(), next: RouteId = 0
+  var found = List<Pair>(), reported_lines = Set<Int>(), next: RouteId = 0
   while next < @routes.size {
     route = @routes[next]
     goes_on = not route.is_loop and @ending_at[route.point].has(next)
@@ -180,7 +190,7 @@ fn Search.run(edit self, layout: Layout, legs: [Leg]) -> List<Disagreement> {
       end = layout.arrival(route.end, leg)
       if @ending_at[leg.to].first_where(id => not agree(@routes[id].end, end, @tolerance))
           is some(other) {
-        found.push(@disagreement(other, next, leg, end))
+        found.push(@pair(other, next, leg, end))
         reported_lines.add(leg.measurement.line)
       } else {
         @keep_if_new(next, leg, end)
@@ -241,8 +251,8 @@ fn Search.stops(self, id: RouteId) -> List<Stop> {
 }
 
 // Sets a known route beside the one that goes on from `start` by `leg`.
-fn Search.disagreement(self, known: RouteId, start: RouteId, leg: Leg, end: Pose) -> Disagreement {
-  Disagreement {
+fn Search.pair(self, known: RouteId, start: RouteId, leg: Leg, end: Pose) -> Pair {
+  Pair {
     first: @stops(known),
     first_end: @routes[known].end,
     second: @stops(start) + [Stop { point: leg.to, line: leg.measurement.line }],

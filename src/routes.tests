@@ -1,13 +1,16 @@
 import random
 import ./helpers { loaded, surveyed }
 import ./pivot_model
-import ./route_model { Style, drawn, just_under, least_tolerance, legs_of }
+import ./route_model { Style, drawn, just_under, least_passing_tolerance, least_tolerance, legs_of }
 
-// Returns the lines of each pair of routes that disagree, counting from the first line of `text`.
+// Returns the lines of each pair of routes that disagree, or of a pivot's check that a swing takes
+// too far, counting from the first line of `text`.
 fn found(text: Str) -> List<Text> {
   (survey, layout) = surveyed("{text}\ntolerance 5 mm, 0.1 deg")
-  disagreements(survey, layout).map(pair => {
-    "{pair.first.map(stop => stop.line - 2)} {pair.second.map(stop => stop.line - 2)}"
+  disagreements(survey, layout).map(disagreement => match disagreement {
+    :at_rest(pair) =>
+      "{pair.first.map(stop => stop.line - 2)} {pair.second.map(stop => stop.line - 2)}"
+    :through_swing(gap) => "swing {gap.check.measurement.line - 2}"
   })
 }
 
@@ -92,7 +95,7 @@ test "routes disagree just when walking every one of them says so" (seeds: [Int;
   for style in Style.all {
     for seed in seeds {
       (survey, layout) = drawn(style, seed)
-      least = least_tolerance(survey, layout)
+      least = least_passing_tolerance(survey, layout)
       expect disagreements(Survey { ..survey, tolerance: least }, layout) == []
       for tolerance in just_under(least) {
         expect disagreements(Survey { ..survey, tolerance }, layout) != []
