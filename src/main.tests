@@ -350,6 +350,19 @@ test "a sensor that's measured while swung may be in doubt at rest" with scenari
   })
 }
 
+// The mark ties with the sensor, and is listed first.
+test "a hinge's check may move a point on the hull that was measured from its pole" with scenarios {
+  mark = "point mark from usbl ship-axes 1 m port on hull with pole ahead\n"
+  with_survey(
+    hinged("9.997 m aft, 7 m starboard", ahead, "from granite 19 m aft")
+      .replace("sensor usbl", mark + "sensor usbl"),
+    () => {
+      expect run_command("check survey").stderr
+        .starts_with("Two routes to mark differ by 6.00 mm, on the hull:\n")
+    },
+  )
+}
+
 test "a hinge's check passes if it moves no point too far, and changes no file" with scenarios {
   (check, positions, usbl, count) = each(
     ("9.9965 m aft, 7.003 m starboard", "", "from granite 19 m aft, 7 m starboard", 2),

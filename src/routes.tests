@@ -77,6 +77,88 @@ test "a check allows for where the mounts were" {
   expect found(adcp + "check adcp from ref 8 m down") == ["[2] [3]"]
 }
 
+// A half turn doubles how far off the hinge is. A statement after these is on line 4.
+const pole = """
+  point hinge from ref 10 m aft
+  mount pole pivot hinge position in position out 180 deg bow-up
+  sensor usbl from ref 19 m aft on pole
+
+  """
+
+test "a swing may take a hinge's check exactly to the tolerance" {
+  expect found(pole + "check hinge from ref 10.0015 m aft, 2 mm up") == []
+  expect found(pole + "check hinge from ref 10.0015 m aft, 2.001 mm up") == ["swing 4"]
+}
+
+test "each check of a pivot is reported once, and at the pivot if it fails there" {
+  checks = """
+    check hinge from ref 10.003 m aft
+    check hinge from ref 10.006 m aft
+    check hinge from ref 10.003 m aft, 1 deg bow-up
+    check hinge from ref 10.001 m aft
+    check hinge from ref 10.004 m aft
+    mount arm pivot hinge position in position out 180 deg bow-port
+    sensor tip from ref 12 m aft on arm
+    """
+  expect found(pole + checks) == ["[1] [5]", "[1] [6]", "swing 4", "swing 8"]
+}
+
+// With the check's tilt as well, the mark on its 2 m arm would be 7.1 mm off.
+test "a pivot is moved without being tilted" {
+  (survey, layout) = surveyed(
+    pole + """
+      point mark from hinge own-axes 2 m forward
+      check hinge from ref 10 m aft, 4 mm port, 0.09 deg bow-port
+      check hinge from ref 0.09 deg bow-port
+      tolerance 5 mm, 0.1 deg
+      """
+  )
+  expect disagreements(survey, layout).all(disagreement => disagreement is :at_rest(_))
+}
+
+test "a check of a pivot that's the reference moves every point alike" {
+  expect found(pole.replace("pivot hinge", "pivot ref") + "check ref from hinge 10.005 m forward")
+    == []
+}
+
+test "only a check of the pivot itself is followed through a swing" {
+  by_mark = pole.replace("hinge from ref 10", "hinge from mark 9") + "point mark from ref 1 m aft\n"
+  expect found(by_mark + "check mark from ref 1.004 m aft") == []
+}
+
+// Together they'd put the hinge 4 mm off, and the sensor 8 mm.
+test "checks of a pivot aren't followed through a swing together" {
+  expect found(pole + "check hinge from ref 10.002 m aft\ncheck hinge from ref 9.998 m aft") == []
+}
+
+test "a sensor that's measured exactly in two positions is refused if its hinge's check is near the tolerance" {
+  expect found("""
+    point hinge from ref 10 m aft
+    check hinge from ref 9.996 m aft
+    mount pole pivot hinge position in position out 90 deg bow-up
+    sensor usbl from hinge ship-axes 9 m aft on pole
+    check usbl from hinge ship-axes 9 m down with pole out
+    """)
+    == ["[2, 4] [2, 5]"]
+}
+
+test "a check that moves a point past the 10 km limit still passes" {
+  far = "point far from hinge 9990 m aft\n"
+  expect found(pole + far + "check hinge from ref 10.002 m aft") == []
+}
+
+// Each hinge is measured from the last pole while that's swung, so it's twice as far off.
+test "a chain of pivots that doubles a check's error a hundred times is reported" {
+  var text = "check h0 from ref 1.001 m aft\npoint h0 from ref 1 m aft"
+  for at in 0..100 {
+    text.add("\nmount m{at} pivot h{at} position in position out 180 deg bow-up")
+    text.add("\nsensor s{at} from ref 1 m aft on m{at}")
+    text.add("\npoint h{at + 1} from s{at} ship-axes 0 m aft on hull with m{at} out")
+  }
+
+  expect found(text) == ["swing 1"]
+}
+
 // Both routes to b end in the same place, but only the one that hasn't passed a can go on through
 // it.
 test "a route isn't lost because another ends in the same place" {

@@ -55,6 +55,32 @@ survey '
 ' > traverse
 "$PROGRAM" check traverse | grep -q 'routes agree within tolerance, with 1,000 checks'
 
+# A gap from a hinge is reported even where the other routes are too many to compare.
+cat >> tighter <<'END'
+point hinge from p0 1 m up
+check hinge from p0 1.05 m up
+mount pole pivot hinge position in position out 180 deg bow-up
+sensor tip from p0 2 m up on pole
+END
+code=0
+"$PROGRAM" write tighter tighter-out 2> err || code=$?
+[ "$code" = 1 ]
+grep -q '^Two routes to tip differ by 100.00 mm, with pole out' err
+
+# A pole with 5,000 sensors, whose hinge is checked 1,000 times. Only the last check is too far off.
+survey '
+  print "point hinge from p0 1 m aft"
+  print "mount pole pivot hinge position in position out 180 deg bow-up"
+  for (i = 1; i <= 5000; i++) print "sensor p" i " from p0 " i " cm aft on pole"
+  for (i = 1; i < 1000; i++) print "check hinge from p0 " 1000 + i / 20 " mm aft"
+  print "check hinge from p0 1.051 m aft"
+' > hinge
+code=0
+"$PROGRAM" write hinge hinge-out 2> err || code=$?
+[ "$code" = 1 ]
+grep -q '^offsets: 1 pair of routes disagrees' err
+grep -q '^Two routes to p[0-9]* differ by 102.00 mm, with pole out' err
+
 # The most combinations of mount positions that are allowed.
 survey '
   for (m = 0; m < 4; m++) {
