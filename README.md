@@ -88,6 +88,21 @@ A system has these lines, of which the first three are required:
 | `yaw compass` | yaw runs from 0 to 360° | `signed`, up to ±180° |
 | `entry NAME`, `entry NAME from POINT` | a row of its settings, from the origin or another point | every sensor |
 
+## Checks of a pivot
+
+A swing can magnify a doubt about its pivot: a hinge that's 4 mm off puts a sensor 5.66 mm off after a
+quarter turn. So for each check of a pivot, the pivot is moved to where that check ends, and the other
+points are worked out again. If any is then beyond tolerance, in any position of its mount, two routes
+disagree.
+
+Routes are otherwise compared with the mounts at rest, swinging about the pivot as surveyed. That has
+two limits:
+
+- Several checks together aren't followed through a swing. Nor is a check of a point that the pivot
+  is measured from.
+- A sensor that's measured in two positions can be refused when a check on the way to it is near the
+  tolerance, even if both measurements are exact. That errs on the safe side.
+
 ## What's proved, and what's tested
 
 The proofs hold for every input, on runs that don't panic. They start from a survey that has been
@@ -112,8 +127,17 @@ under generated conventions.
   route, and that routes which agree do pass. On small surveys, both are compared with a walk of every
   route, right at the tolerance. On traverses with millions of routes, the verdict is compared with a
   formula for the widest pair.
-- Not compared: routes that run against a measurement's direction, and what a check of a pivot would
-  mean for the points that swing about it (see NOTES.md).
+- Not compared: routes that run against a measurement's direction.
+
+**A check of a pivot is followed through the swings.**
+
+- Proved: the comparison above passes only if, for each check of each pivot, the points as they're
+  worked out again are all within tolerance of their surveyed places, in every position.
+- Only tested: working them out again, the distance between two places, and that the report gives the
+  widest gap. Surveys with two swinging mounts are compared with a separate model, to a micrometer.
+
+**What a point rides on is never guessed.** That's only tested, on every mix of `from`, `with` and `on`
+over two mounts.
 
 **Routes are never averaged.**
 

@@ -176,6 +176,20 @@ pub fn Layout.pose_in(self, point: PointId, position: Size) -> Pose {
   @carried_to(@at_rest(point), mount, @mounts[mount].positions[position])
 }
 
+// Wherever the mounts are, a point is in one of its positions.
+pub fn positions_are_complete(
+  layout: Layout,
+  point: PointId,
+  arrangement: Arrangement,
+) -> ProofOnly<Bool> {
+  claim result
+
+  position = if layout.places[point].mount is some(mount) { arrangement[mount] } else { 0 }
+  (anywhere, listed) = (layout.pose(point, arrangement), layout.pose_in(point, position))
+  count = layout.position_count(point)
+  proof_only(position < count and identical(anywhere, listed))
+}
+
 pub fn Layout.measure(self, entry: Entry, arrangement: Arrangement) -> Pose {
   // Where mounts only slide, an entry in the ship's axes gains the travel of the point that it's
   // to, and loses that of the point that it's from.

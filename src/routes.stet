@@ -26,6 +26,15 @@ pub fn disagreements(survey: Survey, layout: Layout) -> List<Disagreement> {
     every check in survey.checks { closes(layout, check, tolerance) }
   }
 
+  // Every check of every mount's pivot has been followed through the swings, and left no gap.
+  claim if succeeds and result.is_empty() and survey.tolerance is some(tolerance) {
+    every check in survey.checks {
+      if survey.mounts.any(mount => mount.pivot == check.to) {
+        pivots.widest_gap(layout, survey.points, check, tolerance) is none
+      }
+    }
+  }
+
   // The routes that pass are those along every measurement and check, at the survey's own
   // tolerance.
   claim if succeeds and result.is_empty() and survey.tolerance is some(tolerance) {
