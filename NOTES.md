@@ -1,25 +1,7 @@
 # Notes
 
 ## Open questions
-- **May a route follow a measurement backward?** It can't, so a check's direction can change the
-  verdict. Say that checks from b put a 4 mm higher and c 4 mm lower than surveyed. That passes at
-  5 mm, but is refused as 8 mm if the first is written from a to b. Following both ways would refuse
-  both, and put more surveys among those with too many routes.
-- **Which file formats do the onboard systems load?** SPEC.md names no product, so every system gets
-  a CSV file in its own origin, axes, units and angles, to be typed in or imported.
-- **Does an entry change when both of its ends ride on the mount that's lowered?** SPEC.md says that
-  entries to or from its sensors change, but these two haven't moved apart. The entry stays the
-  same, unless the mount swings and the entry is in the ship's axes.
-- **Should settings be written while routes disagree?** They aren't, since nobody knows which route
-  is right.
-- **What if the routes are too many to compare?** If a bound can't show that they agree, and a search
-  can't follow them all or find two that disagree, the survey is refused, with exit code 1. So a
-  good survey can be refused. That takes a point with over 64 routes, and over a thousand in a survey
-  of up to 50 measurements. It also takes checks of tilt, legs measured with a mount swung, checks
-  that run both ways among more than 12 points, or routes within a hair of the tolerance. The
-  alternative is to write with a warning, and risk settings from routes that disagree.
-- **Can a mount ride on another mount?** Not here. Describe the pair as one mount, with a position
-  for each combination, if everything on it moves together.
+None.
 
 ## Rules that must always hold
 1. Converting a system's settings back gives the place and tilt that were surveyed, within rounding.
@@ -35,9 +17,15 @@
    position.
 
 ## Other rules
-- A route starts at the reference, and follows measurements and checks in the direction that they
-  were taken. It may end with a loop back to a point that it has passed. Any two routes to a point
-  are compared, so checks that each pass can still disagree with each other, or add up.
+- A route starts at the reference, and follows measurements and checks only in the direction that they
+  were taken, so a check's direction can change the verdict. It may end with a loop back to a point
+  that it has passed. Any two routes to a point are compared, so checks that each pass can still
+  disagree with each other, or add up.
+- A survey whose routes are too many to compare is refused with exit code 1, even if it's good. That
+  takes a point with over 64 routes, and over a thousand in a survey of up to 50 measurements. It also
+  takes checks of tilt, legs measured with a mount swung, checks that run both ways among more than
+  12 points, or routes within a hair of the tolerance.
+- Reporting the disagreements of a 1,000-leg traverse may take about 30 s.
 - Routes are compared with the mounts at rest, swinging about each pivot as surveyed. That also says
   where a check of a pivot ends, if it was taken with a mount swung.
 - Where routes disagree, each measurement ends at most one reported pair, which may not be the widest.
@@ -54,6 +42,9 @@
 - A `point` or `sensor` that has `with`, even for a first position, needs `on`. Any `on` will do, so
   `with` can be a note of how things stood. The refusal offers the hull, and each mount that the
   statement names or starts from.
+- Settings are CSV files, to be typed in or imported. None is written while routes disagree.
+- An entry with both ends on one sliding mount doesn't change. On a mount that swings, it changes only
+  if it's in the ship's axes.
 - A movement that's smaller than a system's last digit may not show in its settings.
 - Lengths round to the nearest last digit, with ties away from zero. No angle is written as -180°
   or 360°, and a half turn is positive in radians too. Where the middle turn is exactly a right
@@ -62,6 +53,8 @@
   by capitals.
 - A mount needs two positions or more, and something on it. Each position after the first has to
   move it. It swings first, and then travels. Its pivot can't be on another mount.
+- No mount rides on another. Such a pair can be described as one mount, with a position for each
+  combination, if everything on it moves together.
 - No length is over 10 km, nor is a point at rest further than that from the reference on any axis.
   No angle is over a full turn. `write` refuses over 10,000 combinations of mount positions.
 - A refused `write` leaves the earlier folder as it was, with its older settings. One that only fails

@@ -12,7 +12,8 @@ Build it with `stet release -o out/offsets`, and then try the example:
 - `check` prints where each point is, and compares the routes to it.
 - `write` makes a folder for each combination of mount positions, with a CSV file for each system,
   top.svg and side.svg. It replaces the whole of an earlier run's folder, but refuses if you've added
-  a file or a folder there, or edited a file.
+  a file or a folder there, or edited a file. The folder is made anew by each `write`, so it can lose
+  permissions that you gave it.
 - `back` converts a settings file back to places on the ship, and says whether the survey still
   agrees with it: in each number, and in its system's conventions and entries.
 
@@ -136,8 +137,8 @@ under generated conventions.
 - Only tested: working them out again, the distance between two places, and that the report gives the
   widest gap. Surveys with two swinging mounts are compared with a separate model, to a micrometer.
 
-**What a point rides on is never guessed.** That's only tested, on every mix of `from`, `with` and `on`
-over two mounts.
+**A point that mentions a mount has to say what it's on.** That's only tested, on every mix of `from`,
+`with` and `on` over two mounts.
 
 **Routes are never averaged.**
 
