@@ -1,7 +1,7 @@
 // Generates small surveys with two swinging mounts and one check of a pivot, and works out what
 // that check would move. It uses the matrices of model.tests, and nothing of the program's.
-import arrays
 import random { Rng }
+import ./helpers { map_three }
 import ./model { Frame, Triple, along, distance, moved, turned }
 
 data Position { pitch: Int = 0, yaw: Int = 0, travel: Triple = [0.0; 3] }
@@ -48,17 +48,18 @@ pub fn drawn(edit rng: Rng) -> Rig {
   for id in 1..8 {
     carrier = if id >= 6 { id - 6 } else { rng.below(3) }
     is_on_hull = carrier == 2 or mounts[1 - carrier].pivot == id
+    var positions = [0, 0]
+    for at, mount in mounts {
+      if mount.pivot < id { positions[at] = rng.below(3) }
+    }
+
     points.push(Point {
       on: if is_on_hull { none } else { carrier },
       from: rng.below(id),
       is_own: rng.chance(0.5),
       offset: drawn_triple(edit rng, 9.0),
       yaw: rng.between(-90, 90),
-      positions: arrays.map([0, 1], mount => if mounts[mount].pivot < id {
-        rng.below(3)
-      } else {
-        0
-      }),
+      positions,
     })
   }
 
@@ -84,7 +85,7 @@ fn Rig.carried(
   yawed = turned(Frame {}.axes, "bow-starboard", F64(position.yaw).to_radians())
   swing = turned(yawed, "bow-up", F64(position.pitch).to_radians())
   turn = if is_back {
-    arrays.map([0, 1, 2], at => arrays.map(swing, axis => axis[at]))
+    map_three([0, 1, 2], at => map_three(swing, axis => axis[at]))
   } else {
     swing
   }
@@ -92,7 +93,7 @@ fn Rig.carried(
   (start, end) = if is_back { (traveled, pivot) } else { (pivot, traveled) }
   Frame {
     at: moved(end, along(turn, moved(frame.at, start, -1.0))),
-    axes: arrays.map(frame.axes, axis => along(turn, axis)),
+    axes: map_three(frame.axes, axis => along(turn, axis)),
   }
 }
 
@@ -123,7 +124,7 @@ fn Rig.resting(self, shift: Triple) -> List<Frame> {
 pub fn Rig.gaps(self) -> List<[F64; 3]> {
   (surveyed, checked) = (@resting([0.0; 3]), @resting(@error))
   List.filled_by(@points.size, id => {
-    arrays.map([0, 1, 2], position => {
+    map_three([0, 1, 2], position => {
       distance(
         @carried(surveyed[id], @points[id].on, [position; 2], surveyed).at,
         @carried(checked[id], @points[id].on, [position; 2], checked).at,
@@ -133,8 +134,8 @@ pub fn Rig.gaps(self) -> List<[F64; 3]> {
 }
 
 fn lengths(meters: Triple) -> Text {
-  [forward, starboard, down] = arrays.map(meters, length => length.to_fixed(9))
-  "{forward} m forward, {starboard} m starboard, {down} m down"
+  [forward, starboard, down] = meters
+  "{forward.to_fixed(9)} m forward, {starboard.to_fixed(9)} m starboard, {down.to_fixed(9)} m down"
 }
 
 fn Point.words(self) -> Text {
