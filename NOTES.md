@@ -5,6 +5,7 @@ None.
 
 ## Rules that must always hold
 1. Converting a system's settings back gives the place and tilt that were surveyed, within rounding.
+   For a calibrated sensor it gives the calibrated tilt, which is the same from every system.
 2. If two routes to a point disagree beyond tolerance, I'm told, and no settings are written.
 3. Routes are never averaged: a second route changes no number in any setting.
 4. Lowering a mount changes the entries to or from its sensors, and every other entry stays
@@ -15,6 +16,12 @@ None.
    point rides on.
 8. No settings are written if any one check of a pivot would move a point beyond tolerance, in any
    position.
+9. In the system and position where it was found, a calibration changes its entry's angles by just
+   its corrections, within rounding.
+10. When a calibration takes effect, only entries to its sensor or in its own axes change. No point
+    moves, and no verdict on routes changes.
+11. A survey without calibrations gets the answers and files that it got before there were any, byte
+    for byte.
 
 ## Other rules
 - A route starts at the reference, and follows measurements and checks only in the direction that they
@@ -68,3 +75,15 @@ None.
   in any order. Without one, only the file's own rows are judged. The ship's name isn't compared.
 - `back` passes a row if each of its numbers is within half a digit of the survey's. Other angles
   pass only if the tilt as a whole is within half a digit, as it can be near a right angle.
+- A calibration is read in the axes as they were calibrated on its date. A later calibration of those
+  axes changes the entry, and leaves the sensor's tilt alone.
+- Without `--as-of`, every calibration applies, even one that's dated in the future. One that
+  `--as-of` leaves out is still worked out on top of the earlier ones, to find its mistakes, and still
+  makes an origin or entry from its sensor say whose axes it's in.
+- A calibration needs `with` for a mount only if one of its positions has a swing. A pivot alone isn't
+  enough. Any other `with` is allowed, and changes nothing.
+- A middle turn of exactly 89° passes. It's counted from -180° to 180°, so a compass yaw of 359° is -1°.
+- An entry that a system lists twice counts as two, so it can't be calibrated in that system.
+- Measuring a point or a check from a calibrated sensor needs no more words than it did.
+- `back` ignores what the `# calibrated` lines say, so an older file passes if its numbers still do.
+  It says `but calibrated to` only of a sensor with a calibration that applies.
