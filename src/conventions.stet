@@ -153,6 +153,28 @@ fn Conventions.tilt(self, angles: [Int; 3]) -> Tilt {
   @order.tilt(radians)
 }
 
+// Near a right angle, the first and last turns are about the same line, so a correction to one
+// can't be told from a correction to the other.
+pub const max_middle_degrees = 89
+
+// The middle turn is beyond that.
+pub type TooSteep = before | after
+
+// Adds to a tilt's roll, pitch and yaw, in this system's senses and order, with no rounding.
+pub fn Conventions.corrected(self, tilt: Tilt, corrections: [F64; 3]) -> Tilt {
+  var radians = @order.radians(tilt)
+  middle = Int(@order.turns[1])
+  if is_too_steep(radians[middle]) { fail TooSteep.before }
+  for at, turn in Turn.all { radians[at] += @signed(turn, corrections[at]) }
+  if is_too_steep(radians[middle]) { fail TooSteep.after }
+  @order.tilt(radians)
+}
+
+fn is_too_steep(radians: F64) -> Bool {
+  degrees = radians.to_degrees().floor_mod(360.0)
+  min(degrees, 360.0 - degrees) > F64(max_middle_degrees) + geometry.negligible_degrees
+}
+
 // Whether rounding could account for the difference between a system's numbers and a pose.
 pub fn Conventions.is_rounding_of(self, numbers: Numbers, pose: Pose) -> Bool {
   claim result

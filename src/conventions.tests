@@ -111,3 +111,61 @@ test "at a right angle, a yaw and the roll that does the same are the same tilt"
   expect down_positive.is_rounding_of(numbers, tilted([0.0, 90.0, 30.0]))
   expect not down_positive.is_rounding_of(numbers, tilted([0.0, 90.0, 30.001]))
 }
+
+// Each angle starts within 77 degrees, and a correction may double that.
+test "a correction adds to each angle as its system writes it" (
+  system: Conventions,
+  turns: [i8; 3],
+  changes: [i8; 3],
+) {
+  [angles, digits] = [turns, changes].map(three => {
+    map_three(three, turn => geometry.nearest(F64(turn) / 600.0 * system.steps_per_turn()))
+  }) else panic("there are two")
+
+  before = system.pose(Numbers { lengths: [0; 3], angles })
+  corrections = map_three(digits, count => F64(count) / system.steps_per_turn() * tau)
+  sums = map_three([0, 1, 2], at => angles[at] + digits[at])
+  middle = F64(sums[Int(system.order.turns[1])]) / system.steps_per_turn() * 360.0
+  if middle.abs() > 89.000_000_001 {
+    expect system.corrected(before.tilt, corrections) fails TooSteep.after
+    return
+  }
+
+  expected = system.pose(Numbers { lengths: [0; 3], angles: sums })
+  expect geometry.degrees_between(system.corrected(before.tilt, corrections), expected.tilt) < 1e-9
+}
+
+test "a correction follows its system's senses, and may pass the end of an angle's range" {
+  senses = Senses { roll: :starboard_up, pitch: :bow_up, yaw: :bow_port }
+  system = Conventions { ..down_positive, senses, yaw_range: :compass }
+  before = tilted([-179.9, 2.0, 0.2])
+  expect system.numbers(before).angles == [179_900, 2000, 359_800]
+
+  tilt = system.corrected(before.tilt, map_three([0.3, -0.4, 0.5], angle => angle.to_radians()))
+  expect system.numbers(Pose { tilt }).angles == [-179_800, 1600, 300]
+}
+
+test "the middle turn may reach 89 degrees, before and after a correction, and no further" {
+  order = each(Order.all)
+  sign = each(1.0, -1.0)
+  (start, change, refusal) = each(
+    (89.0, -1.0, ""),
+    (88.0, 1.0, ""),
+    (89.0, -178.0, ""),
+    (0.0, 359.5, ""),
+    (89.000_001, -1.0, "before"),
+    (90.0, -5.0, "before"),
+    (88.0, 1.000_001, "after"),
+    (88.0, 4.0, "after"),
+    (0.0, 180.0, "after"),
+  )
+  var radians = [2.0; 3], corrections = [1.0; 3]
+  radians[Int(order.turns[1])] = (sign * start).to_radians()
+  corrections[Int(order.turns[1])] = (sign * change).to_radians()
+  _ = Conventions { ..down_positive, order }.corrected(order.tilt(radians), corrections) catch e {
+    expect e.name == refusal
+    return
+  }
+
+  expect refusal == ""
+}
