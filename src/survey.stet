@@ -1,4 +1,5 @@
 // What a survey says, once its names have been looked up. survey_file reads one from text.
+import time { Date }
 import ./conventions { Conventions }
 import ./geometry { Axes, Offset, Pose, Tilt }
 
@@ -17,6 +18,8 @@ pub data Survey {
   // Second routes to points, which are compared with the first but never place anything.
   checks: List<Leg>,
   tolerance: Tolerance?,
+  // By date, and then in the file's order.
+  calibrations: List<Calibration>,
 }
 
 // Opposite corners of a box around the hull, which is only for the drawings.
@@ -32,6 +35,8 @@ pub data Point {
 
 // The other positions are measured from the first, in which the mount is said to be at rest.
 pub data Mount { name: Text, line: Int, pivot: PointId?, positions: List<Position> }
+
+pub fn Mount.swings(self) -> Bool { @positions.any(position => position.swing is not none) }
 
 // A mount swings about its pivot, and then travels. Both are in the ship's axes.
 pub data Position { name: Text, travel: Offset, swing: Tilt? }
@@ -71,6 +76,19 @@ pub data System { name: Text, conventions: Conventions, entries: List<Entry> }
 
 // One line of a system's settings.
 pub data Entry { from: PointId, to: PointId, axes: Axes }
+
+// What a patch test found, for the sensor that `entry` is to.
+pub data Calibration {
+  line: Int,
+  date: Date,
+  // The entry and the conventions of the system that was tested.
+  entry: Entry,
+  conventions: Conventions,
+  // Where the mounts were during the test.
+  arrangement: Arrangement,
+  // The radians to add to that entry's roll, pitch and yaw.
+  corrections: [F64; 3],
+}
 
 // A measurement, and the point that it ends at.
 pub data Leg { to: PointId, measurement: Measurement, is_check: Bool }

@@ -1,13 +1,24 @@
 // Reads a survey from its text, and refuses whatever could be taken in two ways.
+import time { Date }
 import ./conventions_text { Draft }
-import ./geometry { Axes, Offset }
+import ./geometry { Axes, Offset, Turn }
 import ./statements { Amounts, Length, Mistake, Statement }
 import ./survey {
-  Entry, Hull, Leg, Measurement, Mount, MountId, Point, PointId, Position, Survey, System,
-  Tolerance,
+  Calibration, Entry, Hull, Leg, Measurement, Mount, MountId, Point, PointId, Position, Survey,
+  System, Tolerance,
 }
 
-type Keyword = ship | reference | point | sensor | hull | mount | check | tolerance | system
+type Keyword =
+  | ship
+  | reference
+  | point
+  | sensor
+  | hull
+  | mount
+  | check
+  | tolerance
+  | system
+  | calibration
 
 // `on hull` says that a point is on no mount.
 const no_mount = "hull"
@@ -55,6 +66,8 @@ type Reader {
   systems: List<System> = [],
   system_names: Names = Names { kind: "system" },
   unstated_axes: List<Unstated> = [],
+  // Those of them that are a system's origin or entry.
+  unstated_origins: List<Unstated> = [],
   unstated_carriers: List<UnstatedCarrier> = [],
 }
 
@@ -105,6 +118,7 @@ pub fn read(text: Str) -> Survey {
 
   reader.check_mounts()
   reader.check_axes()
+  calibrations = reader.read_calibrations(all_of(by_keyword, :calibration))
   Survey {
     ship: read_ship(ship),
     hull: if at_most_one(by_keyword, :hull) is some(found) { read_hull(found) } else { none },
@@ -113,6 +127,7 @@ pub fn read(text: Str) -> Survey {
     systems: reader.systems,
     checks,
     tolerance,
+    calibrations,
   }
 }
 
@@ -347,7 +362,9 @@ fn Reader.read_system(edit self, edit statement: Statement) {
 fn Reader.read_origin(edit self, edit statement: Statement) -> Origin {
   point = @point_names.read(edit statement)
   stated = statement.accept_as(Axes.from_word)
-  Origin { point, axes: @axes_or_default(stated, point, statement.current_line()) }
+  line = statement.current_line()
+  if stated is none { @unstated_origins.push(Unstated { from: point, line }) }
+  Origin { point, axes: @axes_or_default(stated, point, line) }
 }
 
 // A level point's own axes are the ship's. `check_axes` refuses the default for any other.
@@ -404,6 +421,111 @@ fn Reader.check_mounts(self) {
 
     if mount.pivot is some(pivot) and @points[pivot].mount is some(other) and other != id {
       fail Mistake { line: mount.line, message: "a pivot can't be on another mount" }
+    }
+  }
+}
+
+// Each system's entries to each point, by the system's number and the point's.
+type EntryIndex = Map<(Size, PointId), List<Entry>>
+
+fn Reader.read_calibrations(self, take unread: List<Statement>) -> List<Calibration> {
+  if unread.is_empty() { return [] }
+  var index = EntryIndex(), calibrations = List<Calibration>()
+  for id, system in @systems {
+    for entry in system.entries { index.get_or_insert((id, entry.to), []).push(entry) }
+  }
+
+  for edit statement in unread { calibrations.push(@read_calibration(edit statement, index)) }
+  @check_calibrated_axes(calibrations)
+  @check_dates(calibrations)
+  calibrations.sorted_by(calibration => calibration.date)
+}
+
+fn Reader.read_calibration(self, edit statement: Statement, index: EntryIndex) -> Calibration {
+  date = statement.read_as("a real date, written YYYY-MM-DD", word => Date.parse(word))
+  (system, entry) = @read_tested_entry(edit statement, index)
+  var radians: [F64?; 3] = [none; 3], positions = List<Size?>.filled(@mounts.size, none)
+  while not statement.is_finished() {
+    if statement.accept("with") {
+      read_with(edit statement, @mounts, edit positions)
+      continue
+    }
+
+    turn = statement.read_as("roll, pitch, yaw or 'with'", Turn.from_name)
+    some(:radians(angle)) = statement.accept_amount()
+      else fail statement.mistake("a correction is an angle, as in '{turn.name} -0.3 deg'")
+    statement.set_once(edit radians[Int(turn)], "the {turn.name}", angle)
+  }
+
+  if radians.all(angle => angle is none) { fail statement.lacks("roll 0.15 deg") }
+
+  // A swing changes what each angle means, so the position is never guessed.
+  for end in [entry.to, entry.from] {
+    id = @points[end].mount else continue
+    if @mounts[id].swings() and positions[id] is none {
+      mount = @mounts[id].name
+      message = "{@points[end].name} swings on {mount}, so say 'with {mount} POSITION'"
+      fail Mistake { line: statement.line, message }
+    }
+  }
+
+  Calibration {
+    line: statement.line,
+    date,
+    entry,
+    conventions: @systems[system].conventions,
+    arrangement: positions.map(position => position else 0),
+    corrections: [radians[0] else 0.0, radians[1] else 0.0, radians[2] else 0.0],
+  }
+}
+
+// Reads `SENSOR in SYSTEM`. Returns the system's number, and its entry to that sensor.
+fn Reader.read_tested_entry(self, edit statement: Statement, index: EntryIndex) -> (Size, Entry) {
+  sensor = @point_names.read(edit statement)
+  name = @points[sensor].name
+  if not @points[sensor].is_sensor { fail statement.mistake("{name} isn't a sensor") }
+  if not statement.accept("in") { fail statement.expected("'in'") }
+  system = @system_names.read(edit statement)
+  entries = index.get((system, sensor)) else []
+  [entry] = entries else fail statement.mistake(
+    "a calibration needs exactly one entry to {name}, and {@systems[system].name} has {entries.size}"
+  )
+  if entry.axes == :own and entry.from == sensor {
+    fail statement.mistake("the entry to {name} is in its own axes, so it can't show a correction")
+  }
+
+  (system, entry)
+}
+
+// A calibration tilts even a sensor that was surveyed as level. Measurements and checks were taken
+// on the housing, so only a system's origins and entries are in doubt.
+fn Reader.check_calibrated_axes(self, calibrations: [Calibration]) {
+  sensors = Set.of(calibrations.map(calibration => calibration.entry.to))
+  unstated = @unstated_origins.first_where(origin => sensors.has(origin.from)) else return
+  name = @points[unstated.from].name
+  message = "{name} may be tilted by a calibration, so say whether this is in ship-axes or own-axes"
+  fail Mistake { line: unstated.line, message }
+}
+
+// Two calibrations may share a date only if it can't matter which comes first.
+fn Reader.check_dates(self, calibrations: [Calibration]) {
+  var lines = Map<(Date, PointId), Int>()
+  for calibration in calibrations {
+    Calibration { line, date, entry, .. } = calibration
+    if lines.get((date, entry.to)) is some(other) {
+      message = "{@points[entry.to].name} is already calibrated on {date}, on line {other}"
+      fail Mistake { line, message }
+    }
+
+    lines[(date, entry.to)] = line
+  }
+
+  for calibration in calibrations {
+    Calibration { line, date, entry, .. } = calibration
+    if entry.axes == :own and lines.get((date, entry.from)) is some(other) {
+      name = @points[entry.from].name
+      message = "this entry is in {name}'s own axes, which line {other} also calibrates on {date}"
+      fail Mistake { line, message }
     }
   }
 }

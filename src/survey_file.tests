@@ -1,4 +1,4 @@
-import ./helpers { complaint, millimeters, surveyed }
+import ./helpers { complaint, id_of, millimeters, surveyed }
 
 test "a survey names its ship and its reference, once each" {
   expect read("reference a\nship R/V Sea Tern").ship == "R/V Sea Tern"
@@ -111,5 +111,129 @@ test "the ship's name doesn't swallow a statement that's indented by mistake" {
   expect read("reference a\nship Tern\n  sensor b from a 1 m up") fails Mistake {
     line: 3,
     message: "expected the end of this ship, but found 'sensor'",
+  }
+}
+
+const signs = "axes forward starboard down, positive port-up bow-up bow-starboard"
+
+// These go below the statements that are under test, which start on line 1.
+const tested_ship = """
+
+  point plate from ref 1 m down
+  sensor mru from ref 1 m aft
+  sensor gnss from mru 9 m up
+  mount pole pivot ref position stowed position deployed 90 deg port-up
+  sensor usbl from ref 9 m down on pole
+  mount keel pivot ref position flush position lowered 2 m down
+  sensor adcp from ref 5 m down on keel
+  system nav origin ref, {signs}
+  system motion origin mru own-axes, {signs}
+  system towed origin usbl ship-axes, {signs}, entry mru, entry plate, entry gnss, entry gnss
+  """
+
+fn complaint_of(calibrations: Str) -> Text { complaint(calibrations + tested_ship) }
+
+test "a calibration gives its corrections in any order and unit, and 'with' among them" {
+  rest = each(
+    "with pole deployed\n  roll 180 deg, yaw +0.5 rad",
+    "yaw 0.5 rad with keel flush, pitch 0 deg, roll 180 deg with pole deployed",
+  )
+  (survey, _) = surveyed("calibration 2024-02-29 usbl in motion {rest}{tested_ship}")
+  [found] = survey.calibrations else panic("there's one")
+  expect "{found.date}" == "2024-02-29" and found.arrangement == [1, 0]
+  expect found.entry == Entry { from: id_of(survey, "mru"), to: id_of(survey, "usbl"), axes: :own }
+  expect found.corrections.map(angle => angle.to_fixed(6)) == ["3.141593", "0.000000", "0.500000"]
+}
+
+test "calibrations are put in order of date, and then stay in the file's" {
+  (survey, _) = surveyed(
+    """
+      calibration 2027-01-01 mru in nav roll 1 deg
+      calibration 2026-10-02 gnss in nav roll 1 deg
+      calibration 2026-10-02 mru in nav roll 1 deg
+      calibration 2026-09-30 adcp in nav roll 1 deg
+      """
+      + tested_ship
+  )
+  expect survey.calibrations.map(calibration => calibration.line - 2) == [4, 2, 3, 1]
+}
+
+test "a calibration's date is a real one" {
+  date = each("2026-02-29", "2026-13-01", "2026-04-31", "2026-5-14", "20260514", "14/05/2026")
+  expect complaint_of("calibration {date} mru in nav roll 1 deg")
+    == "1: expected a real date, written YYYY-MM-DD, but found '{date}'"
+}
+
+test "a calibration corrects one sensor's one entry, in one to three angles" {
+  (rest, said) = each(
+    ("mast in nav roll 1 deg", "1: there's no point named mast"),
+    ("plate in towed with pole stowed roll 1 deg", "1: plate isn't a sensor"),
+    ("ref in nav roll 1 deg", "1: ref isn't a sensor"),
+    ("mru nav roll 1 deg", "1: expected 'in', but found 'nav'"),
+    ("mru in radar roll 1 deg", "1: there's no system named radar"),
+    ("mru in nav\n with pole stowed", "1: this calibration needs a line such as 'roll 0.15 deg'"),
+    ("mru in nav roll 1 deg\n yaw 1 deg, roll 1 deg", "2: the roll is given twice"),
+    ("mru in nav pitch 1 m", "1: a correction is an angle, as in 'pitch -0.3 deg'"),
+    ("mru in nav yaw", "1: a correction is an angle, as in 'yaw -0.3 deg'"),
+    ("mru in nav yaw 361 deg", "1: an angle can't be over a full turn"),
+    ("mru in nav 1 deg port-up", "1: expected roll, pitch, yaw or 'with', but found '1'"),
+    (
+      "adcp in towed yaw 1 deg",
+      "1: a calibration needs exactly one entry to adcp, and towed has 0",
+    ),
+    (
+      "gnss in towed yaw 1 deg",
+      "1: a calibration needs exactly one entry to gnss, and towed has 2",
+    ),
+    (
+      "mru in motion yaw 1 deg",
+      "1: the entry to mru is in its own axes, so it can't show a correction",
+    ),
+  )
+  expect complaint_of("calibration 2026-05-14 {rest}") == said
+}
+
+test "a calibration says where a mount was, if it swings either end of the entry" {
+  start = "calibration 2026-05-14 {each("usbl in nav", "mru in towed")}\n  roll 1 deg"
+  expect complaint_of("{start} {each("", "with keel lowered")}")
+    == "1: usbl swings on pole, so say 'with pole POSITION'"
+  expect complaint_of("{start} with pole stowed") == "accepted"
+
+  // The keel has a pivot, but only slides.
+  expect complaint_of("calibration 2026-05-14 adcp in nav roll 1 deg") == "accepted"
+}
+
+test "an origin or entry from a calibrated sensor says whose axes it's in" {
+  system = "system s {signs}\n  {each("origin gnss", "origin ref, entry mru from gnss")}"
+  calibration = "\ncalibration 2026-05-14 gnss in nav roll 1 deg"
+  expect complaint_of(system) == "accepted"
+  expect complaint_of(system + calibration)
+    == "2: gnss may be tilted by a calibration, so say whether this is in ship-axes or own-axes"
+  expect complaint_of("{system} {each("ship-axes", "own-axes")}{calibration}") == "accepted"
+}
+
+test "a measurement or check from a calibrated sensor needn't" {
+  expect complaint_of("""
+    calibration 2026-05-14 gnss in nav roll 1 deg
+    point tip from gnss 1 m up
+    check tip from gnss 1 m up
+    tolerance 1 mm, 1 deg
+    """)
+    == "accepted"
+}
+
+test "calibrations share a date only if their order can't matter" {
+  in_mru_axes = "this entry is in mru's own axes, which line"
+  (first, second, said) = each(
+    ("gnss in nav", "gnss in motion", "2: gnss is already calibrated on 2026-05-14, on line 3"),
+    ("mru in nav", "gnss in motion", "2: {in_mru_axes} 3 also calibrates on 2026-05-14"),
+    ("gnss in motion", "mru in nav", "1: {in_mru_axes} 4 also calibrates on 2026-05-14"),
+    ("gnss in motion", "adcp in motion", "accepted"),
+    ("usbl in nav with pole stowed", "mru in towed with pole stowed", "accepted"),
+  )
+  for (date, expected) in [("2026-05-14", said), ("2026-05-15", "accepted")] {
+    expect complaint_of(
+      "calibration 2026-05-14 {first} roll 1 deg\ncalibration {date} {second} yaw 1 deg"
+    ) == expected
   }
 }
