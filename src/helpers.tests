@@ -1,3 +1,4 @@
+import ./calibration { Calibrated }
 import ./geometry { Offset }
 import ./layout { Layout }
 import ./survey { PointId, Survey }
@@ -14,7 +15,10 @@ pub fn surveyed(text: Str) -> (Survey, Layout) { loaded("ship Tern\nreference re
 
 // Returns the mistake in those statements, counting lines from the first of them.
 pub fn complaint(text: Str) -> Text {
-  _ = surveyed(text) catch mistake {
+  _ = {
+    (survey, layout) = surveyed(text)
+    Calibrated(layout, survey.calibrations)
+  } catch mistake {
     return if mistake.line is some(line) {
       "{line - 2}: {mistake.message}"
     } else {

@@ -1,7 +1,7 @@
 // Chains a survey's measurements together, to find each point's place from the reference, wherever
 // the mounts are.
 import graph
-import ./geometry { Direction, Offset, Pose }
+import ./geometry { Direction, Offset, Pose, Tilt }
 import ./statements { Mistake }
 import ./survey { Arrangement, Entry, Leg, Measurement, Mount, MountId, Point, PointId, Position }
 
@@ -158,6 +158,9 @@ pub fn Layout.with_moved(self, points: [Point], moved: PointId, place: Offset) -
 
   layout
 }
+
+// Turns one point where it stands. What was measured from it stays as it was.
+pub fn Layout.set_tilt(edit self, point: PointId, tilt: Tilt) { @places[point].at_rest.tilt = tilt }
 
 pub fn Layout.at_rest(self, point: PointId) -> Pose { @places[point].at_rest }
 

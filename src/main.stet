@@ -3,6 +3,7 @@ import cli
 import error
 import io
 import system
+import ./calibration { Calibrated }
 import ./layout { Layout }
 import ./output_folder
 import ./outputs
@@ -67,11 +68,15 @@ fn mistake_in(file: cli.File, mistake: Mistake) -> Failure {
   Failure { trouble: :bad_input, message: "{file}{line}: {mistake.message}" }
 }
 
-fn load(file: cli.File) -> (Survey, Layout) {
+fn load(file: cli.File) -> (Survey, Layout, Calibrated) {
   text = read_input(file)
   survey = survey_file.read(text) catch mistake { fail mistake_in(file, mistake) }
   layout = Layout(survey.points, survey.mounts) catch mistake { fail mistake_in(file, mistake) }
-  (survey, layout)
+  calibrated = Calibrated(layout, survey.calibrations) catch mistake {
+    fail mistake_in(file, mistake)
+  }
+
+  (survey, layout, calibrated)
 }
 
 fn print(text: Str) {
@@ -101,8 +106,9 @@ fn refuse_disagreements(survey: Survey, layout: Layout) {
 }
 
 fn check(file: cli.File) {
-  (survey, layout) = load(file)
+  (survey, layout, calibrated) = load(file)
   print(report.places(survey, layout))
+  print(report.calibrations(survey, layout, calibrated))
   refuse_disagreements(survey, layout)
   if not survey.checks.is_empty() {
     print(
@@ -112,7 +118,7 @@ fn check(file: cli.File) {
 }
 
 fn write(file: cli.File, folder: cli.File) {
-  (survey, layout) = load(file)
+  (survey, layout, _) = load(file)
   refuse_disagreements(survey, layout)
   arrangements = outputs.arrangements(survey.mounts) catch mistake {
     fail mistake_in(file, mistake)
@@ -138,7 +144,7 @@ fn write(file: cli.File, folder: cli.File) {
 }
 
 fn back(survey_name: cli.File, settings_name: cli.File) {
-  (survey, layout) = load(survey_name)
+  (survey, layout, _) = load(survey_name)
   text = read_input(settings_name)
   settings = settings_file.read_back(survey, layout, text) catch mistake {
     fail mistake_in(settings_name, mistake)

@@ -625,3 +625,120 @@ test "two writes at once act as if one ran after the other" with scenarios {
     check_concurrent("write survey out", "write other out", busy: ["it's busy"])
   })
 }
+
+// It has 34 lines.
+const tern = """
+  ship Tern
+  reference granite
+  tolerance 5 mm, 0.05 deg
+  point keel from granite 5 m down
+  point hinge from granite 10 m aft, 7 m starboard
+  sensor mru from granite 1 m aft, 0.1 deg port-up
+  sensor gnss from mru own-axes 8 m forward, 25 m up
+  sensor multibeam from keel 17 m forward, 0.45 deg bow-up, 0.2 deg bow-port
+  check multibeam from granite 0.46 deg bow-up, 0.21 deg bow-port
+  mount pole pivot hinge
+    position stowed
+    position deployed 90 deg port-up
+  sensor usbl from hinge on pole with pole deployed 9 m down
+  system acoustics
+    origin keel
+    axes starboard forward up
+    positive starboard-up bow-up bow-starboard
+    angles deg 2 places
+    order yaw roll pitch
+    yaw compass
+    entry multibeam
+    entry usbl
+  system nav
+    origin granite
+    axes forward starboard down
+    positive port-up bow-up bow-starboard
+    entry mru
+    entry usbl
+  system motion
+    origin mru own-axes
+    axes forward starboard down
+    positive port-up bow-up bow-starboard
+    entry gnss
+    entry multibeam
+
+  """
+
+const patch_tests = """
+  calibration 2026-11-02 multibeam in acoustics roll -0.05 deg
+  calibration 2026-05-14 usbl in acoustics with pole deployed
+    roll 0.15 deg, pitch -0.3 deg, yaw +0.6 deg
+  calibration 2026-05-14 multibeam in acoustics yaw 0.5 deg, roll 0.2 deg
+  calibration 2026-03-01 mru in nav roll 0.15 deg
+
+  """
+
+test "check lists the calibrations after its tables, which stay as surveyed" with scenarios {
+  stdout = """
+    From granite, with pole stowed:
+      granite     0.0000 m forward   0.0000 m starboard   0.0000 m down
+      keel        0.0000 m forward   0.0000 m starboard   5.0000 m down
+      hinge      10.0000 m aft       7.0000 m starboard   0.0000 m down
+      mru         1.0000 m aft       0.0000 m starboard   0.0000 m down  0.100 deg port-up
+      gnss        7.0000 m forward   0.0436 m starboard  25.0000 m up    0.100 deg port-up
+      multibeam  17.0000 m forward   0.0000 m starboard   5.0000 m down  0.450 deg bow-up, 0.200 deg bow-port
+      usbl       10.0000 m aft      16.0000 m starboard   0.0000 m down  90.000 deg starboard-up
+
+    With pole deployed:
+      usbl  10.0000 m aft      7.0000 m starboard  9.0000 m down
+
+    Calibrations:
+      2026-03-01 mru: 0.150 deg from its survey
+      2026-05-14 usbl: 0.688 deg from its survey
+      2026-05-14 multibeam: 0.539 deg from its survey
+      2026-11-02 multibeam: 0.522 deg from its survey
+
+    The routes agree within tolerance, with 1 check.
+
+    """
+  with_survey(tern + patch_tests, () => {
+    expect run_command("check survey") == CommandResult { stdout }
+  })
+}
+
+test "every command refuses a mistake in a calibration, and gives its line" with scenarios {
+  (calibrations, said) = each(
+    ("2026-05-14 usbl in nav yaw 0.6 deg", "35: usbl swings on pole, so say 'with pole POSITION'"),
+    (
+      "2026-03-01 mru in nav roll 0.15 deg\ncalibration 2026-03-01 multibeam in motion pitch 0.002 rad",
+      "36: this entry is in mru's own axes, which line 35 also calibrates on 2026-03-01",
+    ),
+    (
+      "2026-05-14 usbl in acoustics with pole stowed yaw 0.6 deg",
+      "35: the entry's middle turn, its roll, is beyond 89 deg before the correction",
+    ),
+  )
+  with_survey("{tern}calibration {calibrations}", () => {
+    for command in ["write survey out", "check survey", "back survey nav.csv"] {
+      expect run_command(command)
+        == CommandResult { exit_code: 2, stderr: "offsets: survey:{said}\n" }
+    }
+
+    expect read_file("out/checksums.txt") is none
+  })
+}
+
+// The multibeam's check of tilt is 0.014 degrees off, and its calibrations turn it by 0.522.
+test "a calibration neither spoils a check of tilt, nor mends one" with scenarios {
+  (checked, exit_code) = each(
+    ("0.46 deg bow-up, 0.21 deg bow-port", 0),
+    ("0.15 deg starboard-up, 0.45 deg bow-up, 0.299 deg bow-starboard", 1),
+  )
+  text = tern.replace("0.46 deg bow-up, 0.21 deg bow-port", checked)
+  with_survey(text + patch_tests, () => {
+    write_file("plain", text)
+    for (plain, calibrated) in [
+      ("check plain", "check survey"),
+      ("write plain a", "write survey b"),
+    ] {
+      result = run_command(calibrated)
+      expect result.exit_code == exit_code and result.stderr == run_command(plain).stderr
+    }
+  })
+}

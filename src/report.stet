@@ -1,6 +1,7 @@
 // What the commands print for a person to read, in words that need no sign convention.
 import decimal
 import unicode
+import ./calibration { Calibrated }
 import ./conventions { Conventions, Directions, Senses }
 import ./geometry { Direction, Offset, Pose, Sense }
 import ./layout { Layout }
@@ -72,6 +73,19 @@ pub fn places(survey: Survey, layout: Layout) -> Text {
 
       text.add("\nWith {mount.name} {mount.positions[position].name}:\n{format_poses(rows)}")
     }
+  }
+
+  text
+}
+
+// Says how far each calibration leaves its sensor from the surveyed tilt.
+pub fn calibrations(survey: Survey, surveyed: Layout, calibrated: Calibrated) -> Text {
+  if calibrated.applied.is_empty() { return "" }
+  var text = "\nCalibrations:\n"
+  for applied in calibrated.applied {
+    name = survey.points[applied.sensor].name
+    degrees = geometry.degrees_between(surveyed.at_rest(applied.sensor).tilt, applied.tilt)
+    text.add("  {applied.date} {name}: {degrees.to_fixed(3)} deg from its survey\n")
   }
 
   text

@@ -1,0 +1,49 @@
+// Applies the corrections that patch tests found, to a copy of the surveyed layout. Only settings
+// use that copy. Routes and drawings use the surveyed one, since they're about the housing.
+import time { Date }
+import ./conventions { max_middle_degrees }
+import ./geometry { Tilt }
+import ./layout { Layout }
+import ./statements { Mistake }
+import ./survey { Calibration, Measurement, PointId }
+
+// A calibration that has taken effect, and the tilt at rest that it left its sensor with.
+pub data Applied { date: Date, sensor: PointId, tilt: Tilt }
+
+pub type Calibrated { pub readonly layout: Layout, pub readonly applied: List<Applied> }
+
+// Applies each calibration on top of those before it.
+pub fn Calibrated.new(surveyed: Layout, calibrations: [Calibration]) -> Calibrated {
+  var calibrated = Calibrated { layout: surveyed, applied: [] }
+  for calibration in calibrations { calibrated.apply(calibration) }
+  calibrated
+}
+
+fn Calibrated.apply(edit self, calibration: Calibration) {
+  sensor = calibration.entry.to
+  tilt = corrected_tilt(@layout, calibration)
+  @layout.set_tilt(sensor, tilt)
+  @applied.push(Applied { date: calibration.date, sensor, tilt })
+}
+
+// The corrected entry is a new measurement of the sensor's tilt, so it's followed like any other.
+fn corrected_tilt(layout: Layout, calibration: Calibration) -> Tilt {
+  Calibration { line, entry, arrangement, corrections, .. } = calibration
+  system = calibration.conventions
+  tilt = system.corrected(layout.measure(entry, arrangement).tilt, corrections) catch steep {
+    middle = "the entry's middle turn, its {system.order.turns[1].name},"
+    message = "{middle} is beyond {max_middle_degrees} deg {steep.name} the correction"
+    fail Mistake { line, message }
+  }
+
+  measurement = Measurement {
+    line,
+    from: entry.from,
+    axes: entry.axes,
+    offset: none,
+    tilt,
+    arrangement,
+  }
+
+  layout.follow(layout.at_rest(entry.from), measurement, entry.to).tilt
+}
