@@ -20,7 +20,7 @@ claim never uses files except [read_input, output_folder.replace]
 
 // What's written is the survey that was compared, laid out from its points and mounts alone. So no
 // check has a part in where anything is.
-claim before outputs.each_file(survey, layout, _, _) {
+claim before outputs.each_file(survey, layout, _, _, _) {
   any Layout.new(points, mounts) returned made {
     identical(points, survey.points)
       and identical(mounts, survey.mounts)
@@ -32,7 +32,7 @@ claim before outputs.each_file(survey, layout, _, _) {
 }
 
 // It's written for the whole list of its mounts' positions.
-claim before outputs.each_file(survey, _, written, _) {
+claim before outputs.each_file(survey, _, _, written, _) {
   any outputs.arrangements(mounts) returned all {
     identical(mounts, survey.mounts) and all == written
   }
@@ -118,7 +118,7 @@ fn check(file: cli.File) {
 }
 
 fn write(file: cli.File, folder: cli.File) {
-  (survey, layout, _) = load(file)
+  (survey, layout, calibrated) = load(file)
   refuse_disagreements(survey, layout)
   arrangements = outputs.arrangements(survey.mounts) catch mistake {
     fail mistake_in(file, mistake)
@@ -126,7 +126,7 @@ fn write(file: cli.File, folder: cli.File) {
 
   output_folder.replace(
     folder.path(),
-    add => outputs.each_file(survey, layout, arrangements, add),
+    add => outputs.each_file(survey, layout, calibrated, arrangements, add),
   ) catch e {
     reason = match e {
       output_folder.ForeignFile(found) =>
@@ -144,13 +144,13 @@ fn write(file: cli.File, folder: cli.File) {
 }
 
 fn back(survey_name: cli.File, settings_name: cli.File) {
-  (survey, layout, _) = load(survey_name)
+  (survey, layout, calibrated) = load(survey_name)
   text = read_input(settings_name)
-  settings = settings_file.read_back(survey, layout, text) catch mistake {
+  settings = settings_file.read_back(survey, calibrated, text) catch mistake {
     fail mistake_in(settings_name, mistake)
   }
 
-  print(report.read_back(survey, layout, settings))
+  print(report.read_back(survey, calibrated, settings))
   refuse_disagreements(survey, layout)
   misfits = settings.misfits(survey)
   if settings.system is some(name) and not misfits.is_empty() {

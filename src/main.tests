@@ -742,3 +742,176 @@ test "a calibration neither spoils a check of tilt, nor mends one" with scenario
     }
   })
 }
+
+fn expect_settings(name: Str, settings: Str, stdout: Str) {
+  expect run_command("write survey out").exit_code == 0
+  expect read_file("out/{name}") == settings
+  expect run_command("back survey out/{name}") == CommandResult { stdout }
+}
+
+test "the system that was tested gets just its corrections" with scenarios {
+  settings = """
+    # ship Tern
+    # system acoustics
+    # calibrated 2026-05-14 usbl
+    # calibrated 2026-05-14 multibeam
+    # calibrated 2026-11-02 multibeam
+    # with pole deployed
+    # axes starboard forward up
+    # lengths m 3 places
+    # angles deg 2 places
+    # positive starboard-up bow-up bow-starboard
+    # order yaw roll pitch
+    # yaw compass
+    entry,from,axes,x,y,z,roll,pitch,yaw
+    multibeam,keel,ship-axes,0.000,17.000,0.000,0.15,0.45,0.30
+    usbl,keel,ship-axes,7.000,-10.000,-4.000,0.15,-0.30,0.60
+
+    """
+  stdout = """
+    From granite, with pole deployed:
+      multibeam  17.0000 m forward  0.0000 m starboard  5.0000 m down  0.150 deg starboard-up, 0.450 deg bow-up, 0.299 deg bow-starboard
+      usbl       10.0000 m aft      7.0000 m starboard  9.0000 m down  0.150 deg starboard-up, 0.300 deg bow-down, 0.601 deg bow-starboard
+
+    Every entry matches the survey, within rounding.
+
+    """
+  with_survey(
+    tern + patch_tests,
+    () => expect_settings("pole=deployed/acoustics.csv", settings, stdout),
+  )
+}
+
+test "another system gets the calibrated tilt, in another position" with scenarios {
+  settings = """
+    # ship Tern
+    # system nav
+    # calibrated 2026-03-01 mru
+    # calibrated 2026-05-14 usbl
+    # with pole stowed
+    # axes forward starboard down
+    # lengths m 3 places
+    # angles deg 3 places
+    # positive port-up bow-up bow-starboard
+    # order yaw pitch roll
+    # yaw signed
+    entry,from,axes,x,y,z,roll,pitch,yaw
+    mru,granite,ship-axes,-1.000,0.000,0.000,0.250,0.000,0.000
+    usbl,granite,ship-axes,-10.000,16.000,0.000,-90.147,0.601,0.300
+
+    """
+  stdout = """
+    From granite, with pole stowed:
+      mru    1.0000 m aft       0.0000 m starboard  0.0000 m down  0.250 deg port-up
+      usbl  10.0000 m aft      16.0000 m starboard  0.0000 m down  90.147 deg starboard-up, 0.601 deg bow-up, 0.300 deg bow-starboard
+
+    Every entry matches the survey, within rounding.
+
+    """
+  with_survey(tern + patch_tests, () => expect_settings("pole=stowed/nav.csv", settings, stdout))
+}
+
+test "an entry in a calibrated sensor's axes uses the calibrated ones" with scenarios {
+  settings = """
+    # ship Tern
+    # system motion
+    # calibrated 2026-03-01 mru
+    # calibrated 2026-05-14 multibeam
+    # calibrated 2026-11-02 multibeam
+    # with pole deployed
+    # axes forward starboard down
+    # lengths m 3 places
+    # angles deg 3 places
+    # positive port-up bow-up bow-starboard
+    # order yaw pitch roll
+    # yaw signed
+    entry,from,axes,x,y,z,roll,pitch,yaw
+    gnss,mru,own-axes,8.000,-0.065,-25.000,-0.150,0.000,0.000
+    multibeam,mru,own-axes,18.000,0.022,5.000,-0.400,0.451,0.297
+
+    """
+  stdout = """
+    From granite, with pole deployed:
+      gnss        7.0000 m forward  0.0441 m starboard  25.0000 m up    0.100 deg port-up
+      multibeam  17.0000 m forward  0.0002 m starboard   5.0000 m down  0.150 deg starboard-up, 0.450 deg bow-up, 0.299 deg bow-starboard
+
+    Every entry matches the survey, within rounding.
+
+    """
+  with_survey(
+    tern + patch_tests,
+    () => expect_settings("pole=deployed/motion.csv", settings, stdout),
+  )
+}
+
+// What acoustics was given before the multibeam's second calibration.
+const may_settings = """
+  # ship Tern
+  # system acoustics
+  # calibrated 2026-05-14 usbl
+  # calibrated 2026-05-14 multibeam
+  # with pole deployed
+  # axes starboard forward up
+  # lengths m 3 places
+  # angles deg 2 places
+  # positive starboard-up bow-up bow-starboard
+  # order yaw roll pitch
+  # yaw compass
+  entry,from,axes,x,y,z,roll,pitch,yaw
+  multibeam,keel,ship-axes,0.000,17.000,0.000,0.20,0.45,0.30
+  usbl,keel,ship-axes,7.000,-10.000,-4.000,0.15,-0.30,0.60
+
+  """
+
+test "back notices settings from before a calibration" with scenarios {
+  stdout = """
+    From granite, with pole deployed:
+      multibeam            17.0000 m forward  0.0000 m starboard  5.0000 m down  0.200 deg starboard-up, 0.450 deg bow-up, 0.298 deg bow-starboard
+        but calibrated to  17.0000 m forward  0.0000 m starboard  5.0000 m down  0.150 deg starboard-up, 0.450 deg bow-up, 0.299 deg bow-starboard
+      usbl                 10.0000 m aft      7.0000 m starboard  9.0000 m down  0.150 deg starboard-up, 0.300 deg bow-down, 0.601 deg bow-starboard
+
+    """
+  stderr = "offsets: 1 entry differs from the survey by more than rounding\n"
+  with_survey(tern + patch_tests, () => {
+    write_file("may.csv", may_settings)
+    expect run_command("back survey may.csv") == CommandResult { exit_code: 1, stdout, stderr }
+  })
+}
+
+// The 65 mm is what the old lengths would lead to, in the calibrated axes.
+test "back says 'surveyed' of a sensor that's only measured from a calibrated one" with scenarios {
+  with_survey(tern, () => {
+    expect run_command("write survey out").exit_code == 0
+    write_file("survey", tern + patch_tests)
+    lines = run_command("back survey out/pole=stowed/motion.csv").stdout
+      .lines()
+      .map(line => { line.words().list().join(" ") })
+    expect lines[1] == "gnss 7.0000 m forward 0.1091 m starboard 24.9998 m up 0.250 deg port-up"
+    expect lines[2]
+      == "but surveyed at 7.0000 m forward 0.0436 m starboard 25.0000 m up 0.100 deg port-up"
+    expect lines[4].starts_with("but calibrated to ")
+  })
+}
+
+test "back passes over what a file says of its calibrations" with scenarios {
+  said = each("", "# calibrated 1999-99-99 nobody, twice\n")
+  with_survey(tern + patch_tests, () => {
+    expect run_command("write survey out").exit_code == 0
+    text = read_file("out/pole=stowed/nav.csv") else ""
+    write_file("edited", text.replace("# calibrated 2026-03-01 mru\n", said))
+    expect run_command("back survey edited").exit_code == 0
+  })
+}
+
+test "the drawings stay as surveyed" with scenarios {
+  with_survey(
+    tern + "calibration 2026-05-14 multibeam in acoustics yaw 40 deg, pitch 30 deg",
+    () => {
+      write_file("plain", tern)
+      expect run_command("write survey one").exit_code == 0
+      expect run_command("write plain two").exit_code == 0
+      name = "pole={each("stowed", "deployed")}/{each("top", "side")}.svg"
+      expect read_file("one/{name}") is some(svg) and read_file("two/{name}") == svg
+    },
+  )
+}

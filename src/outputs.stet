@@ -1,5 +1,6 @@
 // Which files a survey turns into: a folder for each arrangement of the mounts, such as
 // keel=lowered/pole=stowed, that holds every system's settings and the two drawings.
+import ./calibration { Calibrated }
 import ./drawing { Sheet, View }
 import ./layout { Layout }
 import ./settings_file
@@ -62,9 +63,11 @@ spec fn fits(arrangement: [Size], mounts: [Mount]) -> Bool {
     and every id, mount in mounts { arrangement[id] < mount.positions.size }
 }
 
+// The settings are calibrated, and the drawings are as surveyed.
 pub fn each_file<E>(
   survey: Survey,
   layout: Layout,
+  calibrated: Calibrated,
   arrangements: [Arrangement],
   add: fn(Str, Str) fails E,
 ) {
@@ -76,7 +79,8 @@ pub fn each_file<E>(
     }
 
     for system in survey.systems {
-      add("{folder}{system.name}.csv", settings_file.write(survey, layout, system, arrangement))
+      settings = settings_file.write(survey, calibrated, system, arrangement)
+      add("{folder}{system.name}.csv", settings)
     }
 
     for sheet in sheets {

@@ -34,8 +34,9 @@ test "every entry is where the model puts it, and only a lowered sensor's entrie
   ship = build(shots)
   from = Int(origin) % ship.resting.size
   (survey, layout) = loaded(ship.with_system(from, is_own, conventions))
+  calibrated = Calibrated(layout, survey.calibrations)
   var files = Map<Text, SettingsFile>()
-  each_file(survey, layout, arrangements(survey.mounts), (name, text) => {
+  each_file(survey, layout, calibrated, arrangements(survey.mounts), (name, text) => {
     if name.ends_with(".csv") { files[name] = SettingsFile { text } }
   })
 
@@ -58,6 +59,7 @@ test "every entry is where the model puts it, and only a lowered sensor's entrie
       }
     }
 
-    expect settings_file.read_back(survey, layout, file.text).rows.all(row => row.is_as_surveyed)
+    expect settings_file.read_back(survey, calibrated, file.text).rows
+      .all(row => row.is_as_surveyed)
   }
 }

@@ -133,14 +133,15 @@ fn gap_from_pivot(survey: Survey, gap: Gap) -> Text {
   text
 }
 
-pub fn read_back(survey: Survey, layout: Layout, settings: ReadBack) -> Text {
+pub fn read_back(survey: Survey, calibrated: Calibrated, settings: ReadBack) -> Text {
+  sensors = Set.of(calibrated.applied.map(applied => applied.sensor))
   var rows = List<List<Text>>()
   for row in settings.rows {
     rows.push([survey.points[row.entry.to].name] + pose_cells(row.pose))
     if not row.is_as_surveyed {
-      rows.push(
-        [Text("  but surveyed at")] + pose_cells(layout.pose(row.entry.to, settings.arrangement))
-      )
+      how = if sensors.has(row.entry.to) { "calibrated to" } else { "surveyed at" }
+      expected = calibrated.layout.pose(row.entry.to, settings.arrangement)
+      rows.push(["  but {how}"] + pose_cells(expected))
     }
   }
 

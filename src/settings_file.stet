@@ -1,6 +1,7 @@
 // One system's settings for one arrangement of the mounts: a CSV file below a few comments, which
 // say how to read it.
 import decimal
+import ./calibration { Applied, Calibrated }
 import ./conventions { Conventions, Numbers }
 import ./conventions_text { Draft }
 import ./geometry { Axes, Pose }
@@ -11,16 +12,40 @@ import ./survey_file
 
 const column_names = "entry,from,axes,x,y,z,roll,pitch,yaw"
 
-pub fn write(survey: Survey, layout: Layout, system: System, arrangement: Arrangement) -> Text {
+pub fn write(
+  survey: Survey,
+  calibrated: Calibrated,
+  system: System,
+  arrangement: Arrangement,
+) -> Text {
   var text = "# ship {survey.ship}\n# system {system.name}\n"
+  for applied in included(calibrated.applied, system.entries) {
+    text.add("# calibrated {applied.date} {survey.points[applied.sensor].name}\n")
+  }
+
   for id, mount in survey.mounts {
     text.add("# with {mount.name} {mount.positions[arrangement[id]].name}\n")
   }
 
   for line in conventions_text.lines(system.conventions) { text.add("# {line}\n") }
   text.add("{column_names}\n")
-  for entry in system.entries { text.add(row(survey, layout, system, entry, arrangement)) }
+  for entry in system.entries {
+    text.add(row(survey, calibrated.layout, system, entry, arrangement))
+  }
+
   text
+}
+
+// The calibrations that these entries already include, which nobody should apply to them again.
+fn included(applied: [Applied], entries: [Entry]) -> List<Applied> {
+  if applied.is_empty() { return [] }
+  var sensors = Set<PointId>()
+  for entry in entries {
+    sensors.add(entry.to)
+    if entry.axes == :own { sensors.add(entry.from) }
+  }
+
+  applied.filter(one => sensors.has(one.sensor))
 }
 
 // No cell needs quotes, since names are plain.
@@ -48,13 +73,14 @@ fn row(
 pub proof fn checks_change_no_setting(
   survey: Survey,
   other: Survey,
-  layout: Layout,
+  calibrated: Calibrated,
   system: System,
   arrangement: Arrangement,
 ) {
   require identical(other, Survey { ..survey, checks: other.checks, tolerance: other.tolerance })
 
-  claim write(other, layout, system, arrangement) == write(survey, layout, system, arrangement)
+  claim write(other, calibrated, system, arrangement)
+    == write(survey, calibrated, system, arrangement)
 }
 
 // Moving mounts leaves the text of a row as it was, unless one of its ends is on one of them.
@@ -80,10 +106,12 @@ pub data ReadBack {
   rows: List<Row>,
 }
 
-// Where one row puts its point, from the reference, and whether the survey puts it there too.
+// Where one row puts its point, from the reference, and whether the survey puts it there too,
+// with its calibrations.
 pub data Row { entry: Entry, pose: Pose, is_as_surveyed: Bool }
 
-pub fn read_back(survey: Survey, layout: Layout, text: Str) -> ReadBack {
+pub fn read_back(survey: Survey, calibrated: Calibrated, text: Str) -> ReadBack {
+  layout = calibrated.layout
   lines = text.trim_prefix("\u{feff}").lines()
   columns_at = lines.find_where(line => not line.starts_with("#")) else lines.size
   if lines.get(columns_at) != column_names {
@@ -137,8 +165,8 @@ pub fn ReadBack.misfits(self, survey: Survey) -> List<Misfit> {
 fn read_comments(survey: Survey, comments: [Str]) -> (Conventions, Arrangement) {
   var text = "file"
   for comment in comments {
-    is_title = comment.starts_with("# ship ") or comment.starts_with("# system ")
-    text.add(if is_title { "\n" } else { " {comment.trim_prefix("#")}\n" })
+    is_label = ["# ship ", "# system ", "# calibrated "].any(start => comment.starts_with(start))
+    text.add(if is_label { "\n" } else { " {comment.trim_prefix("#")}\n" })
   }
 
   var statement = copy statements.split(text)[0], draft = Draft {}

@@ -4,7 +4,8 @@ const down_positive = "axes forward starboard down, positive port-up bow-up bow-
 
 fn settings(text: Str, arrangement: Arrangement = []) -> List<Text> {
   (survey, layout) = surveyed(text)
-  survey.systems.map(system => write(survey, layout, system, arrangement))
+  calibrated = Calibrated(layout, survey.calibrations)
+  survey.systems.map(system => write(survey, calibrated, system, arrangement))
 }
 
 fn rows(text: Str, arrangement: Arrangement) -> List<Text> {
@@ -105,7 +106,32 @@ test "a damaged settings file is refused, with its line" {
     ("7.000", "7.0001", 11, "expected a number with 3 places, but found '7.0001'"),
     ("7.000", "-7e12", 11, "-7e12 is too large"),
   )
-  text = write(survey, layout, survey.systems[0], [1]).replace(good, bad)
-  expect read_back(survey, layout, text) fails Mistake(mistake)
+  calibrated = Calibrated(layout, survey.calibrations)
+  text = write(survey, calibrated, survey.systems[0], [1]).replace(good, bad)
+  expect read_back(survey, calibrated, text) fails Mistake(mistake)
     and mistake == Mistake { line, message }
+}
+
+test "a file names the calibrations of the sensors that its entries are to, or in the axes of" {
+  (entry, dates) = each(
+    ("ref", ""),
+    ("ref from mru ship-axes", ""),
+    ("gnss", "02"),
+    ("ref from mru own-axes", "01 03"),
+    ("gnss from mru own-axes, entry mru", "01 02 03"),
+  )
+  text = """
+    sensor mru from ref 1 m up
+    sensor gnss from mru own-axes 9 m up
+    system a origin ref, {down_positive}, entry {entry}
+    system tested origin ref, {down_positive}
+    calibration 2026-01-03 mru in tested roll 1 deg
+    calibration 2026-01-02 gnss in tested roll 1 deg
+    calibration 2026-01-01 mru in tested roll 1 deg
+    """
+  lines = dates.words().map(day => {
+    "# calibrated 2026-01-{day} {if day == "02" { "gnss" } else { "mru" }}\n"
+  })
+
+  expect settings(text)[0].starts_with("# ship Tern\n# system a\n{lines.join("")}# axes ")
 }
