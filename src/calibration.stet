@@ -19,6 +19,13 @@ pub fn Calibrated.new(surveyed: Layout, calibrations: [Calibration]) -> Calibrat
   calibrated
 }
 
+// Leaves out the calibrations after `last_day`, but still refuses a mistake in one of those.
+pub fn as_of(surveyed: Layout, calibrations: [Calibration], last_day: Date?) -> Calibrated {
+  with_all = Calibrated(surveyed, calibrations)
+  day = last_day else return with_all
+  Calibrated(surveyed, calibrations.filter(calibration => calibration.date <= day))
+}
+
 fn Calibrated.apply(edit self, calibration: Calibration) {
   sensor = calibration.entry.to
   tilt = corrected_tilt(@layout, calibration)

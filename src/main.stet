@@ -3,6 +3,7 @@ import cli
 import error
 import io
 import system
+import time { Date }
 import ./calibration { Calibrated }
 import ./layout { Layout }
 import ./output_folder
@@ -39,7 +40,10 @@ claim before outputs.each_file(survey, _, _, written, _) {
 }
 
 // Turns one survey of a ship's instruments into settings for each onboard system.
-data Options { command: Command }
+data Options {
+  as_of: Date?,  // leave out the calibrations after this day, written YYYY-MM-DD
+  command: Command,
+}
 
 type Command =
   // print where each point is, and compare the routes
@@ -49,7 +53,7 @@ type Command =
   // convert a settings file back, and compare it with the survey
   | back(survey: cli.File, settings: cli.File)
 
-Options is cli.Cli { command as "COMMAND" }
+Options is cli.Cli { as_of as "--as-of DATE", command as "COMMAND" }
 
 table Trouble  | exit_code: u8 {
   disagreement | 1
@@ -68,11 +72,11 @@ fn mistake_in(file: cli.File, mistake: Mistake) -> Failure {
   Failure { trouble: :bad_input, message: "{file}{line}: {mistake.message}" }
 }
 
-fn load(file: cli.File) -> (Survey, Layout, Calibrated) {
+fn load(file: cli.File, as_of: Date?) -> (Survey, Layout, Calibrated) {
   text = read_input(file)
   survey = survey_file.read(text) catch mistake { fail mistake_in(file, mistake) }
   layout = Layout(survey.points, survey.mounts) catch mistake { fail mistake_in(file, mistake) }
-  calibrated = Calibrated(layout, survey.calibrations) catch mistake {
+  calibrated = calibration.as_of(layout, survey.calibrations, as_of) catch mistake {
     fail mistake_in(file, mistake)
   }
 
@@ -105,8 +109,8 @@ fn refuse_disagreements(survey: Survey, layout: Layout) {
   }
 }
 
-fn check(file: cli.File) {
-  (survey, layout, calibrated) = load(file)
+fn check(file: cli.File, as_of: Date?) {
+  (survey, layout, calibrated) = load(file, as_of)
   print(report.places(survey, layout))
   print(report.calibrations(survey, layout, calibrated))
   refuse_disagreements(survey, layout)
@@ -117,8 +121,8 @@ fn check(file: cli.File) {
   }
 }
 
-fn write(file: cli.File, folder: cli.File) {
-  (survey, layout, calibrated) = load(file)
+fn write(file: cli.File, folder: cli.File, as_of: Date?) {
+  (survey, layout, calibrated) = load(file, as_of)
   refuse_disagreements(survey, layout)
   arrangements = outputs.arrangements(survey.mounts) catch mistake {
     fail mistake_in(file, mistake)
@@ -143,8 +147,8 @@ fn write(file: cli.File, folder: cli.File) {
   print("Wrote {folder}: {systems}, in {positions} of the mounts.\n")
 }
 
-fn back(survey_name: cli.File, settings_name: cli.File) {
-  (survey, layout, calibrated) = load(survey_name)
+fn back(survey_name: cli.File, settings_name: cli.File, as_of: Date?) {
+  (survey, layout, calibrated) = load(survey_name, as_of)
   text = read_input(settings_name)
   settings = settings_file.read_back(survey, calibrated, text) catch mistake {
     fail mistake_in(settings_name, mistake)
@@ -173,20 +177,20 @@ fn back(survey_name: cli.File, settings_name: cli.File) {
   print("\nEvery entry matches the survey, within rounding.\n")
 }
 
-fn run(command: Command) {
+fn run(command: Command, as_of: Date?) {
   // No command succeeds unless the routes have been compared and found to agree.
   claim if succeeds { routes.disagreements(_, _) returned [] }
 
   match command {
-    :check(file) => check(file)
-    :write(file, folder) => write(file, folder)
-    :back(file, settings) => back(file, settings)
+    :check(file) => check(file, as_of)
+    :write(file, folder) => write(file, folder, as_of)
+    :back(file, settings) => back(file, settings, as_of)
   }
 }
 
 fn main() -> u8 {
   options = cli.read<Options>("offsets") catch e { return cli.report(e) }
-  run(options.command) catch failure {
+  run(options.command, options.as_of) catch failure {
     return io.report(failure.trouble.exit_code, "offsets: {system.unquoted_line(failure.message)}")
   }
 

@@ -702,7 +702,8 @@ test "check lists the calibrations after its tables, which stay as surveyed" wit
   })
 }
 
-test "every command refuses a mistake in a calibration, and gives its line" with scenarios {
+test "every command refuses a mistake in a calibration, even one that it leaves out"
+    with scenarios {
   (calibrations, said) = each(
     ("2026-05-14 usbl in nav yaw 0.6 deg", "35: usbl swings on pole, so say 'with pole POSITION'"),
     (
@@ -714,9 +715,10 @@ test "every command refuses a mistake in a calibration, and gives its line" with
       "35: the entry's middle turn, its roll, is beyond 89 deg before the correction",
     ),
   )
+  option = each("", " --as-of 2026-01-01")
   with_survey("{tern}calibration {calibrations}", () => {
     for command in ["write survey out", "check survey", "back survey nav.csv"] {
-      expect run_command(command)
+      expect run_command(command + option)
         == CommandResult { exit_code: 2, stderr: "offsets: survey:{said}\n" }
     }
 
@@ -914,4 +916,46 @@ test "the drawings stay as surveyed" with scenarios {
       expect read_file("one/{name}") is some(svg) and read_file("two/{name}") == svg
     },
   )
+}
+
+test "an older file matches the survey as of its own day" with scenarios {
+  stdout = """
+    From granite, with pole deployed:
+      multibeam  17.0000 m forward  0.0000 m starboard  5.0000 m down  0.200 deg starboard-up, 0.450 deg bow-up, 0.298 deg bow-starboard
+      usbl       10.0000 m aft      7.0000 m starboard  9.0000 m down  0.150 deg starboard-up, 0.300 deg bow-down, 0.601 deg bow-starboard
+
+    Every entry matches the survey, within rounding.
+
+    """
+  with_survey(tern + patch_tests, () => {
+    write_file("may.csv", may_settings)
+    expect run_command("back survey may.csv --as-of 2026-05-14") == CommandResult { stdout }
+  })
+}
+
+test "--as-of is the same as taking the later calibrations out of the survey" with scenarios {
+  day = each("2026-02-28", "2026-03-01", "2026-05-13", "2026-05-14", "2026-11-01", "2026-11-02")
+  kept = patch_tests.split_text("calibration ")
+    .filter(rest => { rest != "" and rest.first_bytes(10) <= day })
+  with_survey(tern + patch_tests, () => {
+    write_file("earlier", tern + kept.map(rest => "calibration {rest}").join(""))
+    write_file("may.csv", may_settings)
+    expect run_command("check survey --as-of {day}") == run_command("check earlier")
+    expect run_command("back survey may.csv --as-of {day}") == run_command("back earlier may.csv")
+    expect run_command("--as-of {day} write survey one").exit_code == 0
+    expect run_command("write earlier two").exit_code == 0
+    expect read_file("one/checksums.txt") == read_file("two/checksums.txt")
+  })
+}
+
+test "--as-of takes only a real date" with scenarios {
+  day = each("2026-02-29", "2026-5-14", "20260514", "2026-05-14T00:00:00Z", "today", "")
+  with_survey(tern + patch_tests, () => {
+    for command in ["write survey out", "check survey", "back survey nav.csv"] {
+      result = run_command("{command} --as-of={day}")
+      expect result.exit_code == 2 and result.stdout == "" and result.stderr.contains("--as-of")
+    }
+
+    expect read_file("out/checksums.txt") is none
+  })
 }

@@ -46,3 +46,13 @@ truncate -s 64G settings/raw.bin
 expect_exit 3 timeout 10 "$PROGRAM" write survey settings
 expect_text err 'would destroy raw.bin'
 rm settings/raw.bin
+
+# The limits let it write its folder, wherever --as-of stands among the operands.
+printf 'sensor mru from granite 1 m aft\ncalibration 2026-03-01 mru in nav roll 0.15 deg\n' >> survey
+printf 'system nav origin granite, axes forward port up, positive port-up bow-up bow-port\n' >> survey
+for words in '--as-of 2026-03-01 write survey dated' 'write --as-of 2026-03-01 survey dated' \
+  'write survey --as-of 2026-03-01 dated' 'write survey dated --as-of=2026-03-01'; do
+  rm -rf dated
+  expect_exit 0 "$PROGRAM" $words
+  expect_text dated/nav.csv 'mru,granite,ship-axes,-1.000,0.000,0.000,0.150,0.000,0.000'
+done
