@@ -56,7 +56,7 @@ pub data Shot {
 }
 
 // The keel goes 2.8 m down. The pole swings 90 degrees bow-up about a hinge 4 m to starboard.
-fn lowered(frame: Frame, on: Carrier, by: F64) -> Frame {
+pub fn lowered(frame: Frame, on: Carrier, by: F64) -> Frame {
   match on {
     :hull => frame
     :keel => Frame { ..frame, at: moved(frame.at, [0.0, 0.0, 2.8], by) }
@@ -118,7 +118,7 @@ pub fn Ship.frame(self, point: Int, file_name: Str) -> Frame {
 
 pub fn number(text: Str) -> F64 { text.to_float() else panic("it isn't a number") }
 
-table size_of(unit: Str) -> F64 {
+pub table size_of(unit: Str) -> F64 {
   "cm"   => 0.01
   "mm"   => 0.001
   "ft"   => 0.3048
