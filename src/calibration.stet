@@ -14,19 +14,66 @@ pub type Calibrated { pub readonly layout: Layout, pub readonly applied: List<Ap
 
 // Applies each calibration on top of those before it.
 pub fn Calibrated.new(surveyed: Layout, calibrations: [Calibration]) -> Calibrated {
+  // No point moves, and only a calibrated sensor turns.
+  claim if succeeds {
+    result.layout.has_places_of(surveyed) and every point: PointId {
+      calibrations.any(calibration => calibration.entry.to == point)
+        or result.layout.has_tilt_of(surveyed, point)
+    }
+  }
+
+  // Each is applied once, in the order given.
+  claim if succeeds { lists(result.applied, calibrations) }
+  claim if calibrations.is_empty() { succeeds and identical(result.layout, surveyed) }
+
   var calibrated = Calibrated { layout: surveyed, applied: [] }
-  for calibration in calibrations { calibrated.apply(calibration) }
+  for at, calibration in calibrations {
+    invariant calibrated.layout.has_places_of(surveyed)
+    invariant every point: PointId {
+      calibrations[..at].any(done => done.entry.to == point)
+        or calibrated.layout.has_tilt_of(surveyed, point)
+    }
+
+    invariant lists(calibrated.applied, calibrations[..at])
+    invariant if at == 0 { identical(calibrated.layout, surveyed) }
+
+    calibrated.apply(calibration)
+  }
+
   calibrated
+}
+
+spec fn lists(applied: [Applied], calibrations: [Calibration]) -> Bool {
+  applied.size == calibrations.size and every at, calibration in calibrations {
+    applied[at].date == calibration.date and applied[at].sensor == calibration.entry.to
+  }
 }
 
 // Leaves out the calibrations after `last_day`, but still refuses a mistake in one of those.
 pub fn as_of(surveyed: Layout, calibrations: [Calibration], last_day: Date?) -> Calibrated {
+  claim if succeeds { Calibrated.new(surveyed, calibrations) returned _ }
+  claim if succeeds { result.layout.has_places_of(surveyed) }
+
+  // Just those up to that day are applied, and the day itself counts.
+  claim if succeeds {
+    match last_day {
+      some(day) => lists(result.applied, calibrations.filter(one => not (day < one.date)))
+      none => lists(result.applied, calibrations)
+    }
+  }
+
   with_all = Calibrated(surveyed, calibrations)
   day = last_day else return with_all
   Calibrated(surveyed, calibrations.filter(calibration => calibration.date <= day))
 }
 
 fn Calibrated.apply(edit self, calibration: Calibration) {
+  // It moves no point, and turns no other.
+  claim @layout.has_places_of(old @layout)
+  claim every point: PointId {
+    point == calibration.entry.to or @layout.has_tilt_of(old @layout, point)
+  }
+
   sensor = calibration.entry.to
   tilt = corrected_tilt(@layout, calibration)
   @layout.set_tilt(sensor, tilt)

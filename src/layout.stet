@@ -297,3 +297,28 @@ pub fn other_entries_are_identical(
   after = layout.measure(entry, second)
   proof_only(identical(before, after))
 }
+
+// Whether another layout has the same mounts, and the same points in the same places on them.
+pub spec fn Layout.has_places_of(self, other: Layout) -> Bool {
+  identical(@mounts, other.mounts)
+    and @places.size == other.places.size
+    and every id, place in @places {
+      place.mount == other.places[id].mount and place.at_rest.at == other.places[id].at_rest.at
+    }
+}
+
+pub spec fn Layout.has_tilt_of(self, other: Layout, point: PointId) -> Bool {
+  identical(@places.get(point)?.at_rest.tilt, other.places.get(point)?.at_rest.tilt)
+}
+
+// However their tilts differ, two such layouts put a point in the same place in every position.
+pub fn tilts_move_no_point(
+  first: Layout,
+  second: Layout,
+  point: PointId,
+  arrangement: Arrangement,
+) -> Bool {
+  claim if first.has_places_of(second) { result }
+
+  first.pose(point, arrangement).at == second.pose(point, arrangement).at
+}

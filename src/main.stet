@@ -32,6 +32,24 @@ claim before outputs.each_file(survey, layout, _, _, _) {
     }
 }
 
+// Its settings come from that layout and the survey's own calibrations.
+claim before outputs.each_file(survey, layout, calibrated, _, _) {
+  any calibration.as_of(surveyed, calibrations, _) returned made {
+    identical(surveyed, layout)
+      and identical(calibrations, survey.calibrations)
+      and identical(made, calibrated)
+  }
+}
+
+// Every command compares the routes as they were surveyed, and never as calibrated.
+claim before routes.disagreements(survey, layout) {
+  any Layout.new(points, mounts) returned made {
+    identical(points, survey.points)
+      and identical(mounts, survey.mounts)
+      and identical(made, layout)
+  }
+}
+
 // It's written for the whole list of its mounts' positions.
 claim before outputs.each_file(survey, _, _, written, _) {
   any outputs.arrangements(mounts) returned all {

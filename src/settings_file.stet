@@ -97,6 +97,24 @@ pub proof fn other_rows_are_identical(
   claim row(survey, layout, system, entry, first) == row(survey, layout, system, entry, second)
 }
 
+// Turning sensors leaves the text of a row as it was, unless it's to one of them or in its axes.
+pub fn other_rows_ignore_calibrations(
+  survey: Survey,
+  first: Layout,
+  second: Layout,
+  system: System,
+  entry: Entry,
+  arrangement: Arrangement,
+) -> Bool {
+  claim if first.has_places_of(second)
+      and first.has_tilt_of(second, entry.to)
+      and (entry.axes == :ship or first.has_tilt_of(second, entry.from)) {
+    result
+  }
+
+  row(survey, first, system, entry, arrangement) == row(survey, second, system, entry, arrangement)
+}
+
 // A settings file that has been converted back, by the conventions at its top.
 pub data ReadBack {
   // What the top of the file calls it. One that was typed by hand may name none.
