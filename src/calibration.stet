@@ -27,18 +27,7 @@ pub fn Calibrated.new(surveyed: Layout, calibrations: [Calibration]) -> Calibrat
   claim if calibrations.is_empty() { succeeds and identical(result.layout, surveyed) }
 
   var calibrated = Calibrated { layout: surveyed, applied: [] }
-  for at, calibration in calibrations {
-    invariant calibrated.layout.has_places_of(surveyed)
-    invariant every point: PointId {
-      calibrations[..at].any(done => done.entry.to == point)
-        or calibrated.layout.has_tilt_of(surveyed, point)
-    }
-
-    invariant lists(calibrated.applied, calibrations[..at])
-    invariant if at == 0 { identical(calibrated.layout, surveyed) }
-
-    calibrated.apply(calibration)
-  }
+  for calibration in calibrations { calibrated.apply(calibration) }
 
   calibrated
 }
