@@ -81,6 +81,38 @@ code=0
 grep -q '^offsets: 1 pair of routes disagrees' err
 grep -q '^Two routes to p[0-9]* differ by 102.00 mm, with pole out' err
 
+# 100,000 sensors that are each calibrated twice, the later time first. That takes a few seconds, and
+# would take minutes if each calibration searched every entry, or every other calibration.
+survey '
+  for (i = 1; i <= 100000; i++) {
+    print "sensor p" i " from p0 1 m aft"
+    print "calibration 2026-06-01 p" i " in all yaw 0.25 deg"
+    print "calibration 2026-05-01 p" i " in all yaw 0.5 deg"
+  }
+' > patched
+timeout 40 "$PROGRAM" write patched patched-out > /dev/null
+[ "$(grep -c '^# calibrated ' patched-out/all.csv)" = 200000 ]
+[ "$(grep -c ',-1.000,0.000,0.000,0.000,0.000,0.750$' patched-out/all.csv)" = 100000 ]
+code=0
+timeout 40 "$PROGRAM" back patched patched-out/all.csv --as-of 2026-05-31 > out 2> err || code=$?
+[ "$code" = 1 ]
+[ "$(grep -c 'but calibrated to .* 0.500 deg bow-port$' out)" = 100000 ]
+
+# Two sensors that are calibrated in each other's axes, in turn, 100,000 times. Nothing drifts.
+survey '
+  for (i = 1; i <= 2; i++) {
+    print "sensor p" i " from p0 1 m aft, " 10 * i " deg bow-up, " 20 * i " deg port-up"
+    print "system s" i " origin p" (3 - i) " own-axes, entry p" i
+    print "  axes forward port up, positive port-up bow-up bow-port"
+  }
+  for (i = 0; i < 100000; i++) {
+    printf "calibration %04d-%02d-01", 1000 + i / 12, i % 12 + 1
+    print " p" (i % 2 + 1) " in s" (i % 2 + 1) " roll 0 deg"
+  }
+' > turns
+"$PROGRAM" check turns > out
+[ "$(grep -c ': 0.000 deg from its survey$' out)" = 100000 ]
+
 # The most combinations of mount positions that are allowed.
 survey '
   for (m = 0; m < 4; m++) {
