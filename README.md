@@ -9,13 +9,15 @@ Build it with `stet release -o out/offsets`, and then try the example:
     out/offsets write examples/petrel.survey out/petrel
     out/offsets back examples/petrel.survey out/petrel/drop-keel=lowered/pole=stowed/acoustics.csv
 
-- `check` prints where each point is, and compares the routes to it.
+- `check` prints where each point is, lists any calibrations, and compares the routes to each point.
 - `write` makes a folder for each combination of mount positions, with a CSV file for each system,
   top.svg and side.svg. It replaces the whole of an earlier run's folder, but refuses if you've added
   a file or a folder there, or edited a file. The folder is made anew by each `write`, so it can lose
   permissions that you gave it.
 - `back` converts a settings file back to places on the ship, and says whether the survey still
   agrees with it: in each number, and in its system's conventions and entries.
+
+Each command takes `--as-of YYYY-MM-DD`, which leaves out the calibrations after that day.
 
 It exits with 1 if routes or settings disagree, 2 for a mistake in the input, and 3 if it can't write.
 It also exits with 1 if routes may disagree and are too many to compare (see NOTES.md).
@@ -50,7 +52,7 @@ It also exits with 1 if routes may disagree and are too many to compare (see NOT
       entry gnss from adcp ship-axes
 
 Statements come in any order. Indented lines continue one, `#` starts a comment, and commas are
-optional. Directions are words, so a survey has no sign convention to get wrong:
+optional. Directions are words, so a measurement has no sign convention to get wrong:
 
 - **A length** is in `m`, `cm`, `mm`, `ft` or `inch`, and goes `forward`, `aft`, `starboard`, `port`,
   `down` or `up`.
@@ -67,6 +69,7 @@ optional. Directions are words, so a survey has no sign convention to get wrong:
 | `mount NAME`, then each `position NAME …` | how far a mount moves from its first position, in the ship's axes. One that swings has angles, and begins `mount NAME pivot POINT` |
 | `hull …` | how far the hull reaches from the reference in all six directions, to sketch it in the drawings |
 | `system NAME …` | one onboard system |
+| `calibration DATE SENSOR in SYSTEM …` | the corrections from a patch test |
 
 A measurement can also say:
 
@@ -88,6 +91,40 @@ A system has these lines, of which the first three are required:
 | `order roll pitch yaw` | the order of the turns, each about the sensor's own axis as the earlier ones left it. For turns about fixed axes, reverse it | `yaw pitch roll` |
 | `yaw compass` | yaw runs from 0 to 360° | `signed`, up to ±180° |
 | `entry NAME`, `entry NAME from POINT` | a row of its settings, from the origin or another point | every sensor |
+
+## Calibrations
+
+A patch test gives corrections to one system's angles. Leave the surveyed angles alone, and add them
+as a statement:
+
+    calibration 2026-05-14 usbl in acoustics with pole deployed
+      roll 0.15 deg, pitch -0.3 deg, yaw +0.6 deg
+
+It has one to three corrections, in `deg` or `rad`. Each is added to the angle of that name in that
+system's entry to the sensor, as the system writes it, before rounding. The result is the sensor's
+calibrated tilt. It swings with the mount, and every system gets it, in every position. Calibrations
+apply in order of date, each on top of the earlier ones.
+
+**Corrections are read by their system's present conventions.** If you change that system's
+`positive` or `order`, or the axes that the entry is in, its old corrections mean something else, and
+nothing warns you. **Remove a sensor's calibrations when it's surveyed again,** or they'll be added to
+the new survey too.
+
+- An entry in a calibrated sensor's own axes uses the calibrated axes, for lengths and angles. So an
+  origin or entry that's measured from that sensor has to say `ship-axes` or `own-axes`.
+- Measurements and checks were taken on the housing, so they ignore calibrations. The drawings and
+  `check`'s tables stay as surveyed. Below those, `check` says how far each calibration leaves its
+  sensor from the surveyed tilt.
+- A settings file has a line `# calibrated DATE SENSOR` for each calibration that it already includes.
+  Don't apply those again in the system. `back` compares with the calibrated settings, so give it
+  `--as-of` for an older file.
+
+A calibration is refused, even if `--as-of` leaves it out, when:
+
+- its system hasn't exactly one entry to the sensor, or that entry is in the sensor's own axes
+- either end of the entry is on a mount that swings, and `with` doesn't give its position
+- the entry's middle turn is beyond ±89°, before or after the correction
+- another on the same date is of the same sensor, or of the one whose own axes the entry is in.
 
 ## Checks of a pivot
 
@@ -142,9 +179,9 @@ under generated conventions.
 
 **Routes are never averaged.**
 
-- Proved: the points are placed without the checks, and given those places, a settings file's text
-  is the same with any checks and tolerance. A point that's measured in the ship's axes, with neither
-  end swung, is exactly where its own measurement puts it.
+- Proved: the points are placed and calibrated without the checks, and given the result, a settings
+  file's text is the same with any checks and tolerance. A point that's measured in the ship's axes,
+  with neither end swung, is exactly where its own measurement puts it.
 - Only tested: placing a point in another's own axes or across a swing, and the whole way from a
   survey's text to the folder, where adding checks changes no byte of any file.
 
@@ -154,6 +191,19 @@ under generated conventions.
   of them. When mounts slide, an entry in the ship's axes changes, before rounding, by exactly the
   travel of the point that it's to, less that of the point that it's from.
 - Only tested: how an entry changes when a mount swings, or when it's in a point's own axes.
+
+**A calibration changes only its own entries.**
+
+- Proved: a calibration moves no point, in any position, and turns no other sensor. It leaves the text
+  of an entry's row identical, unless that entry is to its sensor or in that sensor's own axes. With
+  no calibrations, every place and tilt is exactly as surveyed. Every command compares the routes by
+  the surveyed places and tilts.
+- Proved: given a last day, the calibrations that are listed as applied are just those up to and on
+  that day, once each. The later ones have still been worked out without a mistake.
+- Only tested: the calibrated tilt itself, which is that the tested entry gains just its corrections
+  and that every system converts back to the same tilt; the order of the dates; each refusal; that
+  each command is given `--as-of`'s day; the `# calibrated` lines and what `check` and `back` print;
+  and that the drawings stay as surveyed.
 
 **Every position is written, and your files are kept.**
 

@@ -64,3 +64,8 @@ system acoustics
   entry adcp
   entry sounder
   entry gnss-1 from adcp ship-axes
+
+# Patch tests, each in the signs of the system that was tested
+calibration 2026-05-14 multibeam in acoustics roll 0.08 deg, yaw -0.25 deg
+calibration 2026-05-15 usbl in navigation with pole deployed
+  roll 0.15 deg, pitch -0.3 deg, yaw +0.6 deg
