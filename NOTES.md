@@ -87,3 +87,5 @@ None.
 - Measuring a point or a check from a calibrated sensor needs no more words than it did.
 - `back` ignores what the `# calibrated` lines say, so an older file passes if its numbers still do.
   It says `but calibrated to` only of a sensor with a calibration that applies.
+- Even where a survey has no calibrations, `back` passes over those lines, and the refusal of an unknown
+  statement lists `calibration` among the known ones.
