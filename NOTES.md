@@ -1,7 +1,10 @@
 # Notes
 
 ## Open questions
-None.
+- May `write` throw hidden files away? The ticket doesn't say, and one may be the owner's, such as
+  `.notes`, so rule 6 keeps them all. A position that has left the survey therefore keeps its folder,
+  with no settings in it, for as long as a hidden file is there. If `.DS_Store`, `Thumbs.db` and their
+  like may go, most such folders could go too.
 
 ## Rules that must always hold
 1. Converting a system's settings back gives the place and tilt that were surveyed, within rounding.
@@ -22,6 +25,8 @@ None.
     moves, and no verdict on routes changes.
 11. A survey without calibrations gets the answers and files that it got before there were any, byte
     for byte.
+12. With or without hidden files, `write` gives the same settings and drawings, byte for byte.
+13. A hidden file that appears, changes or goes away between two runs doesn't stop the second.
 
 ## Other rules
 - A route starts at the reference, and follows measurements and checks only in the direction that they
@@ -70,6 +75,13 @@ None.
   is how `write` knows its own files, and any edit to that list stops `write`. An earlier version's
   list, with no seal, is trusted if all its lines are checksums. A second `write` to the folder at
   the same time fails as busy.
+- A hidden file is copied to the same place in the new folder. It keeps its bytes, and stays private or
+  executable, but loses its date, its owner and other attributes, such as Windows' mark for hiding it.
+- Rule 6 outranks rule 13: a hidden file that can't be copied, such as one that `write` may not read,
+  stops it with exit code 3, and is named.
+- A folder that's kept only for its hidden files gets a comment line in checksums.txt, so that it still
+  counts as one that `write` made. It goes at the first `write` that finds none in it.
+- A folder of mine stops `write` even if it holds only hidden files, and the message names the folder.
 - `back` converts by the conventions and mount positions at the top of the settings file. If that has
   a `# system` line, the survey needs a system of that name with the same conventions and entries,
   in any order. Without one, only the file's own rows are judged. The ship's name isn't compared.
