@@ -153,6 +153,8 @@ fn write(file: cli.File, folder: cli.File, as_of: Date?) {
     reason = match e {
       output_folder.ForeignFile(found) =>
         "that would destroy {found.name}, which isn't as offsets wrote it"
+      output_folder.NotKept(hidden) =>
+        "the hidden file {hidden.name} couldn't be kept: {hidden.reason}"
       io.Error(failure) => failure.unquoted()
       error.Error(failure) => "{failure}"
     }

@@ -1,5 +1,6 @@
 // These tests run the real main on a simulated machine.
 import codec
+import file_details
 import sha256
 import server/scenarios {
   CommandResult, check_all_or_nothing, check_concurrent, read_file, run_command, write_file,
@@ -249,6 +250,86 @@ test "whatever fails, the folder holds the old settings or the new ones" with sc
     expect run_command("write survey out").exit_code == 0
     write_file("survey", small_survey + keel + sonar)
     check_all_or_nothing("write survey out")
+  })
+}
+
+const wrote_both = CommandResult {
+  stdout: "Wrote out: 1 system, in 2 arrangements of the mounts.\n",
+}
+
+test "hidden files don't stop write, and are kept" with scenarios {
+  hidden = [
+    ("out/.DS_Store", "Bud1 again\n"),
+    ("out/Desktop.ini", "[.ShellClassInfo]\n"),
+    ("out/drop-keel=flush/THUMBS.DB", "thumbs\n"),
+    ("out/drop-keel=lowered/._nav.csv", "Mac OS X\n"),
+  ]
+  stdout = """
+    From granite, with drop-keel lowered:
+      adcp  4.0000 m forward  0.0000 m starboard  8.3000 m down
+
+    Every entry matches the survey, within rounding.
+
+    """
+  survey = drop_keel.replace("granite 5 m", "granite 5.1 m") + nav
+  with_survey(survey, () => {
+    write_file("out/.DS_Store", "Bud1\n")
+    expect run_command("write survey out") == wrote_both
+    expect read_file("out/.DS_Store") == "Bud1\n"
+
+    write_file("survey", survey.replace("2.8 m", "3.2 m"))
+    for (path, text) in hidden { write_file(path, text) }
+    expect run_command("write survey out") == wrote_both
+    for (path, text) in hidden { expect read_file(path) == text }
+    expect run_command("back survey out/drop-keel=lowered/nav.csv") == CommandResult { stdout }
+
+    // The list has a checksum of each of the settings and drawings.
+    expect run_command("write survey plain").exit_code == 0
+    expect read_file("out/checksums.txt") == read_file("plain/checksums.txt")
+  })
+}
+
+test "whatever else stops write is named, though there are hidden files beside it" with scenarios {
+  (path, named) = each(
+    ("drop-keel=lowered/nav.csv", "drop-keel=lowered/nav.csv"),
+    ("notes.txt", "notes.txt"),
+    ("Thumbs.db.txt", "Thumbs.db.txt"),
+    ("my-desktop.ini", "my-desktop.ini"),
+    ("old.DS_Store", "old.DS_Store"),
+    ("drop-keel=flush/old.DS_Store", "drop-keel=flush/old.DS_Store"),
+    (".backup/nav.csv", ".backup/nav.csv"),
+    (".backup/.DS_Store", ".backup"),
+    ("Thumbs.db/.DS_Store", "Thumbs.db"),
+    ("drop-keel=half/Thumbs.db", "drop-keel=half"),
+  )
+  was_written = each(true, false)
+  with_survey(drop_keel + nav, () => {
+    if was_written {
+      expect run_command("write survey out") == wrote_both
+      write_file("out/drop-keel=flush/.DS_Store", "Bud1\n")
+    }
+
+    write_file("out/.DS_Store", "Bud1\n")
+    write_file("out/thumbs.db", "thumbs\n")
+    write_file("out/{path}", "mine")
+    stderr =
+      "offsets: can't write out: that would destroy {named}, which isn't as offsets wrote it\n"
+    expect run_command("write survey out") == CommandResult { exit_code: 3, stderr }
+    expect read_file("out/{path}") == "mine" and read_file("out/.DS_Store") == "Bud1\n"
+  })
+}
+
+test "a hidden file that can't be copied is named, and never destroyed" with scenarios {
+  (name, mode, reason) = each(
+    (".notes", 0, "out/.notes: access is denied"),
+    (".partial-tree-of-x", 0o644, "the path or the operation is invalid"),
+  )
+  with_survey(drop_keel + nav, () => {
+    write_file("out/{name}", "mine")
+    file_details.chmod("out/{name}", mode)
+    stderr = "offsets: can't write out: the hidden file {name} couldn't be kept: {reason}\n"
+    expect run_command("write survey out") == CommandResult { exit_code: 3, stderr }
+    expect read_file("out/{name}") == "mine"
   })
 }
 

@@ -1,7 +1,9 @@
 // Replaces the output folder as a whole, so that it never mixes two surveys. A list of checksums in
-// it tells this program's files from the user's, which are never removed.
+// it tells this program's files from the user's, which are never removed. Hidden files are carried
+// over to the new folder, and anything else of the user's stops the replacement.
 import codec
 import error
+import file_details
 import file_trees
 import io
 import sha256
@@ -13,6 +15,9 @@ const list_title = "# Written by offsets, which replaces this folder if nothing 
 
 // A file or folder that this program didn't write, or that has been edited since.
 pub data ForeignFile { name: Text }
+
+// A hidden file that couldn't be carried over.
+pub data NotKept { name: Text, reason: Text }
 
 fn checksum(contents: [u8]) -> Text { codec.hex(sha256.sha256(contents)) }
 
@@ -51,12 +56,20 @@ fn folders_of(names: [Text]) -> Set<Text> {
   folders
 }
 
-fn refuse_foreign_files(folder: Path) {
-  if not io.exists(folder) { return }
+fn is_hidden_file(entry: io.WalkEntry) -> Bool {
+  (before, after) = entry.name.cut_last('/')
+  name = after else before
+  entry.stat.kind == :file
+    and (name.starts_with(".") or name.lower_ascii() is "thumbs.db" | "desktop.ini")
+}
+
+// Returns the hidden files, which are all in folders that this program made.
+fn refuse_foreign_files(folder: Path) -> List<io.WalkEntry> {
+  if not io.exists(folder) { return [] }
   listed = read_list(folder)
   entries = io.walk(folder, _ => true)
   for entry in entries {
-    if entry.stat.kind == :folder or entry.name == list_name { continue }
+    if entry.stat.kind == :folder or entry.name == list_name or is_hidden_file(entry) { continue }
     is_ours = entry.stat.kind == :file
       and listed.get(entry.name) is some(sum)
       and checksum(io.read(entry.path)) == sum
@@ -69,6 +82,24 @@ fn refuse_foreign_files(folder: Path) {
       fail ForeignFile { name: entry.name }
     }
   }
+
+  entries.filter(is_hidden_file)
+}
+
+fn carry_over(edit tree: file_trees.TreeWriter, hidden: io.WalkEntry) {
+  {
+    file = file_details.open_regular_file(hidden.path)
+    mode = file_details.metadata_of(file).mode
+    tree.add_file(hidden.name, mode, add => file.read_with(chunk => add(chunk)))
+  } catch e {
+    reason = match e {
+      io.Error { reason: :missing, .. } => return
+      io.Error(failure) => failure.unquoted()
+      error.Error(failure) => "{failure}"
+    }
+
+    fail NotKept { name: hidden.name, reason }
+  }
 }
 
 // `fill` is given a function that takes each file's name and text.
@@ -80,6 +111,9 @@ pub fn replace(folder: Path, fill: fn(fn(Str, Str) fails error.Error) fails erro
     max_entries: Size.largest(),
     mode: 0o666,
     replace_target: true,
+    // A hidden file may have any name and mode.
+    allow_control_chars: true,
+    allow_executable: true,
   }
 
   file_trees.save_tree_with(folder, options, (edit tree) => {
@@ -92,6 +126,6 @@ pub fn replace(folder: Path, fill: fn(fn(Str, Str) fails error.Error) fails erro
     tree.add_file(list_name, add => add(sealed(lines)))
 
     // Here no other run can be replacing the folder, and the swap comes right after.
-    refuse_foreign_files(folder)
+    for hidden in refuse_foreign_files(folder) { carry_over(edit tree, hidden) }
   })
 }

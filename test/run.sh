@@ -47,6 +47,29 @@ expect_exit 3 timeout 10 "$PROGRAM" write survey settings
 expect_text err 'would destroy raw.bin'
 rm settings/raw.bin
 
+# A link or a pipe isn't a hidden file, whatever its name.
+ln -s ../survey settings/.link
+expect_exit 3 "$PROGRAM" write survey settings
+expect_text err 'would destroy .link'
+rm settings/.link
+mkfifo settings/Thumbs.db
+expect_exit 3 timeout 10 "$PROGRAM" write survey settings
+expect_text err 'would destroy Thumbs.db'
+rm settings/Thumbs.db
+
+# A hidden file is kept whatever its name, and stays private or executable.
+odd=$(printf '._Icon\r\377')
+echo icon > "settings/$odd"
+echo secret > settings/.env
+chmod 600 settings/.env
+echo true > settings/.load
+chmod 700 settings/.load
+expect_exit 0 "$PROGRAM" write survey settings
+expect_text "settings/$odd" icon
+ls -l settings/.env settings/.load | cut -c 1-10 > modes
+[ "$(echo $(cat modes))" = '-rw------- -rwx------' ]
+[ ! -x settings/sonar.csv ]
+
 # The limits let it write its folder, wherever --as-of stands among the operands.
 printf 'sensor mru from granite 1 m aft\ncalibration 2026-03-01 mru in nav roll 0.15 deg\n' >> survey
 printf 'system nav origin granite, axes forward port up, positive port-up bow-up bow-port\n' >> survey
