@@ -319,6 +319,40 @@ test "whatever else stops write is named, though there are hidden files beside i
   })
 }
 
+test "a position that has left the survey keeps only its hidden files, and stops no later write"
+    with scenarios {
+  with_survey(drop_keel + nav, () => {
+    expect run_command("write survey out") == wrote_both
+    write_file("out/drop-keel=lowered/.notes", "mine")
+    write_file("survey", drop_keel.replace("lowered", "deep") + nav)
+    for _ in 0..2 {
+      expect run_command("write survey out") == wrote_both
+      expect io.list_names("out/drop-keel=lowered") == [".notes"]
+      expect read_file("out/drop-keel=lowered/.notes") == "mine"
+      expect read_file("out/checksums.txt")?.contains(".notes") == false
+    }
+
+    scenarios.remove_file("out/drop-keel=lowered/.notes")
+    expect run_command("write survey out") == wrote_both
+    expect io.list_names("out") == ["checksums.txt", "drop-keel=deep", "drop-keel=flush"]
+  })
+}
+
+test "a folder of the user's isn't taken for a kept one because the list was edited to say so"
+    with scenarios {
+  has_seal = each(true, false)
+  with_survey(drop_keel + nav, () => {
+    expect run_command("write survey out") == wrote_both
+    io.make_folders("out/cruise-12")
+    list =
+      (read_file("out/checksums.txt") else "") + "# Kept for the hidden files in it: cruise-12/\n"
+    unsealed = "{list.cut_text(" Seal: ").0}\n{list.cut('\n').1 else ""}"
+    write_file("out/checksums.txt", if has_seal { list } else { unsealed })
+    stderr = "offsets: can't write out: that would destroy checksums.txt, which isn't as offsets wrote it\n"
+    expect run_command("write survey out") == CommandResult { exit_code: 3, stderr }
+  })
+}
+
 test "a hidden file that can't be copied is named, and never destroyed" with scenarios {
   (name, mode, reason) = each(
     (".notes", 0, "out/.notes: access is denied"),

@@ -13,6 +13,9 @@ const list_name = "checksums.txt"
 
 const list_title = "# Written by offsets, which replaces this folder if nothing in it has changed."
 
+// Begins a line of the list that names a folder with none of this program's files left in it.
+const kept_label = "# Kept for the hidden files in it: "
+
 // A file or folder that this program didn't write, or that has been edited since.
 pub data ForeignFile { name: Text }
 
@@ -27,21 +30,32 @@ fn checksum_line(name: Str, contents: [u8]) -> Text { "{checksum(contents)}  {na
 // The title ends with a checksum of the lines below it, so a line of the user's can't pass as ours.
 fn sealed(lines: Str) -> Text { "{list_title} Seal: {checksum(lines)}\n{lines}" }
 
-// Returns each listed file's checksum, by its name. An earlier version's list has no seal.
-fn read_list(folder: Path) -> Map<Text, Text> {
-  bytes = io.read("{folder}/{list_name}") catch io.Error { reason: :missing, .. } { return Map() }
+// Returns each listed file's checksum, by its name, and the folders that this program made. An
+// earlier version's list has no seal.
+fn read_list(folder: Path) -> (Map<Text, Text>, Set<Text>) {
+  bytes = io.read("{folder}/{list_name}") catch io.Error { reason: :missing, .. } {
+    return (Map(), Set())
+  }
+
   edited = ForeignFile { name: list_name }
   text = bytes.utf8() else fail edited
   (title, some(lines)) = text.cut('\n') else fail edited
-  if text != sealed(lines) and title != list_title { fail edited }
-  var listed = Map<Text, Text>()
+  is_sealed = text == sealed(lines)
+  if not is_sealed and title != list_title { fail edited }
+  var listed = Map<Text, Text>(), kept = List<Text>()
   for line in lines.lines() {
+    if is_sealed and line.strip_prefix(kept_label) is some(name) {
+      kept.push(name)
+      continue
+    }
+
     (sum, some(name)) = line.cut_text("  ") else fail edited
     if sum.size != 64 or codec.from_hex(sum) is none or name.contains(" ") { fail edited }
     listed[name] = sum
   }
 
-  listed
+  folders = folders_of(listed.keys() + kept)
+  (listed, folders)
 }
 
 // The folders that hold these files, at any depth.
@@ -66,7 +80,7 @@ fn is_hidden_file(entry: io.WalkEntry) -> Bool {
 // Returns the hidden files, which are all in folders that this program made.
 fn refuse_foreign_files(folder: Path) -> List<io.WalkEntry> {
   if not io.exists(folder) { return [] }
-  listed = read_list(folder)
+  (listed, our_folders) = read_list(folder)
   entries = io.walk(folder, _ => true)
   for entry in entries {
     if entry.stat.kind == :folder or entry.name == list_name or is_hidden_file(entry) { continue }
@@ -76,7 +90,6 @@ fn refuse_foreign_files(folder: Path) -> List<io.WalkEntry> {
     if not is_ours { fail ForeignFile { name: entry.name } }
   }
 
-  our_folders = folders_of(listed.keys())
   for entry in entries {
     if entry.stat.kind == :folder and not our_folders.has(entry.name) {
       fail ForeignFile { name: entry.name }
@@ -117,15 +130,23 @@ pub fn replace(folder: Path, fill: fn(fn(Str, Str) fails error.Error) fails erro
   }
 
   file_trees.save_tree_with(folder, options, (edit tree) => {
-    var lines = ""
+    var lines = "", written = List<Text>()
     fill((name, text) => {
       tree.add_file(name, add => add(text))
       lines.add(checksum_line(name, text))
+      written.push(name)
     })
 
-    tree.add_file(list_name, add => add(sealed(lines)))
-
     // Here no other run can be replacing the folder, and the swap comes right after.
-    for hidden in refuse_foreign_files(folder) { carry_over(edit tree, hidden) }
+    hidden = refuse_foreign_files(folder)
+    for entry in hidden { carry_over(edit tree, entry) }
+
+    // Without its line, the next run would take such a folder for the user's.
+    new_folders = folders_of(written)
+    for name in folders_of(hidden.map(entry => entry.name)) {
+      if not new_folders.has(name) { lines.add("{kept_label}{name}/\n") }
+    }
+
+    tree.add_file(list_name, add => add(sealed(lines)))
   })
 }

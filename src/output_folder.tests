@@ -86,3 +86,64 @@ test "no file is read unless one of that name was written" (saved: [u8; 2])
 
   expect replace("out", add => add("b.csv", "new")) fails ForeignFile { .. }
 }
+
+const hidden_names = [".DS_Store", "._a.csv", "Thumbs.db", "DESKTOP.ini"]
+
+const surveys: List<List<Text>> = [
+  ["a.csv"],
+  ["k=in/a.csv", "k=out/a.csv"],
+  ["k=in/p=up/a.csv", "k=in/p=down/a.csv", "k=deep/p=up/a.csv"],
+]
+
+// What happens between two runs. A number picks one of those names, or a folder or a hidden file
+// that's there.
+type Visit = leave_hidden(folder: u8, name: u8, text: u8) | delete_hidden(u8)
+
+fn is_hidden_name(name: Str) -> Bool { hidden_names.any(hidden => name.ends_with(hidden)) }
+
+fn hidden_contents() -> List<(Text, Text?)> {
+  contents().filter(((name, _)) => is_hidden_name(name))
+}
+
+fn pay(visit: Visit) {
+  match visit {
+    :leave_hidden(folder, name, text) => {
+      var places: List<Text> = [""]
+      for (found, held) in contents() {
+        if held is none { places.push("{found}/") }
+      }
+
+      place = places[Int(folder) % places.size]
+      io.save(path_of("{place}{hidden_names[Int(name) % hidden_names.size]}"), "{text}")
+    }
+    :delete_hidden(at) => {
+      found = hidden_contents()
+      if not found.is_empty() { io.remove(path_of(found[Int(at) % found.size].0)) }
+    }
+  }
+}
+
+test "hidden files stop no run, are all kept, and change nothing else" (
+  runs: [([Visit?; 3], u8); 5],
+) with Fs, Disk, FileInfo, FileControl = FakeDisk.new(), Process = FakeProcess {} {
+  io.make_folders("out")
+  for run, (visits, pick) in runs {
+    for visit in visits { pay(visit else continue) }
+    hidden = hidden_contents()
+    files = surveys[Int(pick) % surveys.size]
+    replace("out", add => {
+      for name in files { add(name, "run {run}") }
+    })
+
+    expect hidden_contents() == hidden
+    list = io.read_text("out/checksums.txt")
+    expect not hidden_names.any(name => list.contains(name))
+    for name in files { expect io.read_text(path_of(name)) == "run {run}" }
+
+    // Nothing is left but those files, and the folders that they're in.
+    wanted = files + hidden.map(((name, _)) => name) + ["checksums.txt"]
+    for (name, _) in contents() {
+      expect wanted.any(file => file == name or file.starts_with("{name}/"))
+    }
+  }
+}
