@@ -77,6 +77,7 @@
   the same time fails as busy.
 - A hidden file is copied to the same place in the new folder. It keeps its bytes, and stays private or
   executable, but loses its date, its owner and other attributes, such as Windows' mark for hiding it.
+  If its folder's name changes only in its capitals, it follows the folder.
 - Rule 6 outranks rule 13: a hidden file that can't be copied, such as one that `write` may not read,
   stops it with exit code 3, and is named.
 - A folder that's kept only for its hidden files gets a comment line in checksums.txt, so that it still

@@ -99,11 +99,23 @@ fn refuse_foreign_files(folder: Path) -> List<io.WalkEntry> {
   entries.filter(is_hidden_file)
 }
 
-fn carry_over(edit tree: file_trees.TreeWriter, hidden: io.WalkEntry) {
+// Gives a file's folders the capitals that they have now, since a shared drive may not tell k=In
+// from k=in. `new_folders` has each folder's name, by that name in lower case.
+fn respelled(name: Str, new_folders: Map<Text, Text>) -> Text {
+  for at, byte in reverse name.bytes {
+    if byte == '/' and new_folders.get(name[..at].lower_ascii()) is some(folder) {
+      return "{folder}{name[at..]}"
+    }
+  }
+
+  name
+}
+
+fn carry_over(edit tree: file_trees.TreeWriter, hidden: io.WalkEntry, new_name: Str) {
   {
     file = file_details.open_regular_file(hidden.path)
     mode = file_details.metadata_of(file).mode
-    tree.add_file(hidden.name, mode, add => file.read_with(chunk => add(chunk)))
+    tree.add_file(new_name, mode, add => file.read_with(chunk => add(chunk)))
   } catch e {
     reason = match e {
       io.Error { reason: :missing, .. } => return
@@ -137,14 +149,16 @@ pub fn replace(folder: Path, fill: fn(fn(Str, Str) fails error.Error) fails erro
       written.push(name)
     })
 
+    new_folders = Map.of(folders_of(written).keys(), name => (name.lower_ascii(), name))
+
     // Here no other run can be replacing the folder, and the swap comes right after.
     hidden = refuse_foreign_files(folder)
-    for entry in hidden { carry_over(edit tree, entry) }
+    new_names = hidden.map(entry => respelled(entry.name, new_folders))
+    for at, entry in hidden { carry_over(edit tree, entry, new_names[at]) }
 
     // Without its line, the next run would take such a folder for the user's.
-    new_folders = folders_of(written)
-    for name in folders_of(hidden.map(entry => entry.name)) {
-      if not new_folders.has(name) { lines.add("{kept_label}{name}/\n") }
+    for name in folders_of(new_names) {
+      if not new_folders.has(name.lower_ascii()) { lines.add("{kept_label}{name}/\n") }
     }
 
     tree.add_file(list_name, add => add(sealed(lines)))

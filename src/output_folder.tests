@@ -147,3 +147,18 @@ test "hidden files stop no run, are all kept, and change nothing else" (
     }
   }
 }
+
+test "a hidden file follows a folder whose name changes only in its capitals"
+    with Fs, Disk, FileInfo, FileControl = FakeDisk.new(), Process = FakeProcess {} {
+  Fs.ignores_case = each(true, false)
+  replace("out", add => {
+    for name in ["K=in/p=Up/a.csv", "K=in/p=down/a.csv"] { add(name, "old") }
+  })
+
+  for name in ["K=in/Thumbs.db", "K=in/p=Up/.Notes", "K=in/p=down/.Notes"] { save_mine(name) }
+  for _ in 0..2 {
+    replace("out", add => add("k=In/p=up/a.csv", "new"))
+    expect contents().filter(((_, text)) => text == "mine").map(((name, _)) => name)
+      == ["k=In/Thumbs.db", "k=In/p=down/.Notes", "k=In/p=up/.Notes"]
+  }
+}
