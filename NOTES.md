@@ -79,7 +79,8 @@
   executable, but loses its date, its owner and other attributes, such as Windows' mark for hiding it.
   If its folder's name changes only in its capitals, it follows the folder.
 - Rule 6 outranks rule 13: a hidden file that can't be copied, such as one that `write` may not read,
-  stops it with exit code 3, and is named.
+  stops it with exit code 3, and is named. So does one that appears or changes while `write` is
+  copying them, and then the next try works.
 - A folder that's kept only for its hidden files gets a comment line in checksums.txt, so that it still
   counts as one that `write` made. It goes at the first `write` that finds none in it.
 - A folder of mine stops `write` even if it holds only hidden files, and the message names the folder.

@@ -2,6 +2,7 @@
 import codec
 import file_details
 import sha256
+import sim
 import server/scenarios {
   CommandResult, check_all_or_nothing, check_concurrent, read_file, run_command, write_file,
 }
@@ -364,6 +365,67 @@ test "a hidden file that can't be copied is named, and never destroyed" with sce
     stderr = "offsets: can't write out: the hidden file {name} couldn't be kept: {reason}\n"
     expect run_command("write survey out") == CommandResult { exit_code: 3, stderr }
     expect read_file("out/{name}") == "mine"
+  })
+}
+
+test "whatever fails, the hidden files are kept" with scenarios {
+  with_survey(small_survey + keel + sonar, () => {
+    expect run_command("write survey out").exit_code == 0
+    write_file("out/.notes", "mine")
+    write_file("out/keel=lowered/.notes", "mine too")
+    write_file("survey", small_survey + sonar)
+    check_all_or_nothing("write survey out")
+    expect read_file("out/.notes") == "mine" and read_file("out/keel=lowered/.notes") == "mine too"
+  })
+}
+
+test "a file that's saved while the hidden files are being copied is never destroyed"
+    with scenarios {
+  (name, reason) = each(
+    ("notes.txt", "that would destroy notes.txt, which isn't as offsets wrote it"),
+    (".first", "the hidden file .first couldn't be kept: it changed just now, so try again"),
+    (".new", "the hidden file .new couldn't be kept: it changed just now, so try again"),
+  )
+  with_survey(small_survey + sonar, () => {
+    write_file("out/.first", "first hidden file")
+    write_file("out/.second", "second hidden file")
+    operation = each(1..=200)
+    (run, was_saved) = sim.pause_at_file_operation(
+      operation,
+      1m,
+      () => run_command("write survey out"),
+      _ => {
+        is_copying = scenarios.count_files_containing("first hidden file") == 2
+          and scenarios.count_files_containing("second hidden file") == 1
+          and read_file("out/checksums.txt") is none
+        if is_copying { write_file("out/{name}", "mine") }
+        is_copying
+      },
+    )
+
+    if operation == 200 { expect was_saved is none }  // So no operation was left out.
+    if was_saved == true {
+      expect run == CommandResult { exit_code: 3, stderr: "offsets: can't write out: {reason}\n" }
+      expect read_file("out/{name}") == "mine"
+    } else {
+      expect run.exit_code == 0
+    }
+  })
+}
+
+test "a hidden file that goes away during a write doesn't stop it" with scenarios {
+  with_survey(drop_keel + nav, () => {
+    write_file("out/.DS_Store", "Bud1")
+    operation = each(1..=200)
+    (run, removed) = sim.pause_at_file_operation(
+      operation,
+      1m,
+      () => run_command("write survey out"),
+      _ => io.remove("out/.DS_Store"),
+    )
+
+    if operation == 200 { expect removed is none }  // So no operation was left out.
+    expect run == wrote_both
   })
 }
 
@@ -738,6 +800,15 @@ test "two writes at once act as if one ran after the other" with scenarios {
     expect run_command("write survey out").exit_code == 0
     write_file("other", small_survey + keel + sonar)
     check_concurrent("write survey out", "write other out", busy: ["it's busy"])
+  })
+}
+
+test "two writes at once keep a hidden file" with scenarios {
+  with_survey(small_survey + sonar, () => {
+    write_file("out/.notes", "mine")
+    write_file("other", small_survey + keel + sonar)
+    check_concurrent("write survey out", "write other out", busy: ["it's busy"])
+    expect read_file("out/.notes") == "mine"
   })
 }
 

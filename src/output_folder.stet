@@ -111,19 +111,31 @@ fn respelled(name: Str, new_folders: Map<Text, Text>) -> Text {
   name
 }
 
-fn carry_over(edit tree: file_trees.TreeWriter, hidden: io.WalkEntry, new_name: Str) {
+// Returns false if the file has gone since it was found.
+fn carry_over(edit tree: file_trees.TreeWriter, hidden: io.WalkEntry, new_name: Str) -> Bool {
   {
     file = file_details.open_regular_file(hidden.path)
     mode = file_details.metadata_of(file).mode
     tree.add_file(new_name, mode, add => file.read_with(chunk => add(chunk)))
   } catch e {
     reason = match e {
-      io.Error { reason: :missing, .. } => return
+      io.Error { reason: :missing, .. } => return false
       io.Error(failure) => failure.unquoted()
       error.Error(failure) => "{failure}"
     }
 
     fail NotKept { name: hidden.name, reason }
+  }
+
+  true
+}
+
+// Copying may take a while, and what was saved in the folder meanwhile would go with the old one.
+fn refuse_changes_since(folder: Path, copied: Map<Text, io.Stat>) {
+  for entry in refuse_foreign_files(folder) {
+    if copied.get(entry.name) != entry.stat {
+      fail NotKept { name: entry.name, reason: "it changed just now, so try again" }
+    }
   }
 }
 
@@ -151,10 +163,13 @@ pub fn replace(folder: Path, fill: fn(fn(Str, Str) fails error.Error) fails erro
 
     new_folders = Map.of(folders_of(written).keys(), name => (name.lower_ascii(), name))
 
-    // Here no other run can be replacing the folder, and the swap comes right after.
+    // Here no other run can be replacing the folder, and the swap comes soon after the last look.
     hidden = refuse_foreign_files(folder)
     new_names = hidden.map(entry => respelled(entry.name, new_folders))
-    for at, entry in hidden { carry_over(edit tree, entry, new_names[at]) }
+    var copied = Map<Text, io.Stat>()
+    for at, entry in hidden {
+      if carry_over(edit tree, entry, new_names[at]) { copied[entry.name] = entry.stat }
+    }
 
     // Without its line, the next run would take such a folder for the user's.
     for name in folders_of(new_names) {
@@ -162,5 +177,6 @@ pub fn replace(folder: Path, fill: fn(fn(Str, Str) fails error.Error) fails erro
     }
 
     tree.add_file(list_name, add => add(sealed(lines)))
+    if not hidden.is_empty() { refuse_changes_since(folder, copied) }
   })
 }
