@@ -125,6 +125,15 @@ survey '
 grep -q '^s2,p0,ship-axes,-2.000,0.000,-7.000,' mounts-out/m0=at9/m1=at0/m2=at7/m3=at1/all.csv
 [ "$(grep -c '\.csv$' mounts-out/checksums.txt)" = 10000 ]
 
+# Each of those folders gets a hidden file, and one is large. They're kept when a position is renamed.
+for folder in mounts-out/*/*/*/*; do echo Bud1 > "$folder/.DS_Store"; done
+seq 5000000 > mounts-out/.recording
+sed 's/mount m0 position at0/mount m0 position home/' mounts > renamed
+"$PROGRAM" write renamed mounts-out | grep -q '10,000 arrangements'
+seq 5000000 | cmp - mounts-out/.recording
+[ "$(cat mounts-out/*/*/*/*/.DS_Store | grep -c Bud1)" = 10000 ]
+[ "$(ls -A mounts-out/m0=at0/m1=at0/m2=at7/m3=at1)" = .DS_Store ]
+
 # A hull whose lengths would add up to more nanometers than an Int holds.
 survey '
   printf "sensor p1 from p0 1 m up\nhull"
