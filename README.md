@@ -12,8 +12,8 @@ Build it with `stet release -o out/offsets`, and then try the example:
 - `check` prints where each point is, lists any calibrations, and compares the routes to each point.
 - `write` makes a folder for each combination of mount positions, with a CSV file for each system,
   top.svg and side.svg. It replaces the whole of an earlier run's folder, but refuses if you've added
-  a file or a folder there, or edited a file. The folder is made anew by each `write`, so it can lose
-  permissions that you gave it.
+  a file or a folder there, or edited a file, unless it's a [hidden file](#hidden-files). The folder
+  is made anew by each `write`, so it can lose permissions that you gave it.
 - `back` converts a settings file back to places on the ship, and says whether the survey still
   agrees with it: in each number, and in its system's conventions and entries.
 
@@ -141,6 +141,20 @@ two limits:
 - A sensor that's measured in two positions can be refused when a check on the way to it is near the
   tolerance, even if both measurements are exact. That errs on the safe side.
 
+## Hidden files
+
+A Mac or Windows leaves hidden files in the folders that it opens. They don't stop `write`, whether
+they're at the top of its folder or in one that it made there. A hidden file is an ordinary file:
+
+- whose name begins with a dot, such as `.DS_Store` or `._nav.csv`, or
+- whose whole name is `Thumbs.db` or `desktop.ini`, in any mix of capitals.
+
+So `old.DS_Store` and `Thumbs.db.txt` aren't hidden, and nor is any folder or link.
+
+A hidden file may be one of yours, so `write` copies each into the new folder, and stops if it can't.
+checksums.txt doesn't list them. If a position has left the survey, its settings and drawings go, but
+its folder stays while there's a hidden file in it. You can delete that folder yourself.
+
 ## What's proved, and what's tested
 
 The proofs hold for every input, on runs that don't panic. They start from a survey that has been
@@ -209,7 +223,10 @@ under generated conventions.
 
 - Proved: the list of mount positions that's handed over to be written leaves out no combination.
 - Only tested: that each gets its files, that the folder holds all old or all new files after a crash
-  or a second run at once, and that your own files and folders in it are kept.
+  or a second run at once, and that your own files and folders in it are kept. One that's saved in the
+  moment between `write`'s last look at the folder and its replacement is lost.
+- Only tested: which files count as hidden, and that they're kept, stop no later run and change no
+  setting or drawing. That includes generated runs in which they come and go as the positions change.
 
 **The drawings** are only tested. They're read back by their own grid and caption, and each marker,
 resting mark and label is compared with the model.
