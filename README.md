@@ -157,47 +157,51 @@ its folder stays while there's a hidden file in it. You can delete that folder y
 
 ## What's proved, and what's tested
 
-The proofs hold for every input, on runs that don't panic. They start from a survey that has been
-read: reading its text is only tested. The tests compare generated surveys with a separate model,
-under generated conventions.
+The proofs hold for every input, on runs that don't panic. The tests compare generated surveys with a
+separate model, under generated conventions. Three jobs that the rules below share are only tested:
+
+- reading the survey's text
+- working out distances and angles, and what counts as within tolerance
+- putting the right rows in each system's file, for each position.
 
 **Settings convert back.**
 
-- Proved: whatever a system's axes, unit and places, its lengths convert back to within half of their
-  last digit. The comparison that `back` uses fails a length just when it's further off than that.
+- Proved: whatever a system's axes, unit and places, an entry's lengths convert back to within half of
+  their last digit. The comparison that `back` uses fails a length just when it's further off than that.
+- Only tested: that the lengths are from the right origin, with the right signs and size of unit. A
+  mistake that's made both ways would still convert back.
 - Only tested: all angles, including that `back` notices one that's a digit off; the text of the
-  settings files; that `back` notices other conventions or entries than the system's; and the places
-  that `check` and `back` print.
+  settings files; `back`'s verdict on a whole file, including its conventions and entries; and the
+  places that `check` and `back` print.
 
 **Routes that disagree are reported.**
 
 - Proved: no command succeeds, and no file is written, until the routes have been compared with no
-  disagreement found. The survey that's written is the one that was compared. Given a tolerance, that
-  comparison is handed that tolerance and every measurement and `check`. It passes only if a bound
-  has cleared the routes, or a search of them says that it followed them all.
-- Only tested: how far off a check is, that the bound is never too small, that the search misses no
-  route, and that routes which agree do pass. On small surveys, both are compared with a walk of every
-  route, right at the tolerance. On traverses with millions of routes, the verdict is compared with a
-  formula for the widest pair.
+  disagreement found. The survey that's written is the one that was compared. If it has a tolerance,
+  the comparison is given that, and every measurement and `check`. It passes only if it says that it has
+  covered every route.
+- Only tested: that it really does cover every route and find any disagreement, and that routes which
+  agree do pass. On small surveys, its verdict is compared with a walk of every route, right at the
+  tolerance. On traverses with millions of routes, it's compared with a formula for the widest pair.
 - Not compared: routes that run against a measurement's direction.
 
 **A check of a pivot is followed through the swings.**
 
-- Proved: the comparison above passes only if, for each check of each pivot, the points as they're
-  worked out again are all within tolerance of their surveyed places, in every position.
-- Only tested: working them out again, the distance between two places, and that the report gives the
-  widest gap. Surveys with two swinging mounts are compared with a separate model, to a micrometer.
+- Proved: each check of each pivot is tried on every point, in every position. Routes pass only if
+  none is then found beyond tolerance from its surveyed place.
+- Only tested: where the check would put each point, and that the report gives the widest gap. Surveys
+  with two swinging mounts are compared with a separate model, to a micrometer.
 
 **A point that mentions a mount has to say what it's on.** That's only tested, on every mix of `from`,
 `with` and `on` over two mounts.
 
 **Routes are never averaged.**
 
-- Proved: the points are placed and calibrated without the checks, and given the result, a settings
-  file's text is the same with any checks and tolerance. A point that's measured in the ship's axes,
-  with neither end swung, is exactly where its own measurement puts it.
-- Only tested: placing a point in another's own axes or across a swing, and the whole way from a
-  survey's text to the folder, where adding checks changes no byte of any file.
+- Proved: checks and the tolerance have no part in placing or calibrating a point, or in the text of a
+  settings file. A point that's measured in the ship's axes, with neither end swung, is exactly where
+  its own measurement puts it.
+- Only tested: a point's tilt; its place, if it's measured in another's own axes or across a swing; and
+  that adding checks to a survey's text changes no byte of any file in the folder.
 
 **Lowering a mount changes only its own entries.**
 
@@ -208,16 +212,18 @@ under generated conventions.
 
 **A calibration changes only its own entries.**
 
-- Proved: a calibration moves no point, in any position, and turns no other sensor. It leaves the text
-  of an entry's row identical, unless that entry is to its sensor or in that sensor's own axes. With
-  no calibrations, every place and tilt is exactly as surveyed. Every command compares the routes by
-  the surveyed places and tilts.
+- Proved: applying a calibration moves no point, in any position, and turns no other sensor. It leaves
+  the text of an entry's row identical, unless that entry is to its sensor or in that sensor's own
+  axes. Every command compares the routes by the surveyed places and tilts.
 - Proved: given a last day, the calibrations that are listed as applied are just those up to and on
-  that day, once each. The later ones have still been worked out without a mistake.
-- Only tested: the calibrated tilt itself, which is that the tested entry gains just its corrections
-  and that every system converts back to the same tilt; the order of the dates; each refusal; that
-  each command is given `--as-of`'s day; the `# calibrated` lines and what `check` and `back` print;
-  and that the drawings stay as surveyed.
+  that day, once each. The later ones are still checked for mistakes.
+- Only tested: that each command is given `--as-of`'s day, and that the settings then have the tilts of
+  just the listed calibrations, or the surveyed tilts if there are none.
+- Only tested: that the tested entry gains just its corrections, and every system converts back to the
+  same tilt; the order of the dates; each refusal; the `# calibrated` lines and what `check` and `back`
+  print; and that the drawings stay as surveyed.
+- Not covered: adding, editing or removing an earlier calibration. That can also turn another sensor,
+  if it was calibrated later in this one's own axes.
 
 **Every position is written, and your files are kept.**
 
