@@ -124,6 +124,59 @@ test "'with' goes with any 'on', and a check needs none" with scenarios {
   })
 }
 
+// A statement after these is on line 9.
+const swinging_pole = """
+  ship Tern
+  reference granite
+  tolerance 5 mm, 0.05 deg
+  point hinge from granite 10 m aft
+  mount pole pivot hinge
+    position stowed
+    position deployed 90 deg bow-up
+  sensor usbl from hinge on pole 9 m aft
+
+  """
+
+test "every command refuses a sensor that's measured from a hinge and has no 'on'" with scenarios {
+  stderr =
+    "offsets: survey:9: hinge is the pivot of pole, so say whether this is 'on pole' or 'on hull'\n"
+  with_survey(swinging_pole + "sensor ctd from hinge 8 m aft" + nav, () => {
+    for command in ["write survey out", "check survey", "back survey nav.csv"] {
+      expect run_command(command) == CommandResult { exit_code: 2, stderr }
+    }
+
+    expect read_file("out/checksums.txt") is none
+  })
+}
+
+test "from a hinge any 'on' will do, and a check or the next point needs none" with scenarios {
+  statements = """
+    sensor ctd from hinge on pole 8 m aft
+    point mark from hinge on hull 2 m forward
+    sensor wind from mark 3 m up
+    check wind from hinge 2 m forward, 3.001 m up
+    """
+  stdout = """
+    From granite, with pole stowed:
+      granite   0.0000 m forward  0.0000 m starboard  0.0000 m down
+      hinge    10.0000 m aft      0.0000 m starboard  0.0000 m down
+      usbl     19.0000 m aft      0.0000 m starboard  0.0000 m down
+      ctd      18.0000 m aft      0.0000 m starboard  0.0000 m down
+      mark      8.0000 m aft      0.0000 m starboard  0.0000 m down
+      wind      8.0000 m aft      0.0000 m starboard  3.0000 m up
+
+    With pole deployed:
+      usbl  10.0000 m aft      0.0000 m starboard  9.0000 m down  90.000 deg bow-up
+      ctd   10.0000 m aft      0.0000 m starboard  8.0000 m down  90.000 deg bow-up
+
+    The routes agree within tolerance, with 1 check.
+
+    """
+  with_survey(swinging_pole + statements + nav, () => {
+    expect run_command("check survey") == CommandResult { stdout }
+  })
+}
+
 const sonar = """
   system sonar
     origin mast
