@@ -52,22 +52,29 @@ test "what's on a mount is never guessed" {
   expect complaint(with_plate + pole) == "3: a pivot can't be on another mount"
 }
 
-// The mounts that a statement mentions, by `with` or by where it starts, are the ones in doubt.
+// The mounts that a statement mentions, by `with` or by where it starts, are the ones in doubt. It
+// may start on a mount, or at the pivot of one or of both. The keel only slides, even with a pivot.
 test "a point rides on what it says, and may only leave that out if it mentions no mount" {
   keyword = each("point", "sensor")
-  (from, start_mount) = each(("ref", ""), ("on-keel", "keel"), ("on-pole", "pole"))
+  (from, start_mount) = each(("ref", ""), ("hinge", ""), ("on-keel", "keel"), ("on-pole", "pole"))
+  keel_pivot = each("", "pivot ref", "pivot hinge")
+  pole_pivot = each("pivot ref", "pivot hinge", "pivot on-pole")
   keel = each("", "with keel in", "with keel out")
   pole = each("", "with pole in", "with pole out")
   on = each("", "on hull", "on keel", "on pole")
   text = """
     {keyword} new from {from} {keel} ship-axes
       1 m aft {on} {pole}
-    mount keel position in position out 1 m down
-    mount pole pivot ref position in position out 90 deg bow-up
+    mount keel {keel_pivot} position in position out 1 m down
+    mount pole {pole_pivot} position in position out 90 deg bow-up
+    point hinge from ref 1 m aft on hull
     point on-keel from ref 1 m down on keel
     point on-pole from ref 1 m port on pole
     """
-  in_doubt = ["keel", "pole"].filter(mount => "{start_mount} {keel} {pole}".contains(mount))
+  in_doubt = ["keel", "pole"].filter(mount => {
+    "{start_mount} {keel} {pole}".contains(mount) or text.contains("mount {mount} pivot {from} ")
+  })
+
   if on == "" and not in_doubt.is_empty() {
     said = complaint(text)
     expect said.starts_with("1: ") and said.contains("'on hull'")
