@@ -15,16 +15,16 @@
    identical.
 5. Every system gets settings for every mount position, and none is left over from an older survey.
 6. Writing settings never destroys a file of mine.
-7. Where I've said how a mount stood while I measured a point, the program never guesses what that
-   point rides on.
+7. Where I've said how a mount stood while I measured a point, or measured it directly from a pivot,
+   the program never guesses what that point rides on.
 8. No settings are written if any one check of a pivot would move a point beyond tolerance, in any
    position.
 9. In the system and position where it was found, a calibration changes its entry's angles by just
    its corrections, within rounding.
 10. When a calibration takes effect, only entries to its sensor or in its own axes change. No point
     moves, and no verdict on routes changes.
-11. A survey without calibrations gets the answers and files that it got before there were any, byte
-    for byte.
+11. A survey that still passes gets the same files as before, byte for byte. If it has no
+    calibrations, it also gets the answers that it got before there were any.
 12. With or without hidden files, `write` gives the same settings and drawings, byte for byte.
 13. A hidden file that appears, changes or goes away between two runs doesn't stop the second.
 
@@ -52,8 +52,9 @@
   difference that equals it passes.
 - A point's place comes from its own `point` or `sensor` statement.
 - A `point` or `sensor` that has `with`, even for a first position, needs `on`. Any `on` will do, so
-  `with` can be a note of how things stood. The refusal offers the hull, and each mount that the
-  statement names or starts from.
+  `with` can be a note of how things stood. So does one that's measured directly from a pivot, even
+  if that's the reference or its mount only slides. The refusal offers the hull, and each mount that
+  the statement names, starts on or starts at the pivot of.
 - Settings are CSV files, to be typed in or imported. None is written while routes disagree.
 - An entry with both ends on one sliding mount doesn't change. On a mount that swings, it changes only
   if it's in the ship's axes.

@@ -76,7 +76,7 @@ A measurement can also say:
 | Words | Meaning |
 |-|-|
 | `ship-axes`, `own-axes` | Its lengths and angles are in the ship's axes, or in those of the point that it's from. Required if that point may be tilted |
-| `on MOUNT`, `on hull` | What it rides on. A `point` or `sensor` needs it if it's measured from something on a mount, or has `with`. Otherwise it's on the hull |
+| `on MOUNT`, `on hull` | What it rides on. A `point` or `sensor` needs it if it's measured from something on a mount, or directly from any mount's pivot, or has `with`. Otherwise it's on the hull |
 | `with MOUNT POSITION` | Where a mount was at the time, if not in its first position |
 
 A system has these lines, of which the first three are required:
@@ -192,8 +192,8 @@ separate model, under generated conventions. Three jobs that the rules below sha
 - Only tested: where the check would put each point, and that the report gives the widest gap. Surveys
   with two swinging mounts are compared with a separate model, to a micrometer.
 
-**A point that mentions a mount has to say what it's on.** That's only tested, on every mix of `from`,
-`with` and `on` over two mounts.
+**A point that mentions a mount has to say what it's on.** That includes one that's measured from a
+pivot. It's only tested, on every mix of `from`, `with`, `on` and pivots over two mounts.
 
 **Routes are never averaged.**
 

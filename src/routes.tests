@@ -107,7 +107,7 @@ test "each check of a pivot is reported once, and at the pivot if it fails there
 test "a pivot is moved without being tilted" {
   (survey, layout) = surveyed(
     pole + """
-      point mark from hinge own-axes 2 m forward
+      point mark from hinge own-axes 2 m forward on hull
       check hinge from ref 10 m aft, 4 mm port, 0.09 deg bow-port
       check hinge from ref 0.09 deg bow-port
       tolerance 5 mm, 0.1 deg
@@ -117,8 +117,8 @@ test "a pivot is moved without being tilted" {
 }
 
 test "a check of a pivot that's the reference moves every point alike" {
-  expect found(pole.replace("pivot hinge", "pivot ref") + "check ref from hinge 10.005 m forward")
-    == []
+  about_ref = pole.replace("pivot hinge", "pivot ref").replace("10 m aft", "10 m aft on hull")
+  expect found(about_ref + "check ref from hinge 10.005 m forward") == []
 }
 
 test "only a check of the pivot itself is followed through a swing" {
@@ -143,7 +143,7 @@ test "a sensor that's measured exactly in two positions is refused if its hinge'
 }
 
 test "a check that moves a point past the 10 km limit still passes" {
-  far = "point far from hinge 9990 m aft\n"
+  far = "point far from hinge 9990 m aft on hull\n"
   expect found(pole + far + "check hinge from ref 10.002 m aft") == []
 }
 

@@ -391,16 +391,20 @@ fn Reader.check_axes(self) {
 }
 
 // A forgotten `on` would leave a sensor behind when its mount is lowered. So the hull is only the
-// default for a point that isn't measured from a mount, and doesn't say where one was.
+// default for a point that isn't measured from a mount or a pivot, and doesn't say where a mount
+// was.
 fn Reader.check_carrier(self, unstated: UnstatedCarrier) {
   from = @points[unstated.from]
   var reasons = List<Text>(), choices = List<Text>()
   for id, mount in @mounts {
     if from.mount == id {
       reasons.push("{from.name} is on {mount.name}")
+    } else if unstated.positions[id] is some(position) {
+      reasons.push("this was measured with {mount.name} {mount.positions[position].name}")
+    } else if mount.pivot == unstated.from {
+      reasons.push("{from.name} is the pivot of {mount.name}")
     } else {
-      position = mount.positions[unstated.positions[id] else continue]
-      reasons.push("this was measured with {mount.name} {position.name}")
+      continue
     }
 
     choices.push("'on {mount.name}'")

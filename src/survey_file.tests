@@ -126,8 +126,8 @@ const signs = "axes forward starboard down, positive port-up bow-up bow-starboar
 // These go below the statements that are under test, which start on line 1.
 const tested_ship = """
 
-  point plate from ref 1 m down
-  sensor mru from ref 1 m aft
+  point plate from ref 1 m down on hull
+  sensor mru from ref 1 m aft on hull
   sensor gnss from mru 9 m up
   mount pole pivot ref position stowed position deployed 90 deg port-up
   sensor usbl from ref 9 m down on pole
