@@ -177,6 +177,60 @@ test "from a hinge any 'on' will do, and a check or the next point needs none" w
   })
 }
 
+const heading = "ship Tern\nreference granite\ntolerance 5 mm, 0.05 deg\n"
+
+test "every command refuses the lines that a commented-out statement leaves behind" with scenarios {
+  sensors = """
+    sensor gnss from granite 20 m up
+    #sensor mru from granite
+      0.4 m aft, 0.5 deg port-up
+    """
+  calibrations = """
+    sensor mru from granite 1 m aft
+    calibration 2026-05-14 mru in nav roll 0.1 deg
+
+    # calibration 2026-11-02 mru in nav
+
+      # the second patch test
+      yaw 0.5 deg
+    """
+  (text, line, comment) =
+    each((heading + sensors + nav, 6, 5), (heading + nav.trim_start() + calibrations, 14, 11))
+  stderr = "offsets: survey:{line}: the comment on line {comment} ends the statement above it, so comment this line out too, or indent the comment\n"
+  with_survey(text, () => {
+    for command in ["write survey out", "check survey", "back survey nav.csv"] {
+      expect run_command(command) == CommandResult { exit_code: 2, stderr }
+    }
+
+    expect read_file("out/checksums.txt") is none
+  })
+}
+
+test "blank lines and indented comments end no statement" with scenarios {
+  statements = """
+    sensor gnss from granite
+      # 19 m up
+
+      20 m up
+    #sensor mru from granite
+    #  0.4 m aft, 0.5 deg port-up
+      # taken off in May
+
+    sensor wind from granite  # the new one
+      3 m forward
+    """
+  stdout = """
+    From granite:
+      granite  0.0000 m forward  0.0000 m starboard   0.0000 m down
+      gnss     0.0000 m forward  0.0000 m starboard  20.0000 m up
+      wind     3.0000 m forward  0.0000 m starboard   0.0000 m down
+
+    """
+  with_survey(heading + statements + nav, () => {
+    expect run_command("check survey") == CommandResult { stdout }
+  })
+}
+
 const sonar = """
   system sonar
     origin mast
