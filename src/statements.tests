@@ -17,6 +17,52 @@ test "indented lines continue a statement, past comments and blank lines" {
   expect statements[0].accept("D") and statements[0].is_finished()
 }
 
+// A line of a survey, where N stands for its number.
+table Line        | text: Str {
+  first           | "sN"
+  noted_first     | "sN # wN"
+  further         | "  wN"
+  tabbed_further  | "\twN, # note"
+  commented_first | "#sN"
+  bare_comment    | "#"
+  inner_comment   | "  # wN"
+  blank           | ""
+  spaces          | " \t"
+  comma           | "  ,"
+}
+
+// An indented line belongs to the nearest line above it that's at the margin.
+test "a statement gets just its own lines, and a comment's are refused" (lines: List<Line>) {
+  var text = "s1\n", owner: Int? = 1, owned = Map.of_pairs([(1, List<Text>())])
+  var first_orphan: Int? = none
+  for at, line in lines {
+    number = at + 2
+    text.add(line.text.replace("N", "{number}") + if at % 3 == 0 { "\r\n" } else { "\n" })
+    match line {
+      :first | :noted_first => {
+        owner = number
+        owned[number] = []
+      }
+      :commented_first | :bare_comment => owner = none
+      :further | :tabbed_further => if owner is some(start) {
+        owned.get_or_insert(start, []).push("w{number}")
+      } else {
+        first_orphan = first_orphan else number
+      }
+      :inner_comment | :blank | :spaces | :comma => {}
+    }
+  }
+
+  found = split(text) catch mistake {
+    expect first_orphan is not none and mistake.line == first_orphan
+    return
+  }
+
+  expect found.map(statement => (statement.line, statement.words.map(word => word.text)))
+    == owned.map((start, words) => (start, words))
+  expect first_orphan is none
+}
+
 test "lengths are exact in every unit" {
   expect amounts("1.0005 m aft, 2 ft port, -3 inch up").offset()
     == Offset { forward: -1_000_500_000, starboard: -609_600_000, down: 76_200_000 }
