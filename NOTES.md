@@ -27,6 +27,8 @@
     calibrations, it also gets the answers that it got before there were any.
 12. With or without hidden files, `write` gives the same settings and drawings, byte for byte.
 13. A hidden file that appears, changes or goes away between two runs doesn't stop the second.
+14. Commenting out a statement's first line, at the margin, never gives its other lines to another
+    statement.
 
 ## Other rules
 - A route starts at the reference, and follows measurements and checks only in the direction that they
@@ -50,6 +52,7 @@
   Once a chain of pivots has put a point 10,000 km out, the gap that's reported may not be the widest.
 - The tolerance is a straight-line distance, and the size of the one turn between two tilts. A
   difference that equals it passes.
+- A comment above a survey's first statement ends nothing, so that statement may be indented.
 - A point's place comes from its own `point` or `sensor` statement.
 - A `point` or `sensor` that has `with`, even for a first position, needs `on`. Any `on` will do, so
   `with` can be a note of how things stood. So does one that's measured directly from a pivot, even

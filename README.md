@@ -52,7 +52,13 @@ It also exits with 1 if routes may disagree and are too many to compare (see NOT
       entry gnss from adcp ship-axes
 
 Statements come in any order. Indented lines continue one, `#` starts a comment, and commas are
-optional. Directions are words, so a measurement has no sign convention to get wrong:
+optional.
+
+A line whose first character is `#` ends the statement above it, whatever it says. An indented line
+that would continue that statement is refused. So to take a statement out, comment out all its lines,
+and to put a comment inside one, indent the comment. Blank lines and indented comments end nothing.
+
+Directions are words, so a measurement has no sign convention to get wrong:
 
 - **A length** is in `m`, `cm`, `mm`, `ft` or `inch`, and goes `forward`, `aft`, `starboard`, `port`,
   `down` or `up`.
@@ -194,6 +200,9 @@ separate model, under generated conventions. Three jobs that the rules below sha
 
 **A point that mentions a mount has to say what it's on.** That includes one that's measured from a
 pivot. It's only tested, on every mix of `from`, `with`, `on` and pivots over two mounts.
+
+**A statement that's commented out gives no lines to another.** That's only tested, on generated mixes
+of statements, comments and blank lines.
 
 **Routes are never averaged.**
 

@@ -1,5 +1,5 @@
 // Splits a survey's text into statements, and reads their words. A statement starts at the left
-// margin, and goes on through the indented lines below it.
+// margin, and goes on through the indented lines below it, as far as a comment at the margin.
 import math { tau }
 import ./conventions { AngleUnit }
 import ./geometry { Direction, LengthUnit, Offset, Order, Sense, Tilt }
@@ -17,8 +17,10 @@ pub type Statement {
 }
 
 pub fn split(text: Str) -> List<Statement> {
-  var statements = List<Statement>()
+  // `ended_on` is the line of the comment that has ended the last statement.
+  var statements = List<Statement>(), ended_on: Int? = none
   for index, line in text.trim_prefix("\u{feff}").lines() {
+    if line.starts_with("#") and ended_on is none { ended_on = index + 1 }
     var is_start = not (line.starts_with(" ") or line.starts_with("\t"))
     for spelled in line.cut('#').0.words() {
       // Only a comma after a word is punctuation, so that 1,5 isn't read as two numbers.
@@ -26,6 +28,10 @@ pub fn split(text: Str) -> List<Statement> {
       if word.is_empty() { continue }
       if is_start or statements.is_empty() {
         statements.push(Statement { keyword: word, line: index + 1 })
+        ended_on = none
+      } else if ended_on is some(comment) {
+        message = "the comment on line {comment} ends the statement above it, so comment this line out too, or indent the comment"
+        fail Mistake { line: index + 1, message }
       } else {
         statements[statements.size - 1].words.push(Word { text: word, line: index + 1 })
       }

@@ -10,11 +10,16 @@ fn complaint(text: Str) -> Text {
   "accepted"
 }
 
-test "indented lines continue a statement, past comments and blank lines" {
-  var statements = split("\u{feff}# title\r\nship A, B # C\r\n\r\n# more\n\tD\npoint")
+test "indented lines continue a statement, past indented comments and blank lines" {
+  var statements = split("\u{feff}# title\r\nship A, B # C\r\n\r\n # more\n\tD\npoint")
   expect statements.map(found => (found.keyword, found.line)) == [("ship", 2), ("point", 6)]
   expect statements[0].read_rest_of_line() == "A B"
   expect statements[0].accept("D") and statements[0].is_finished()
+}
+
+test "a comment at the top has no statement to end" {
+  expect split("# title\n  ship A\n  B").map(found => (found.keyword, found.words.size))
+    == [("ship", 2)]
 }
 
 // A line of a survey, where N stands for its number.
