@@ -668,6 +668,49 @@ test "a hinge's check passes if it moves no point too far, and changes no file" 
   })
 }
 
+// The deck is on line 4, and the check on line 11.
+fn hinged_off_deck(usbl: Str, check: Str) -> Text {
+  """
+    {heading}point deck from granite 4 m aft
+    point rail from deck 3 m aft
+    point hinge from rail 3 m aft
+    mount pole pivot hinge
+      position stowed
+      position deployed 180 deg bow-up
+    sensor usbl {usbl} on pole
+    check {check}
+    {nav}
+    """
+}
+
+test "a check of a point that the hinge is measured from is followed through the swing"
+    with scenarios {
+  stderr = """
+    Two routes to usbl differ by 6.00 mm, with pole deployed:
+      by deck as surveyed (line 4)
+          1.0000 m aft      0.0000 m starboard  0.0000 m down  180.000 deg port-up, 180.000 deg bow-starboard
+      by deck as checked (line 11)
+          1.0060 m aft      0.0000 m starboard  0.0000 m down  180.000 deg port-up, 180.000 deg bow-starboard
+
+    offsets: 1 pair of routes disagrees beyond tolerance, so the survey can't be used
+
+    """
+  with_survey(hinged_off_deck("from granite 19 m aft", "deck from granite 4.003 m aft"), () => {
+    expect run_command("write survey out") == CommandResult { exit_code: 1, stderr }
+    expect read_file("out/checksums.txt") is none
+  })
+}
+
+test "such a check passes if it moves no point too far" with scenarios {
+  (usbl, check) = each(
+    ("from granite 19 m aft", "rail from granite 7.0025 m aft"),
+    ("from hinge 9 m aft", "deck from granite 4.004 m aft"),
+  )
+  with_survey(hinged_off_deck(usbl, check), () => {
+    expect run_command("write survey out") == wrote_both
+  })
+}
+
 // A second measurement of one of the model's sensors, from the reference.
 data Recheck { to: u8, tenths_of_mm: [i8; 3], degrees: i8?, is_lowered: Bool, is_at_top: Bool }
 
