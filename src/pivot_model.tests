@@ -1,5 +1,5 @@
-// Generates small surveys with two swinging mounts and one check of a pivot, and works out what
-// that check would move. It uses the matrices of model.tests, and nothing of the program's.
+// Generates small surveys with two swinging mounts and one check, and works out what that check
+// would move. It uses the matrices of model.tests, and nothing of the program's.
 import random { Rng }
 import ./helpers { map_three }
 import ./model { Frame, Triple, along, distance, moved, turned }
@@ -63,7 +63,9 @@ pub fn drawn(edit rng: Rng) -> Rig {
     })
   }
 
-  checked = mounts[rng.below(2)].pivot
+  // The check may be of any point, but is mostly of a pivot, or a step or two before one.
+  var checked: Int = if rng.chance(0.8) { mounts[rng.below(2)].pivot } else { rng.below(8) }
+  for _ in 0..rng.below(3) { checked = points[checked].from }
   check = Point { from: (checked + rng.between(1, 7)) % 8, positions: [rng.below(3), rng.below(3)] }
   Rig { mounts, points, checked, error: drawn_triple(edit rng, 0.004), check }
 }
@@ -97,7 +99,7 @@ fn Rig.carried(
   }
 }
 
-// Where each point's own statement puts it at rest, with the checked pivot moved by `shift`.
+// Where each point's own statement puts it at rest, with the checked point moved by `shift`.
 fn Rig.resting(self, shift: Triple) -> List<Frame> {
   var resting = List<Frame>()
   for id, point in @points {

@@ -6,7 +6,7 @@ test "the gap that's found is the model's widest, at a point and position that h
   seed: Int,
 ) {
   var rng = random.new(seed)
-  for _ in 0..10 {
+  for _ in 0..40 {
     rig = pivot_model.drawn(edit rng)
     (survey, layout) = loaded(rig.text(0.0))
     gap = widest_gap(layout, survey.points, survey.checks[0], Tolerance { length: 0, degrees: 0.0 })

@@ -186,11 +186,11 @@ test "routes disagree just when walking every one of them says so" (seeds: [Int;
   }
 }
 
-test "a check of a pivot passes just when it would move no point too far, in any position" (
+test "a check of any point passes just when it would move no point too far, in any position" (
   seed: Int,
 ) {
   var rng = random.new(seed)
-  for _ in 0..10 {
+  for _ in 0..40 {
     rig = pivot_model.drawn(edit rng)
     widest = rig.gaps().flat_map(gaps => gaps).max() else panic("a rig has points")
     for (meters, agrees) in [(widest + 1e-6, true), (widest - 1e-6, false)] {
