@@ -17,8 +17,8 @@
 6. Writing settings never destroys a file of mine.
 7. Where I've said how a mount stood while I measured a point, or measured it directly from a pivot,
    the program never guesses what that point rides on.
-8. No settings are written if any one check of a pivot would move a point beyond tolerance, in any
-   position.
+8. No settings are written if any one check of a pivot, or of a point that a pivot is measured from,
+   would move a point beyond tolerance, in any position.
 9. In the system and position where it was found, a calibration changes its entry's angles by just
    its corrections, within rounding.
 10. When a calibration takes effect, only entries to its sensor or in its own axes change. No point
@@ -41,14 +41,14 @@
   12 points, or routes within a hair of the tolerance.
 - Reporting the disagreements of a 1,000-leg traverse may take about 30 s.
 - Routes are compared with the mounts at rest, swinging about each pivot as surveyed. That also says
-  where a check of a pivot ends, if it was taken with a mount swung.
+  where a check ends, if it was taken with a mount swung.
 - Where routes disagree, each measurement ends at most one reported pair, which may not be the widest.
-- Each check of a pivot is also taken by itself. The pivot moves to where it ends, with its tilt left
-  alone, and the other points are worked out again from their own statements. Two routes disagree if
-  any point, in any position of its mount, is then beyond tolerance from its surveyed place. If the
-  pivot is the reference, every point moves with it.
+- Each check of a pivot, or of a point that one is measured from, is also taken by itself. Its point
+  moves to where it ends, with its tilt left alone, and the other points are worked out again from
+  their own statements. Two routes disagree if any point, in any position of its mount, is then beyond
+  tolerance from its surveyed place. If the check is of the reference, every point moves with it.
 - Each such check gets a report of its own: the point and position with the widest gap, that gap, and
-  the lines of the check and of the pivot. One that already fails at the pivot is only reported there.
+  the lines of the check and of its point. One that already fails at its point is only reported there.
   Once a chain of pivots has put a point 10,000 km out, the gap that's reported may not be the widest.
 - The tolerance is a straight-line distance, and the size of the one turn between two tilts. A
   difference that equals it passes.

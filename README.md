@@ -135,15 +135,16 @@ A calibration is refused, even if `--as-of` leaves it out, when:
 ## Checks of a pivot
 
 A swing can magnify a doubt about its pivot: a hinge that's 4 mm off puts a sensor 5.66 mm off after a
-quarter turn. So for each check of a pivot, the pivot is moved to where that check ends, and the other
-points are worked out again. If any is then beyond tolerance, in any position of its mount, two routes
-disagree.
+quarter turn. So for each check of a pivot, or of a point that a pivot is measured from, directly or
+through other points, the checked point is moved to where that check ends. Its tilt is left alone, and
+the other points are worked out again. If any is then beyond tolerance, in any position of its mount,
+two routes disagree.
 
 Routes are otherwise compared with the mounts at rest, swinging about the pivot as surveyed. That has
-two limits:
+three limits:
 
-- Several checks together aren't followed through a swing. Nor is a check of a point that the pivot
-  is measured from.
+- Several checks together aren't followed through a swing.
+- Nor are a check's angles, even if the pivot is measured in the checked point's own axes.
 - A sensor that's measured in two positions can be refused when a check on the way to it is near the
   tolerance, even if both measurements are exact. That errs on the safe side.
 
@@ -193,8 +194,9 @@ separate model, under generated conventions. Three jobs that the rules below sha
 
 **A check of a pivot is followed through the swings.**
 
-- Proved: each check of each pivot is tried on every point, in every position. Routes pass only if
-  none is then found beyond tolerance from its surveyed place.
+- Proved: each check of each pivot, or of a point that one is measured from, directly or through
+  others, is tried on every point, in every position. Routes pass only if none is then found beyond
+  tolerance from its surveyed place.
 - Only tested: where the check would put each point, and that the report gives the widest gap. Surveys
   with two swinging mounts are compared with a separate model, to a micrometer.
 

@@ -1,26 +1,63 @@
-// Follows a check of a pivot through the swings, which can magnify how far off it is. A half turn
-// doubles that. Nothing here moves a point of the survey's own layout.
+// Follows a check of a pivot, or of a point that one is measured from, through the swings. They can
+// magnify how far off it is, and a half turn doubles that. Nothing here moves a point of the
+// survey's own layout.
 import ./geometry { Pose }
 import ./layout { Layout }
 import ./survey { Leg, Mount, Point, PointId, Tolerance }
 
-// Where a point is by the surveyed pivot and by the one that `check` gives, in one position of the
-// point's mount.
+// Where a point is by the survey and by `check`, in one position of the point's mount.
 pub data Gap { check: Leg, point: PointId, position: Size, surveyed: Pose, checked: Pose }
 
 pub fn Gap.nanometers(self) -> F64 { @surveyed.at.distance(@checked.at) }
 
-pub fn is_pivot(mounts: [Mount], point: PointId) -> Bool {
-  mounts.any(mount => mount.pivot == point)
+// The pivots, and the points that they're measured from, directly or through others.
+pub fn leading_to_pivots(points: [Point], mounts: [Mount]) -> Set<PointId> {
+  claim every mount in mounts {
+    if mount.pivot is some(pivot) { result.has(pivot) }
+  }
+
+  claim every id, point in points {
+    if result.has(id) and point.measurement is some(measurement) { result.has(measurement.from) }
+  }
+
+  var found = Set<PointId>()
+  for at, mount in mounts {
+    invariant every done in mounts[..at] {
+      if done.pivot is some(pivot) { found.has(pivot) }
+    }
+
+    invariant every other, point in points {
+      if found.has(other) and point.measurement is some(measurement) { found.has(measurement.from) }
+    }
+
+    var next = mount.pivot
+    while next is some(id) and not found.has(id) {
+      invariant every done in mounts[..at] {
+        if done.pivot is some(pivot) { found.has(pivot) }
+      }
+
+      invariant if mount.pivot is some(pivot) { found.has(pivot) or next == pivot }
+      invariant every other, point in points {
+        if found.has(other) and point.measurement is some(measurement) {
+          found.has(measurement.from) or next == measurement.from
+        }
+      }
+
+      found.add(id)
+      next = points[id].measurement?.from
+    }
+  }
+
+  found
 }
 
-// The layout with a pivot at the place where its check ends.
+// The layout with a point at the place where its check ends.
 fn as_checked(layout: Layout, points: [Point], check: Leg) -> Layout {
   end = layout.arrival(layout.at_rest(check.measurement.from), check)
   layout.with_moved(points, check.to, end.at)
 }
 
-// Returns none if a check of a pivot leaves every point within tolerance.
+// Returns none if a check leaves every point within tolerance.
 pub fn widest_gap(layout: Layout, points: [Point], check: Leg, tolerance: Tolerance) -> Gap? {
   // No point or position is passed over.
   claim if result is none {

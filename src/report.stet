@@ -94,7 +94,7 @@ pub fn calibrations(survey: Survey, surveyed: Layout, calibrated: Calibrated) ->
 pub fn disagreement(survey: Survey, found: Disagreement) -> Text {
   match found {
     :at_rest(pair) => pair_of_routes(survey, pair)
-    :through_swing(gap) => gap_from_pivot(survey, gap)
+    :through_swing(gap) => gap_through_swing(survey, gap)
   }
 }
 
@@ -112,22 +112,22 @@ fn pair_of_routes(survey: Survey, pair: Pair) -> Text {
   text
 }
 
-fn gap_from_pivot(survey: Survey, gap: Gap) -> Text {
-  (point, pivot) = (survey.points[gap.point], survey.points[gap.check.to])
+fn gap_through_swing(survey: Survey, gap: Gap) -> Text {
+  (point, moved) = (survey.points[gap.point], survey.points[gap.check.to])
   position = if point.mount is some(id) {
     "with {survey.mounts[id].name} {survey.mounts[id].positions[gap.position].name}"
   } else {
     "on the hull"
   }
 
-  own = pivot.measurement else panic("moving the reference moves no point further than itself")
+  own = moved.measurement else panic("moving the reference moves no point further than itself")
   millimeters = gap.nanometers() / 1e6
   var text = "Two routes to {point.name} differ by {millimeters.to_fixed(2)} mm, {position}:\n"
   for (how, line, end) in [
     ("surveyed", own.line, gap.surveyed),
     ("checked", gap.check.measurement.line, gap.checked),
   ] {
-    text.add("  by {pivot.name} as {how} (line {line})\n  {format_poses([[""] + pose_cells(end)])}")
+    text.add("  by {moved.name} as {how} (line {line})\n  {format_poses([[""] + pose_cells(end)])}")
   }
 
   text

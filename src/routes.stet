@@ -14,8 +14,8 @@ pub data Stop { point: PointId, line: Int }
 // Two routes that end at the same point, and where each puts it with the mounts at rest.
 pub data Pair { first: List<Stop>, first_end: Pose, second: List<Stop>, second_end: Pose }
 
-// Two routes may end too far apart. Or they reach a pivot within tolerance, and a swing makes that
-// too far for another point.
+// Two routes may end too far apart. Or they reach a pivot, or a point that it's measured from,
+// within tolerance, and a swing makes that too far for another point.
 pub type Disagreement = at_rest(Pair) | through_swing(Gap)
 
 // No two routes were found to disagree, but those to this point may, and are too many to compare.
@@ -26,10 +26,12 @@ pub fn disagreements(survey: Survey, layout: Layout) -> List<Disagreement> {
     every check in survey.checks { closes(layout, check, tolerance) }
   }
 
-  // Every check of every mount's pivot has been followed through the swings, and left no gap.
+  // Every check of a pivot, or of a point that one is measured from, has been followed through the
+  // swings, and left no gap.
   claim if succeeds and result.is_empty() and survey.tolerance is some(tolerance) {
     every check in survey.checks {
-      if survey.mounts.any(mount => mount.pivot == check.to) {
+      if survey.mounts.any(mount => mount.pivot == check.to)
+          or pivots.leading_to_pivots(survey.points, survey.mounts).has(check.to) {
         pivots.widest_gap(layout, survey.points, check, tolerance) is none
       }
     }
@@ -57,8 +59,9 @@ pub fn disagreements(survey: Survey, layout: Layout) -> List<Disagreement> {
     surveyed.pair(check.to, start, check, layout.arrival(layout.at_rest(start), check))
   })
 
+  leading = pivots.leading_to_pivots(survey.points, survey.mounts)
   gaps = passed
-    .filter(check => pivots.is_pivot(survey.mounts, check.to))
+    .filter(check => leading.has(check.to))
     .filter_map(check => pivots.widest_gap(layout, survey.points, check, tolerance))
 
   // Checks that each pass may still disagree with one another, or add up along a route.

@@ -3,8 +3,8 @@ import ./helpers { loaded, surveyed }
 import ./pivot_model
 import ./route_model { Style, drawn, just_under, least_passing_tolerance, least_tolerance, legs_of }
 
-// Returns the lines of each pair of routes that disagree, or of a pivot's check that a swing takes
-// too far, counting from the first line of `text`.
+// Returns the lines of each pair of routes that disagree, or of a check that a swing takes too far,
+// counting from the first line of `text`.
 fn found(text: Str) -> List<Text> {
   (survey, layout) = surveyed("{text}\ntolerance 5 mm, 0.1 deg")
   disagreements(survey, layout).map(disagreement => match disagreement {
@@ -121,9 +121,24 @@ test "a check of a pivot that's the reference moves every point alike" {
   expect found(about_ref + "check ref from hinge 10.005 m forward") == []
 }
 
-test "only a check of the pivot itself is followed through a swing" {
-  by_mark = pole.replace("hinge from ref 10", "hinge from mark 9") + "point mark from ref 1 m aft\n"
-  expect found(by_mark + "check mark from ref 1.004 m aft") == []
+// A statement after these is on line 5.
+const pole_by_mark =
+  pole.replace("hinge from ref 10", "hinge from mark 9") + "point mark from ref 1 m aft\n"
+
+test "a check of a point before the pivot is reported once, and at that point if it fails there" {
+  expect found(pole_by_mark + "check mark from ref 1.0025 m aft") == []
+  expect found(pole_by_mark + "check mark from ref 1.004 m aft") == ["swing 5"]
+  expect found(pole_by_mark + "check mark from ref 1.006 m aft") == ["[4] [5]"]
+}
+
+// The check's tilt would put the hinge 3.1 mm off, and the sensor 6.3 mm.
+test "a check's angles aren't followed through a swing" {
+  by_own_axes = pole_by_mark.replace("from mark", "from mark own-axes")
+  expect found(by_own_axes + "check mark from ref 1 m aft, 0.02 deg bow-up") == []
+}
+
+test "a loop back to the reference moves the pivot and every other point alike" {
+  expect found(pole_by_mark + "check ref from mark 1.003 m forward, 4 mm up") == []
 }
 
 // Together they'd put the hinge 4 mm off, and the sensor 8 mm.

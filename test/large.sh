@@ -81,6 +81,22 @@ code=0
 grep -q '^offsets: 1 pair of routes disagrees' err
 grep -q '^Two routes to p[0-9]* differ by 102.00 mm, with pole out' err
 
+# A hinge at the end of a traverse whose 3,000 legs are each checked. Only the first is too far off.
+survey '
+  for (i = 1; i <= 3000; i++) {
+    print "sensor p" i " from p" (i - 1) " 1 m aft"
+    print "check p" i " from p" (i - 1) " " (i == 1 ? 1051 : 1000) " mm aft"
+  }
+  print "mount pole pivot p3000 position in position out 180 deg bow-up"
+  print "sensor tip from p0 3009 m aft on pole"
+' > far-hinge
+code=0
+"$PROGRAM" write far-hinge far-hinge-out 2> err || code=$?
+[ "$code" = 1 ]
+grep -q '^offsets: 1 pair of routes disagrees' err
+grep -q '^Two routes to tip differ by 102.00 mm, with pole out' err
+grep -q '^  by p1 as checked' err
+
 # 100,000 sensors that are each calibrated twice, the later time first. That takes a few seconds, and
 # would take minutes if each calibration searched every entry, or every other calibration.
 survey '
