@@ -520,6 +520,29 @@ test "a file that's saved while the hidden files are being copied is never destr
   })
 }
 
+// More than any write in these tests makes.
+const max_file_operations = 500
+
+// Runs `write survey out`, and calls `act` just before that file operation. Also returns whether
+// the run got so far.
+fn write_meanwhile(operation: Int, act: concurrent fn(Int)) -> (CommandResult, Bool) {
+  (run, acted) =
+    sim.pause_at_file_operation(operation, 1m, () => run_command("write survey out"), act)
+
+  if operation == max_file_operations { expect acted is none }  // So no operation was left out.
+  (run, acted is not none)
+}
+
+test "a note that's saved at any moment of a write survives" with scenarios {
+  name = each("notes.txt", ".notes")
+  with_survey(small_survey + sonar, () => {
+    expect run_command("write survey out").exit_code == 0
+    (_, was_saved) =
+      write_meanwhile(each(1..=max_file_operations), _ => write_file("out/{name}", "mine"))
+    if was_saved { expect read_file("out/{name}") == "mine" }
+  })
+}
+
 test "a hidden file that goes away during a write doesn't stop it" with scenarios {
   with_survey(drop_keel + nav, () => {
     write_file("out/.DS_Store", "Bud1")
