@@ -543,6 +543,60 @@ test "a note that's saved at any moment of a write survives" with scenarios {
   })
 }
 
+fn files_in(folder: Path) -> Map<Text, Text> {
+  files = io.walk(folder, _ => true).filter(entry => entry.stat.kind == :file)
+  Map.of(files, entry => (entry.name, io.read_text(entry.path)))
+}
+
+// Writes out, with a hidden file, and then changes the survey. Returns the files that are there
+// now, and those that the next write should leave.
+fn old_and_new_files() -> (Map<Text, Text>, Map<Text, Text>) {
+  for folder in ["out", "new"] {
+    if folder == "new" {
+      write_file("survey", drop_keel.replace("2.8 m", "3.2 m") + nav)
+    }
+
+    write_file("{folder}/.DS_Store", "Bud1")
+    expect run_command("write survey {folder}").exit_code == 0
+  }
+
+  (files_in("out"), files_in("new"))
+}
+
+// New files and edits, of the user's own files and of the program's.
+const saved_names = [
+  "drop-keel=lowered/notes.txt",
+  "drop-keel=flush/.notes",
+  ".DS_Store",
+  "drop-keel=lowered/nav.csv",
+  "checksums.txt",
+  "cruise-12/log",
+]
+
+test "whatever is saved during a write stays, among all the old settings or all the new ones"
+    with scenarios {
+  set_time_limit(300s)
+  name = saved_names[each(0..saved_names.size)]
+  can_swap = each(true, false)
+  with_survey(drop_keel + nav, () => {
+    scenarios.main_host().edit_disk(disk => disk.supports_swaps = can_swap)
+    (old_files, new_files) = old_and_new_files()
+    (run, _) = write_meanwhile(each(1..=max_file_operations), _ => {
+      // Where the disk can't swap, the folder is missing for a moment, and a save would fail.
+      if io.exists("out") {
+        write_file("out/{name}", "mine")
+        write_file("saved", "")
+      }
+    })
+
+    var expected = if run == wrote_both { new_files } else { old_files }
+    if io.exists("saved") { expected[name] = "mine" }
+    expect files_in("out") == expected
+    if run != wrote_both { expect run.exit_code == 3 and run.stderr.contains(name) }
+    expect not io.list_names(".").any(left => left.starts_with("."))
+  })
+}
+
 test "a hidden file that goes away during a write doesn't stop it" with scenarios {
   with_survey(drop_keel + nav, () => {
     write_file("out/.DS_Store", "Bud1")
