@@ -1,10 +1,7 @@
 # Notes
 
 ## Open questions
-- May `write` throw hidden files away? The ticket doesn't say, and one may be the owner's, such as
-  `.notes`, so rule 6 keeps them all. A position that has left the survey therefore keeps its folder,
-  with no settings in it, for as long as a hidden file is there. If `.DS_Store`, `Thumbs.db` and their
-  like may go, most such folders could go too.
+None.
 
 ## Rules that must always hold
 1. Converting a system's settings back gives the place and tilt that were surveyed, within rounding.
@@ -14,7 +11,8 @@
 4. Lowering a mount changes the entries to or from its sensors, and every other entry stays
    identical.
 5. Every system gets settings for every mount position, and none is left over from an older survey.
-6. Writing settings never destroys a file of mine.
+6. Writing settings never destroys a file of mine, even one that I save meanwhile, nor any hidden file,
+   not even `.DS_Store`.
 7. Where I've said how a mount stood while I measured a point, or measured it directly from a pivot,
    the program never guesses what that point rides on.
 8. No settings are written if any one check of a pivot, or of a point that a pivot is measured from,
@@ -74,17 +72,19 @@
 - No length is over 10 km, nor is a point at rest further than that from the reference on any axis.
   No angle is over a full turn. `write` refuses over 10,000 combinations of mount positions.
 - A refused `write` leaves the earlier folder as it was, with its older settings. One that only fails
-  to print its last line exits with 3 too, but has written the new ones.
-- The output folder's parent has to exist, and the folder can't be a link or `.`. Its checksums.txt
-  is how `write` knows its own files, and any edit to that list stops `write`. An earlier version's
-  list, with no seal, is trusted if all its lines are checksums. A second `write` to the folder at
+  to print its last line, or to move a late file out of the old folder, exits with 3 too, but has
+  written the new ones. A `write` that's refused for a very late file shows its settings for a moment.
+- The output folder's parent has to exist, and the folder can't be a link or `.`. Its own name can't
+  be over 238 bytes, since the folder beside it is named after it. A second `write` to the folder at
   the same time fails as busy.
+- The folder's checksums.txt is how `write` knows its own files, and any edit to that list stops
+  `write`. An earlier version's list, with no seal, is trusted if all its lines are checksums.
 - A hidden file is copied to the same place in the new folder. It keeps its bytes, and stays private or
   executable, but loses its date, its owner and other attributes, such as Windows' mark for hiding it.
   If its folder's name changes only in its capitals, it follows the folder.
 - Rule 6 outranks rule 13: a hidden file that can't be copied, such as one that `write` may not read,
-  stops it with exit code 3, and is named. So does one that appears or changes while `write` is
-  copying them, and then the next try works.
+  stops it with exit code 3, and is named. So does one that appears or changes between the copying and
+  the swap, and then the next try works.
 - A folder that's kept only for its hidden files gets a comment line in checksums.txt, so that it still
   counts as one that `write` made. It goes at the first `write` that finds none in it.
 - A folder of mine stops `write` even if it holds only hidden files, and the message names the folder.

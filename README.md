@@ -162,6 +162,24 @@ A hidden file may be one of yours, so `write` copies each into the new folder, a
 checksums.txt doesn't list them. If a position has left the survey, its settings and drawings go, but
 its folder stays while there's a hidden file in it. You can delete that folder yourself.
 
+## Saving a file during a write
+
+A file that you save in the folder while `write` runs is kept. Either it lands among the new settings,
+or `write` stops with 3, names it, and leaves the old settings. For that, `write` builds the new folder
+in `.partial-tree-of-NAME`, beside the output folder, swaps the two, and then looks at the old one
+again. If anything there has changed, it swaps them back. These limits remain:
+
+- **A program that holds a hidden file open through a `write` loses what it adds afterwards,** since
+  it's still writing to the original, which has been copied and removed. The same goes for a settings
+  file that's held open.
+- A program that's working inside the folder, such as a shell, is left in the old one, and its saves
+  fail once that's gone. Until then they're kept, unless one overwrites a file in the instant between
+  that file's last check and its removal.
+- If `write` is killed, a file that was saved just then may be in `.partial-tree-of-NAME`. Don't delete
+  that folder, since the next `write` moves the file back.
+- If one name is saved in both the old folder and the new, one version stays in `.partial-tree-of-NAME`.
+  Each `write` then exits with 3 and gives its path, until you move it.
+
 ## What's proved, and what's tested
 
 The proofs hold for every input, on runs that don't panic. The tests compare generated surveys with a
@@ -240,8 +258,8 @@ of statements, comments and blank lines.
 
 - Proved: the list of mount positions that's handed over to be written leaves out no combination.
 - Only tested: that each gets its files, that the folder holds all old or all new files after a crash
-  or a second run at once, and that your own files and folders in it are kept. One that's saved in the
-  moment between `write`'s last look at the folder and its replacement is lost.
+  or a second run at once, and that your own files and folders in it are kept. That includes one that's
+  saved before any one of `write`'s file operations.
 - Only tested: which files count as hidden, and that they're kept, stop no later run and change no
   setting or drawing. That includes generated runs in which they come and go as the positions change.
 

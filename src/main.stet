@@ -11,6 +11,7 @@ import ./outputs
 import ./report
 import ./routes
 import ./settings_file
+import ./stage
 import ./statements { Mistake }
 import ./survey { Survey }
 import ./survey_file
@@ -155,6 +156,8 @@ fn write(file: cli.File, folder: cli.File, as_of: Date?) {
         "that would destroy {found.name}, which isn't as offsets wrote it"
       output_folder.NotKept(hidden) =>
         "the hidden file {hidden.name} couldn't be kept: {hidden.reason}"
+      stage.Stranded(stranded) =>
+        "{stranded.path} may hold work of yours, and couldn't be put back. Move it somewhere safe"
       io.Error(failure) => failure.unquoted()
       error.Error(failure) => "{failure}"
     }

@@ -486,6 +486,9 @@ test "whatever fails, the hidden files are kept" with scenarios {
   })
 }
 
+// More than any write in these tests makes.
+const max_file_operations = 700
+
 test "a file that's saved while the hidden files are being copied is never destroyed"
     with scenarios {
   (name, reason) = each(
@@ -496,7 +499,7 @@ test "a file that's saved while the hidden files are being copied is never destr
   with_survey(small_survey + sonar, () => {
     write_file("out/.first", "first hidden file")
     write_file("out/.second", "second hidden file")
-    operation = each(1..=200)
+    operation = each(1..=max_file_operations)
     (run, was_saved) = sim.pause_at_file_operation(
       operation,
       1m,
@@ -510,7 +513,8 @@ test "a file that's saved while the hidden files are being copied is never destr
       },
     )
 
-    if operation == 200 { expect was_saved is none }  // So no operation was left out.
+    // So no operation was left out.
+    if operation == max_file_operations { expect was_saved is none }
     if was_saved == true {
       expect run == CommandResult { exit_code: 3, stderr: "offsets: can't write out: {reason}\n" }
       expect read_file("out/{name}") == "mine"
@@ -519,9 +523,6 @@ test "a file that's saved while the hidden files are being copied is never destr
     }
   })
 }
-
-// More than any write in these tests makes.
-const max_file_operations = 500
 
 // Runs `write survey out`, and calls `act` just before that file operation. Also returns whether
 // the run got so far.
@@ -600,7 +601,7 @@ test "whatever is saved during a write stays, among all the old settings or all 
 test "a hidden file that goes away during a write doesn't stop it" with scenarios {
   with_survey(drop_keel + nav, () => {
     write_file("out/.DS_Store", "Bud1")
-    operation = each(1..=200)
+    operation = each(1..=max_file_operations)
     (run, removed) = sim.pause_at_file_operation(
       operation,
       1m,
@@ -608,7 +609,7 @@ test "a hidden file that goes away during a write doesn't stop it" with scenario
       _ => io.remove("out/.DS_Store"),
     )
 
-    if operation == 200 { expect removed is none }  // So no operation was left out.
+    if operation == max_file_operations { expect removed is none }  // So no operation was left out.
     expect run == wrote_both
   })
 }

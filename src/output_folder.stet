@@ -4,10 +4,11 @@
 import codec
 import error
 import file_details
-import file_trees
+import file_trees { TreeWriter }
 import io
-import sha256
 import system
+import ./spares { Spares, checksum, folders_of, read_summed }
+import ./stage { Changed }
 
 const list_name = "checksums.txt"
 
@@ -22,55 +23,35 @@ pub data ForeignFile { name: Text }
 // A hidden file that couldn't be carried over.
 pub data NotKept { name: Text, reason: Text }
 
-fn checksum(contents: [u8]) -> Text { codec.hex(sha256.sha256(contents)) }
-
-// The form that `sha256sum -c` reads.
-fn checksum_line(name: Str, contents: [u8]) -> Text { "{checksum(contents)}  {name}\n" }
-
 // The title ends with a checksum of the lines below it, so a line of the user's can't pass as ours.
 fn sealed(lines: Str) -> Text { "{list_title} Seal: {checksum(lines)}\n{lines}" }
 
-// Returns each listed file's checksum, by its name, and the folders that this program made. An
-// earlier version's list has no seal.
-fn read_list(folder: Path) -> (Map<Text, Text>, Set<Text>) {
-  bytes = io.read("{folder}/{list_name}") catch io.Error { reason: :missing, .. } {
-    return (Map(), Set())
-  }
-
+// Returns the listed files, the list itself and the folders that this program made. An earlier
+// version's list has no seal.
+fn read_list(folder: io.Folder) -> Spares {
+  bytes = folder.read(list_name) catch io.Error { reason: :missing, .. } { return Spares {} }
   edited = ForeignFile { name: list_name }
   text = bytes.utf8() else fail edited
   (title, some(lines)) = text.cut('\n') else fail edited
   is_sealed = text == sealed(lines)
   if not is_sealed and title != list_title { fail edited }
-  var listed = Map<Text, Text>(), kept = List<Text>()
+  var ours = Spares {}
+  ours.add(list_name, checksum(bytes))
   for line in lines.lines() {
     if is_sealed and line.strip_prefix(kept_label) is some(name) {
-      kept.push(name)
+      ours.folders.add_all(folders_of([name]))
       continue
     }
 
     (sum, some(name)) = line.cut_text("  ") else fail edited
     if sum.size != 64 or codec.from_hex(sum) is none or name.contains(" ") { fail edited }
-    listed[name] = sum
+    ours.add(name, sum)
   }
 
-  folders = folders_of(listed.keys() + kept)
-  (listed, folders)
+  ours
 }
 
-// The folders that hold these files, at any depth.
-fn folders_of(names: [Text]) -> Set<Text> {
-  var folders = Set<Text>()
-  for name in names {
-    for at, byte in name.bytes {
-      if byte == '/' { folders.add(name[..at]) }
-    }
-  }
-
-  folders
-}
-
-fn is_hidden_file(entry: io.WalkEntry) -> Bool {
+fn is_hidden_file(entry: io.Entry) -> Bool {
   (before, after) = entry.name.cut_last('/')
   name = after else before
   entry.stat.kind == :file
@@ -78,22 +59,10 @@ fn is_hidden_file(entry: io.WalkEntry) -> Bool {
 }
 
 // Returns the hidden files, which are all in folders that this program made.
-fn refuse_foreign_files(folder: Path) -> List<io.WalkEntry> {
-  if not io.exists(folder) { return [] }
-  (listed, our_folders) = read_list(folder)
-  entries = io.walk(folder, _ => true)
-  for entry in entries {
-    if entry.stat.kind == :folder or entry.name == list_name or is_hidden_file(entry) { continue }
-    is_ours = entry.stat.kind == :file
-      and listed.get(entry.name) is some(sum)
-      and checksum(io.read(entry.path)) == sum
-    if not is_ours { fail ForeignFile { name: entry.name } }
-  }
-
-  for entry in entries {
-    if entry.stat.kind == :folder and not our_folders.has(entry.name) {
-      fail ForeignFile { name: entry.name }
-    }
+fn refuse_foreign_files(folder: io.Folder, ours: Spares) -> List<io.Entry> {
+  entries = folder.walk("", _ => true)
+  if ours.first_other(folder, entries.filter(entry => not is_hidden_file(entry))) is some(entry) {
+    fail ForeignFile { name: entry.name }
   }
 
   entries.filter(is_hidden_file)
@@ -111,72 +80,93 @@ fn respelled(name: Str, new_folders: Map<Text, Text>) -> Text {
   name
 }
 
-// Returns false if the file has gone since it was found.
-fn carry_over(edit tree: file_trees.TreeWriter, hidden: io.WalkEntry, new_name: Str) -> Bool {
+// Returns the copy's checksum, or none if the file has gone since it was found.
+fn carry_over(edit tree: TreeWriter, folder: io.Folder, name: Str, new_name: Str) -> Text? {
+  var sum: Text? = none
   {
-    file = file_details.open_regular_file(hidden.path)
+    file = folder.open(name)
     mode = file_details.metadata_of(file).mode
-    tree.add_file(new_name, mode, add => file.read_with(chunk => add(chunk)))
+    tree.add_file(new_name, mode, add => sum = read_summed(file, chunk => add(chunk)))
   } catch e {
     reason = match e {
-      io.Error { reason: :missing, .. } => return false
+      io.Error { reason: :missing, .. } => return none
       io.Error(failure) => failure.unquoted()
       error.Error(failure) => "{failure}"
     }
 
-    fail NotKept { name: hidden.name, reason }
+    fail NotKept { name, reason }
   }
 
-  true
+  sum
 }
 
-// Copying may take a while, and what was saved in the folder meanwhile would go with the old one.
-fn refuse_changes_since(folder: Path, copied: Map<Text, io.Stat>) {
-  for entry in refuse_foreign_files(folder) {
-    if copied.get(entry.name) != entry.stat {
-      fail NotKept { name: entry.name, reason: "it changed just now, so try again" }
-    }
-  }
-}
-
-// `fill` is given a function that takes each file's name and text.
-pub fn replace(folder: Path, fill: fn(fn(Str, Str) fails error.Error) fails error.Error) {
-  claim if succeeds { refuse_foreign_files(folder) returned _ }
-
-  options = system.TreeOptions {
-    max_total_bytes: Size.largest(),
-    max_entries: Size.largest(),
-    mode: 0o666,
-    replace_target: true,
-    // A hidden file may have any name and mode.
-    allow_control_chars: true,
-    allow_executable: true,
+// Builds the new tree, with a copy of each hidden file. Returns what's spare in it and in the old.
+fn build(
+  edit tree: TreeWriter,
+  output: Path,
+  fill: fn(fn(Str, Str) fails error.Error) fails error.Error,
+) -> Spares {
+  claim if succeeds {
+    refuse_foreign_files(_, _) returned _ or io.exists(output) returned false
   }
 
-  file_trees.save_tree_with(folder, options, (edit tree) => {
-    var lines = "", written = List<Text>()
-    fill((name, text) => {
-      tree.add_file(name, add => add(text))
-      lines.add(checksum_line(name, text))
-      written.push(name)
-    })
+  var lines = "", written = List<(Text, Text)>()
+  fill((name, text) => {
+    tree.add_file(name, add => add(text))
+    sum = checksum(text)
+    lines.add("{sum}  {name}\n")  // The form that `sha256sum -c` reads.
+    written.push((name, sum))
+  })
 
-    new_folders = Map.of(folders_of(written).keys(), name => (name.lower_ascii(), name))
-
-    // Here no other run can be replacing the folder, and the swap comes soon after the last look.
-    hidden = refuse_foreign_files(folder)
+  var spares = Spares {}
+  if io.exists(output) {
+    folder = io.Folder.open_to_read(output)
+    spares = read_list(folder)
+    hidden = refuse_foreign_files(folder, spares)
+    new_folders =
+      Map.of(folders_of(written.map(file => file.0)).keys(), name => (name.lower_ascii(), name))
     new_names = hidden.map(entry => respelled(entry.name, new_folders))
-    var copied = Map<Text, io.Stat>()
     for at, entry in hidden {
-      if carry_over(edit tree, entry, new_names[at]) { copied[entry.name] = entry.stat }
+      sum = carry_over(edit tree, folder, entry.name, new_names[at]) else continue
+      spares.add(entry.name, sum)
+      spares.add(new_names[at], sum)
     }
 
     // Without its line, the next run would take such a folder for the user's.
     for name in folders_of(new_names) {
       if not new_folders.has(name.lower_ascii()) { lines.add("{kept_label}{name}/\n") }
     }
+  }
 
-    tree.add_file(list_name, add => add(sealed(lines)))
-    if not hidden.is_empty() { refuse_changes_since(folder, copied) }
-  })
+  list = sealed(lines)
+  tree.add_file(list_name, add => add(list))
+  spares.add(list_name, checksum(list))
+  for (name, sum) in written { spares.add(name, sum) }
+  spares
+}
+
+// `fill` is given a function that takes each file's name and text.
+pub fn replace(folder: Path, fill: fn(fn(Str, Str) fails error.Error) fails error.Error) {
+  claim if succeeds {
+    refuse_foreign_files(_, _) returned _ or io.exists(folder) returned false
+  }
+
+  options = system.TreeOptions {
+    max_total_bytes: Size.largest(),
+    max_entries: Size.largest(),
+    mode: 0o666,
+    // A hidden file may have any name and mode.
+    allow_control_chars: true,
+    allow_executable: true,
+  }
+
+  stage.replace(
+    folder,
+    options,
+    (edit tree) => build(edit tree, folder, fill),
+  ) catch Changed(changed) {
+    name = changed.entry.name
+    if not is_hidden_file(changed.entry) { fail ForeignFile { name } }
+    fail NotKept { name, reason: "it changed just now, so try again" }
+  }
 }

@@ -1,4 +1,5 @@
 import file_details
+import sha256
 import system { FakeDisk }
 import unix { FakeProcess }
 

@@ -1,0 +1,62 @@
+// Which files and folders may be removed: those that this program wrote, and hidden files that it
+// has copied. A file is known by its name and its bytes, so one that's edited is spare no longer.
+import bytes { Bytes }
+import codec
+import io
+import sha256 { Sha256 }
+
+// A name may have a checksum in the old folder, and another in the new one.
+pub data Spares { checksums: Map<Text, List<Text>> = Map(), folders: Set<Text> = Set() }
+
+pub Spares is Bytes { is_saved = true }
+
+pub fn checksum(contents: [u8]) -> Text { codec.hex(sha256.sha256(contents)) }
+
+// Passes a file on in pieces, since it may be large, and returns its checksum.
+pub fn read_summed<E>(file: io.File, add: fn([u8]) fails E | io.Error) -> Text {
+  var hash = Sha256.new()
+  file.read_with(chunk => {
+    hash.add(chunk)
+    add(chunk)
+  })
+
+  codec.hex(hash.digest())
+}
+
+// The folders that hold these files, at any depth.
+pub fn folders_of(names: [Text]) -> Set<Text> {
+  var folders = Set<Text>()
+  for name in names {
+    for at, byte in name.bytes {
+      if byte == '/' { folders.add(name[..at]) }
+    }
+  }
+
+  folders
+}
+
+// Adds a file, and the folders that it's in.
+pub fn Spares.add(edit self, name: Str, sum: Str) {
+  @checksums.get_or_insert(name, []).push_unique(sum)
+  @folders.add_all(folders_of([name]))
+}
+
+// Whether nothing would be lost with an entry of `tree`. For a folder, that's once it's empty.
+pub fn Spares.covers(self, tree: io.Folder, entry: io.Entry) -> Bool {
+  if entry.stat.kind == :folder { return @folders.has(entry.name) }
+  if entry.stat.kind != :file { return false }
+  sums = @checksums.get(entry.name) else return false
+  file = tree.open(entry.name) catch io.Error { reason: :missing, .. } { return true }
+  sums.has(read_summed(file, _ => {}))
+}
+
+// Files come before folders, since a file's name tells its owner more.
+pub fn Spares.first_other(self, tree: io.Folder, entries: [io.Entry]) -> io.Entry? {
+  for wants_folders in [false, true] {
+    for entry in entries {
+      if (entry.stat.kind == :folder) == wants_folders and not @covers(tree, entry) { return entry }
+    }
+  }
+
+  none
+}

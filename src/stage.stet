@@ -1,0 +1,235 @@
+// A private folder beside the output folder, in which the new tree is built and the old one is
+// removed. A look at the output folder is out of date at once, since anyone may save a file there.
+// So the look that counts comes after the swap, when the old tree can't be reached by its name.
+//
+// file_trees can replace a folder too, but it removes the old one with all that's in it.
+import bytes
+import error
+import file_details
+import file_trees { TreeWriter }
+import io
+import system { Disk, FsError }
+import unix { FileInfo }
+import ./spares { Spares }
+
+// The new tree, or after a swap the old one.
+const tree_name = "tree"
+
+// Where the output folder waits during a swap, on a disk that can't do that in one step. An earlier
+// version used other names with this ending.
+const aside_ending = "-old"
+const aside_name = tree_name + aside_ending
+
+// Saved before the swap, so that after a crash the next run knows what it may remove.
+const spares_name = "spares"
+
+const lock_name = "lock"
+const probe_name = "probe"
+
+// Something in the output folder that isn't spare, and has stopped the replacement.
+pub data Changed { entry: io.Entry }
+
+// Something of the user's that's in the stage, and can't be moved back to the output folder.
+pub data Stranded { path: Text }
+
+// `parent` holds both the output folder, which is `target`, and the stage.
+type Stage {
+  parent: io.Folder,
+  target: Text,
+  folder: io.Folder,
+  name: Text,
+  lock: io.File,
+  // Who owns what this run makes, which a shared drive may choose.
+  user: Int,
+}
+
+// Puts the tree that `build` makes in the output folder's place. `build` returns what's spare in
+// both, and only one run at a time gets that far.
+pub fn replace<E>(
+  output: Path,
+  options: system.TreeOptions,
+  build: fn(edit TreeWriter) -> Spares fails E | error.Error,
+) {
+  stage = Stage.open(output)
+  {
+    stage.clear()
+    stage.refuse_target()
+    stage.commit(file_trees.save_tree_in_with(stage.folder, tree_name, options, build))
+  } catch e {
+    stage.close()
+    fail e
+  }
+
+  stage.close()
+}
+
+// The limits allow no name beside the output folder but those that std gives to an unfinished save.
+fn Stage.open(output: Path) -> Stage {
+  target = system.decode_file_name((output.name() else fail FsError.invalid.error()).bytes)
+  if file_trees.is_unfinished(target) { fail FsError.invalid.error() }
+  (above, below) = output.display().trim_end_chars("/").cut_last('/')
+  parent = match FileInfo.open_parent(output, :manage) {
+    :ok(handle) =>
+      file_details.folder_of(io.File.of(handle, if below is none { "." } else { above }))
+    :failed(reason) => fail reason.error()
+  }
+
+  name = ".partial-tree-of-{target}"
+  parent.make_folders(name, 0o700, durable: false)
+
+  // A run that's just ending takes the stage and its lock away.
+  busy = FsError.busy.error()
+  {
+    folder = parent.subfolder(name)
+    lock = folder.open_to_write(lock_name, mode: 0o600, durable: false)
+    if Disk.lock(lock.handle, 0, 1, :exclusive) is :failed(reason) { fail reason.error() }
+    if folder.stat(lock_name)?.is_same_file(lock.stat()) != true { fail busy }
+    folder.remove(probe_name, durable: false)
+    user = file_details.metadata_of(folder.create_new(probe_name, replacing: none)).user
+    if file_details.metadata_of(folder).user != user { fail busy }
+    Stage { parent, target, folder, name, lock, user }
+  } catch io.Error { reason: :missing, .. } {
+    fail busy
+  }
+}
+
+// Fails unless the output folder is missing, or is a folder of this user's.
+fn Stage.refuse_target(self) {
+  found = file_details.metadata_in(@parent, @target) else return
+  if found.kind == :link {
+    fail error.other("it's a link, and only a folder can be replaced")
+  }
+
+  if found.kind != :folder {
+    fail error.other("it's a file, and only a folder can be replaced")
+  }
+
+  if found.user != @user { fail error.other("it belongs to another user") }
+}
+
+fn refuse_changes(tree: io.Folder, spares: Spares) {
+  if spares.first_other(tree, tree.walk("", _ => true)) is some(entry) { fail Changed { entry } }
+}
+
+// Swaps the tree in, and out again if the old one has anything that isn't spare.
+fn Stage.commit(self, spares: Spares) {
+  @folder.save(spares_name, bytes.encode(spares))
+  @parent.sync()
+
+  // Thanks to this look, a refused run hardly ever shows its new settings for a moment.
+  if @parent.exists(@target) { refuse_changes(@parent.subfolder(@target), spares) }
+  is_swapped = @move_in() catch e { fail e.reason.error() }
+  if not is_swapped { return }
+  refuse_changes(@folder.subfolder(tree_name), spares) catch e {
+    @swap()
+    fail e
+  }
+}
+
+// Returns false if there was no output folder to swap with.
+fn Stage.move_in(self) -> Bool {
+  @parent.rename_new("{@name}/{tree_name}", @target) catch io.Error { reason: :exists, .. } {
+    @swap()
+    return true
+  }
+
+  false
+}
+
+fn Stage.swap(self) {
+  (tree, aside) = ("{@name}/{tree_name}", "{@name}/{aside_name}")
+  if @parent.swap(tree, @target) { return }
+  @parent.rename_new(@target, aside)
+  @parent.rename_new(tree, @target)
+  @parent.rename_new(aside, tree)
+}
+
+// Empties the stage but for its lock, wherever this run or an earlier one has stopped.
+fn Stage.clear(self) {
+  if @folder.list_names().first_where(name => name.ends_with(aside_ending)) is some(aside) {
+    if @folder.exists(tree_name) or not @parent.exists(@target) {
+      path = "{@name}/{aside}"
+      @parent.rename_new(path, @target) catch _ { fail @stranded(path) }
+    } else {
+      @folder.rename_new(aside, tree_name)
+    }
+  }
+
+  // Without that file there has been no swap, so nothing here is the user's.
+  if @folder.exists(spares_name) {
+    spares = bytes.try_decode<Spares>(@folder.read(spares_name)) else fail @stranded(@name)
+
+    // A power cut mustn't undo the swap once the old tree has lost a file.
+    @parent.sync()
+    @folder.sync()
+
+    // A program whose working folder is in the tree can still save there.
+    while @folder.exists(tree_name) { @discard_tree(spares) }
+    @folder.sync()
+    @folder.remove(spares_name)
+  }
+
+  for name in @folder.list_names() {
+    if name != lock_name { @folder.remove_tree(name, durable: false) }
+  }
+}
+
+// Removes what's spare, and moves the rest to the output folder. A folder only goes if it's empty.
+fn Stage.discard_tree(self, spares: Spares) {
+  // A file is only removed if it was the last to be looked at, and was found to be spare.
+  claim before io.Folder.remove(_, name, _) {
+    last Spares.covers(_, _, entry) returned true and entry.name == name
+  }
+
+  tree = @folder.subfolder(tree_name)
+  entries = tree.walk("", below => {
+    // The user may have made it read-only.
+    if file_details.metadata_in(tree, below) is some(found) and found.mode & 0o200 == 0 {
+      file_details.set_metadata(tree, below, mode: 0o700)
+    }
+
+    true
+  })
+
+  var stranded: Stranded? = none
+  for entry in reverse entries {
+    is_spare = spares.covers(tree, entry)
+    if not is_spare {
+      @rescue(entry) catch e { stranded = e }
+    }
+
+    if entry.stat.kind == :folder {
+      _ = tree.remove_folder_if_empty(entry.name, durable: false)
+    } else if is_spare {
+      tree.remove(entry.name, durable: false)
+    }
+  }
+
+  if stranded is some(e) { fail e }
+  _ = @folder.remove_folder_if_empty(tree_name, durable: false)
+}
+
+// Never replaces a file, which may have been saved later.
+fn Stage.rescue(self, entry: io.Entry) {
+  (path, home) = ("{@name}/{tree_name}/{entry.name}", "{@target}/{entry.name}")
+  {
+    if entry.stat.kind == :folder { return @parent.make_folders(home) }
+    @parent.make_folders(home.cut_last('/').0)
+    @parent.rename_new(path, home)
+  } catch _ {
+    fail @stranded(path)
+  }
+}
+
+fn Stage.stranded(self, path: Str) -> Stranded { Stranded { path: @parent.name_of(path) } }
+
+// What a disk error leaves in the stage, the next run clears.
+fn Stage.close(take self) {
+  {
+    @clear()
+    @folder.remove(lock_name, durable: false)
+    Stage { parent, name, lock, .. } = take self
+    lock.close()
+    _ = parent.remove_folder_if_empty(name, durable: false)
+  } catch io.Error(_) {}
+}
