@@ -544,6 +544,8 @@ test "a note that's saved at any moment of a write survives" with scenarios {
   })
 }
 
+const stage_folder: Path = ".partial-tree-of-out"
+
 fn files_in(folder: Path) -> Map<Text, Text> {
   files = io.walk(folder, _ => true).filter(entry => entry.stat.kind == :file)
   Map.of(files, entry => (entry.name, io.read_text(entry.path)))
@@ -594,7 +596,125 @@ test "whatever is saved during a write stays, among all the old settings or all 
     if io.exists("saved") { expected[name] = "mine" }
     expect files_in("out") == expected
     if run != wrote_both { expect run.exit_code == 3 and run.stderr.contains(name) }
-    expect not io.list_names(".").any(left => left.starts_with("."))
+    expect not io.exists(stage_folder)
+  })
+}
+
+test "a program that works inside the folder keeps what it manages to save" with scenarios {
+  with_survey(drop_keel + nav, () => {
+    (old_files, new_files) = old_and_new_files()
+    inside = io.Folder.open_to_edit("out/drop-keel=flush")
+    (run, _) = write_meanwhile(each(1..=max_file_operations), _ => {
+      inside.save("log", "mine") catch io.Error { reason: :missing, .. } { return }
+      write_file("saved", "")
+    })
+
+    var expected = if run == wrote_both { new_files } else { old_files }
+    if io.exists("saved") { expected["drop-keel=flush/log"] = "mine" }
+    expect files_in("out") == expected and not io.exists(stage_folder)
+  })
+}
+
+// Runs `write survey out`, with `name` saved in the old folder just as that's swapped out. Then
+// calls `act`, at each of the file operations that follow in turn.
+fn write_with_late_file(name: Str, act: concurrent fn(Int)) -> scenarios.HostProcess {
+  (old_folder, old_list) = (io.Folder.open_to_edit("out"), read_file("out/checksums.txt"))
+  process = scenarios.start_command("write survey out")
+  var is_swapped = false
+  while not is_swapped {
+    expect process.exit_code() is none
+    is_swapped = sim.pause_at_file_operation(
+      1,
+      1m,
+      () => sim.sleep(1ms),
+      _ => {
+        if read_file("out/checksums.txt") == old_list { return false }
+        old_folder.save(name, "first save")
+        true
+      },
+    ).1 else false
+  }
+
+  operation = each(1..=300)
+  (_, acted) = sim.pause_at_file_operation(operation, 1m, () => process.wait_for_exit(1m), act)
+  if operation == 300 { expect acted is none }  // So no operation was left out.
+  process
+}
+
+test "a late file outlasts a kill, and the next write finds it" with scenarios {
+  set_time_limit(120s)
+  (name, can_swap) = (each("notes.txt", ".notes"), each(true, false))
+  with_survey(drop_keel + nav, () => {
+    scenarios.main_host().edit_disk(disk => disk.supports_swaps = can_swap)
+    (old_files, new_files) = old_and_new_files()
+    _ = write_with_late_file(name, caller => sim.kill(caller))
+    expect run_command("write survey out").exit_code == if name == ".notes" { 0 } else { 3 }
+    var found = files_in("out")
+    expect found.swap_remove(name) == "first save"
+    expect found == new_files or name == "notes.txt" and found == old_files
+    expect not io.exists(stage_folder)
+  })
+}
+
+test "a file that's saved while a late one is being refused is kept too" with scenarios {
+  set_time_limit(120s)
+  name = each("more.txt", "notes.txt")
+  with_survey(drop_keel + nav, () => {
+    (old_files, _) = old_and_new_files()
+    process = write_with_late_file("notes.txt", _ => {
+      write_file("out/{name}", "second save")
+      write_file("saved", "")
+    })
+
+    expect process.exit_code() == 3
+    var expected = copy old_files
+    expected["notes.txt"] = "first save"
+    stranded = ".partial-tree-of-out/tree/notes.txt"
+    if name == "notes.txt" and read_file(stranded) == "second save" {
+      stderr = "offsets: can't write out: {stranded} may hold work of yours, and couldn't be put back. Move it somewhere safe\n"
+      expect process.stderr() == stderr
+      expect run_command("write survey out") == CommandResult { exit_code: 3, stderr }
+      expect read_file(stranded) == "second save"
+      scenarios.remove_file(stranded)
+    } else if io.exists("saved") {
+      expected[name] = "second save"
+    }
+
+    expect files_in("out") == expected
+    for saved in ["notes.txt", name] { io.remove("out/{saved}") }
+    expect run_command("write survey out") == wrote_both and not io.exists(stage_folder)
+  })
+}
+
+test "on a disk that can't swap, the next write mends whatever failed, with the hidden files"
+    with scenarios {
+  with_survey(drop_keel + nav, () => {
+    scenarios.main_host().edit_disk(disk => disk.supports_swaps = false)
+    (_, new_files) = old_and_new_files()
+    simulate(() => _ = run_command("write survey out"))
+    expect run_command("write survey out") == wrote_both
+    expect files_in("out") == new_files and not io.exists(stage_folder)
+  })
+}
+
+test "a folder that an earlier version had set aside when it was killed is put back"
+    with scenarios {
+  with_survey(drop_keel + nav, () => {
+    (_, new_files) = old_and_new_files()
+    write_file(".partial-tree-of-out/.partial-tree-lock", "")
+    write_file(".partial-tree-of-out/.partial-tree-77/top.svg", "unfinished")
+    io.rename("out", "{stage_folder}/.partial-tree-77-old")
+    expect run_command("write survey out") == wrote_both
+    expect files_in("out") == new_files and not io.exists(stage_folder)
+  })
+}
+
+test "a folder of settings that was made read-only is still replaced" with scenarios {
+  with_survey(drop_keel + nav, () => {
+    (_, new_files) = old_and_new_files()
+    file_details.chmod("out/drop-keel=flush", 0o555)
+    expect run_command("write survey out") == wrote_both
+    expect files_in("out") == new_files and not io.exists(stage_folder)
   })
 }
 

@@ -230,6 +230,6 @@ fn Stage.close(take self) {
     @folder.remove(lock_name, durable: false)
     Stage { parent, name, lock, .. } = take self
     lock.close()
-    _ = parent.remove_folder_if_empty(name, durable: false)
+    _ = parent.remove_folder_if_empty(name)
   } catch io.Error(_) {}
 }
