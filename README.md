@@ -177,8 +177,9 @@ again. If anything there has changed, it swaps them back. These limits remain:
   that file's last check and its removal.
 - If `write` is killed, a file that was saved just then may be in `.partial-tree-of-NAME`. Don't delete
   that folder, since the next `write` moves the file back.
-- If one name is saved in both the old folder and the new, one version stays in `.partial-tree-of-NAME`.
-  Each `write` then exits with 3 and gives its path, until you move it.
+- A file can't be moved back if its name is taken, as when you've saved it in both the old folder and
+  the new. It then stays in `.partial-tree-of-NAME`, and each `write` exits with 3 and gives its path,
+  until you move it.
 
 ## What's proved, and what's tested
 
@@ -259,7 +260,8 @@ of statements, comments and blank lines.
 - Proved: the list of mount positions that's handed over to be written leaves out no combination.
 - Only tested: that each gets its files, that the folder holds all old or all new files after a crash
   or a second run at once, and that your own files and folders in it are kept. That includes one that's
-  saved before any one of `write`'s file operations.
+  saved before any one of `write`'s file operations, and a late one that's followed by a kill or by
+  another save.
 - Only tested: which files count as hidden, and that they're kept, stop no later run and change no
   setting or drawing. That includes generated runs in which they come and go as the positions change.
 

@@ -656,6 +656,35 @@ test "a late file outlasts a kill, and the next write finds it" with scenarios {
   })
 }
 
+test "after a kill, a hidden file's late edit takes the place of its copy" with scenarios {
+  with_survey(drop_keel + nav, () => {
+    var expected = old_and_new_files().1
+    expected[".DS_Store"] = "first save"
+    _ = write_with_late_file(".DS_Store", caller => sim.kill(caller))
+    expect run_command("write survey out") == wrote_both
+    expect files_in("out") == expected and not io.exists(stage_folder)
+  })
+}
+
+test "after a kill, a late edit of the old settings is kept, and replaces none of the new ones"
+    with scenarios {
+  name = "drop-keel=lowered/nav.csv"
+  with_survey(drop_keel + nav, () => {
+    (old_files, new_files) = old_and_new_files()
+    _ = write_with_late_file(name, caller => sim.kill(caller))
+    run = run_command("write survey out")
+    expect run.exit_code == 3 and run.stderr.contains(name)
+    if io.exists(stage_folder) {
+      expect read_file("{stage_folder}/tree/{name}") == "first save"
+      expect files_in("out") == new_files
+    } else {
+      var expected = copy old_files
+      expected[name] = "first save"
+      expect files_in("out") == expected
+    }
+  })
+}
+
 test "a file that's saved while a late one is being refused is kept too" with scenarios {
   set_time_limit(120s)
   name = each("more.txt", "notes.txt")

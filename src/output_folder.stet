@@ -7,7 +7,7 @@ import file_details
 import file_trees { TreeWriter }
 import io
 import system
-import ./spares { Spares, checksum, folders_of, read_summed }
+import ./spares { Spares, checksum, folders_of, is_hidden_file, read_summed }
 import ./stage { Changed }
 
 const list_name = "checksums.txt"
@@ -49,13 +49,6 @@ fn read_list(folder: io.Folder) -> Spares {
   }
 
   ours
-}
-
-fn is_hidden_file(entry: io.Entry) -> Bool {
-  (before, after) = entry.name.cut_last('/')
-  name = after else before
-  entry.stat.kind == :file
-    and (name.starts_with(".") or name.lower_ascii() is "thumbs.db" | "desktop.ini")
 }
 
 // Returns the hidden files, which are all in folders that this program made.

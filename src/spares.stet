@@ -23,6 +23,13 @@ pub fn read_summed<E>(file: io.File, add: fn([u8]) fails E | io.Error) -> Text {
   codec.hex(hash.digest())
 }
 
+pub fn is_hidden_file(entry: io.Entry) -> Bool {
+  (before, after) = entry.name.cut_last('/')
+  name = after else before
+  entry.stat.kind == :file
+    and (name.starts_with(".") or name.lower_ascii() is "thumbs.db" | "desktop.ini")
+}
+
 // The folders that hold these files, at any depth.
 pub fn folders_of(names: [Text]) -> Set<Text> {
   var folders = Set<Text>()

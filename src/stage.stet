@@ -10,7 +10,7 @@ import file_trees { TreeWriter }
 import io
 import system { Disk, FsError }
 import unix { FileInfo }
-import ./spares { Spares }
+import ./spares { Spares, is_hidden_file }
 
 // The new tree, or after a swap the old one.
 const tree_name = "tree"
@@ -195,7 +195,7 @@ fn Stage.discard_tree(self, spares: Spares) {
   for entry in reverse entries {
     is_spare = spares.covers(tree, entry)
     if not is_spare {
-      @rescue(entry) catch e { stranded = e }
+      @rescue(entry, spares) catch e { stranded = e }
     }
 
     if entry.stat.kind == :folder {
@@ -209,13 +209,17 @@ fn Stage.discard_tree(self, spares: Spares) {
   _ = @folder.remove_folder_if_empty(tree_name, durable: false)
 }
 
-// Never replaces a file, which may have been saved later.
-fn Stage.rescue(self, entry: io.Entry) {
+// Where the name is taken, only a hidden file's untouched copy gives way. Any other file there is
+// the user's too, or is one of the settings.
+fn Stage.rescue(self, entry: io.Entry, spares: Spares) {
   (path, home) = ("{@name}/{tree_name}/{entry.name}", "{@target}/{entry.name}")
   {
     if entry.stat.kind == :folder { return @parent.make_folders(home) }
     @parent.make_folders(home.cut_last('/').0)
-    @parent.rename_new(path, home)
+    is_copied = is_hidden_file(entry)
+      and @parent.exists(home)
+      and spares.covers(@parent.subfolder(@target), entry)
+    if not (is_copied and @parent.swap(path, home)) { @parent.rename_new(path, home) }
   } catch _ {
     fail @stranded(path)
   }
