@@ -763,6 +763,21 @@ test "a hidden file that goes away during a write doesn't stop it" with scenario
   })
 }
 
+test "another user's folder is refused with advice that works" with scenarios {
+  stderr = "offsets: can't write out: it belongs to another user, so move that folder aside, or name a new one\n"
+  with_survey(drop_keel + nav, () => {
+    (old_files, _) = old_and_new_files()
+    file_details.chmod("out", 0o777)
+    file_details.chown("out", 1001, none)
+    expect run_command("write survey out") == CommandResult { exit_code: 3, stderr }
+    expect files_in("out") == old_files and not io.exists(stage_folder)
+
+    expect run_command("write survey other").exit_code == 0
+    io.rename("out", "theirs")
+    expect run_command("write survey out") == wrote_both
+  })
+}
+
 test "too many combinations are refused before anything is written" with scenarios {
   var text = Text(small_survey)
   for at in 0..40 {
