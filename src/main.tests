@@ -778,6 +778,31 @@ test "another user's folder is refused with advice that works" with scenarios {
   })
 }
 
+test "so is what another user's write has left beside the folder" with scenarios {
+  is_private = each(true, false)
+  stderr = "offsets: can't write out: .partial-tree-of-out is from another user's write. Unless that's still running, move that folder aside, or name a new output folder\n"
+  with_survey(drop_keel + nav, () => {
+    write_file("{stage_folder}/tree/notes.txt", "theirs")
+    file_details.chown(stage_folder, 1001, none)
+    if is_private {
+      scenarios.main_host().edit_disk(disk => disk.denied = ["{stage_folder}/lock"])
+    }
+
+    expect run_command("write survey out") == CommandResult { exit_code: 3, stderr }
+    io.rename(stage_folder, "theirs")
+    scenarios.main_host().edit_disk(disk => disk.denied = [])
+    expect run_command("write survey out") == wrote_both
+    expect read_file("theirs/tree/notes.txt") == "theirs"
+  })
+}
+
+test "a shared drive that gives this user's files to another name refuses nothing" with scenarios {
+  with_survey(drop_keel + nav, () => {
+    scenarios.main_host().edit_disk(disk => disk.mapped_user = 65534)
+    for _ in 0..2 { expect run_command("write survey out") == wrote_both }
+  })
+}
+
 test "too many combinations are refused before anything is written" with scenarios {
   var text = Text(small_survey)
   for at in 0..40 {
