@@ -76,7 +76,8 @@ None.
   written the new ones. A `write` that's refused for a very late file shows its settings for a moment.
 - The output folder's parent has to exist, and the folder can't be a link or `.`. Its own name can't
   be over 238 bytes, since the folder beside it is named after it. A second `write` to the folder at
-  the same time fails as busy.
+  the same time fails as busy. If the first is another user's, running or killed, the message names
+  the folder that it made beside the output, to be moved aside.
 - The folder's checksums.txt is how `write` knows its own files, and any edit to that list stops
   `write`. An earlier version's list, with no seal, is trusted if all its lines are checksums.
 - A hidden file is copied to the same place in the new folder. It keeps its bytes, and stays private or

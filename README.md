@@ -13,7 +13,9 @@ Build it with `stet release -o out/offsets`, and then try the example:
 - `write` makes a folder for each combination of mount positions, with a CSV file for each system,
   top.svg and side.svg. It replaces the whole of an earlier run's folder, but refuses if you've added
   a file or a folder there, or edited a file, unless it's a [hidden file](#hidden-files). The folder
-  is made anew by each `write`, so it can lose permissions that you gave it.
+  is made anew by each `write`, so it can lose permissions that you gave it. **Only the folder's owner
+  can replace it,** even if everyone may change it, so move another user's folder aside, or name a new
+  one. And `write` can't be run from inside its output folder. Either way it exits with 3.
 - `back` converts a settings file back to places on the ship, and says whether the survey still
   agrees with it: in each number, and in its system's conventions and entries.
 

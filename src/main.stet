@@ -158,6 +158,7 @@ fn write(file: cli.File, folder: cli.File, as_of: Date?) {
         "the hidden file {hidden.name} couldn't be kept: {hidden.reason}"
       stage.Stranded(stranded) =>
         "{stranded.path} may hold work of yours, and couldn't be put back. Move it somewhere safe"
+      stage.OthersStage(others) => "{others.path} is from another user's write. Unless that's still running, move that folder aside, or name a new output folder"
       io.Error(failure) => failure.unquoted()
       error.Error(failure) => "{failure}"
     }

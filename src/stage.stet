@@ -32,6 +32,9 @@ pub data Changed { entry: io.Entry }
 // Something of the user's that's in the stage, and can't be moved back to the output folder.
 pub data Stranded { path: Text }
 
+// A stage that another user's run made, which this one mustn't clear.
+pub data OthersStage { path: Text }
+
 // `parent` holds both the output folder, which is `target`, and the stage.
 type Stage {
   parent: io.Folder,
@@ -77,8 +80,7 @@ fn Stage.open(output: Path) -> Stage {
   name = ".partial-tree-of-{target}"
   parent.make_folders(name, 0o700, durable: false)
 
-  // A run that's just ending takes the stage and its lock away.
-  busy = FsError.busy.error()
+  (busy, others) = (FsError.busy.error(), OthersStage { path: parent.name_of(name) })
   {
     folder = parent.subfolder(name)
     lock = folder.open_to_write(lock_name, mode: 0o600, durable: false)
@@ -86,10 +88,13 @@ fn Stage.open(output: Path) -> Stage {
     if folder.stat(lock_name)?.is_same_file(lock.stat()) != true { fail busy }
     folder.remove(probe_name, durable: false)
     user = file_details.metadata_of(folder.create_new(probe_name, replacing: none)).user
-    if file_details.metadata_of(folder).user != user { fail busy }
+    if file_details.metadata_of(folder).user != user { fail others }
     Stage { parent, target, folder, name, lock, user }
-  } catch io.Error { reason: :missing, .. } {
-    fail busy
+  } catch io.Error(failure) {
+    // A run that's just ending takes the stage and its lock away.
+    if failure.reason == :missing { fail busy }
+    if failure.reason == :denied { fail others }
+    fail failure
   }
 }
 
@@ -104,7 +109,9 @@ fn Stage.refuse_target(self) {
     fail error.other("it's a file, and only a folder can be replaced")
   }
 
-  if found.user != @user { fail error.other("it belongs to another user") }
+  if found.user != @user {
+    fail error.other("it belongs to another user, so move that folder aside, or name a new one")
+  }
 }
 
 fn refuse_changes(tree: io.Folder, spares: Spares) {

@@ -34,6 +34,11 @@ expect_exit 0 "$PROGRAM" write survey settings
 expect_exit 0 "$PROGRAM" write survey settings/
 expect_text settings/sonar.csv 'granite,mast,ship-axes,0.000,0.000,-20.000'
 
+# It can't be run from inside its folder, and leaves nothing beside that.
+expect_exit 3 sh -c 'cd settings && "$PROGRAM" write ../survey ../settings'
+expect_text err "can't write ../settings: access is denied"
+[ ! -e .partial-tree-of-settings ]
+
 # A folder that holds the survey, or a link to anything else, isn't replaced.
 expect_exit 3 "$PROGRAM" write survey .
 ln -s ../survey settings/link
