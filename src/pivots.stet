@@ -26,16 +26,8 @@ pub fn leading_to_pivots(points: [Point], mounts: [Mount]) -> Set<PointId> {
       if done.pivot is some(pivot) { found.has(pivot) }
     }
 
-    invariant every other, point in points {
-      if found.has(other) and point.measurement is some(measurement) { found.has(measurement.from) }
-    }
-
     var next = mount.pivot
     while next is some(id) and not found.has(id) {
-      invariant every done in mounts[..at] {
-        if done.pivot is some(pivot) { found.has(pivot) }
-      }
-
       invariant if mount.pivot is some(pivot) { found.has(pivot) or next == pivot }
       invariant every other, point in points {
         if found.has(other) and point.measurement is some(measurement) {
