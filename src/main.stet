@@ -8,10 +8,10 @@ import ./calibration { Calibrated }
 import ./layout { Layout }
 import ./output_folder
 import ./outputs
+import ./refusal { Refusal }
 import ./report
 import ./routes
 import ./settings_file
-import ./stage
 import ./statements { Mistake }
 import ./survey { Survey }
 import ./survey_file
@@ -152,13 +152,7 @@ fn write(file: cli.File, folder: cli.File, as_of: Date?) {
     add => outputs.each_file(survey, layout, calibrated, arrangements, add),
   ) catch e {
     reason = match e {
-      output_folder.ForeignFile(found) =>
-        "that would destroy {found.name}, which isn't as offsets wrote it"
-      output_folder.NotKept(hidden) =>
-        "the hidden file {hidden.name} couldn't be kept: {hidden.reason}"
-      stage.Stranded(stranded) =>
-        "{stranded.path} may hold work of yours, and couldn't be put back. Move it somewhere safe"
-      stage.OthersStage(others) => "{others.path} is from another user's write. Unless that's still running, move that folder aside, or name a new output folder"
+      Refusal(refusal) => refusal.message()
       io.Error(failure) => failure.unquoted()
       error.Error(failure) => "{failure}"
     }

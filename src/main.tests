@@ -325,7 +325,8 @@ test "a folder of the user's isn't destroyed because it's empty" with scenarios 
 
 test "a file that's named in place of the folder is never destroyed" with scenarios {
   with_survey(small_survey + sonar, () => {
-    expect run_command("write survey survey").exit_code == 3
+    stderr = "offsets: can't write survey: it's a file, and only a folder can be replaced\n"
+    expect run_command("write survey survey") == CommandResult { exit_code: 3, stderr }
     expect read_file("survey") == small_survey + sonar
   })
 }

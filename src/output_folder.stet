@@ -7,8 +7,9 @@ import file_details
 import file_trees { TreeWriter }
 import io
 import system
+import ./refusal { Refusal }
 import ./spares { Spares, checksum, folders_of, is_hidden_file, read_summed }
-import ./stage { Changed }
+import ./stage
 
 const list_name = "checksums.txt"
 
@@ -17,12 +18,6 @@ const list_title = "# Written by offsets, which replaces this folder if nothing 
 // Begins a line of the list that names a folder with none of this program's files left in it.
 const kept_label = "# Kept for the hidden files in it: "
 
-// A file or folder that this program didn't write, or that has been edited since.
-pub data ForeignFile { name: Text }
-
-// A hidden file that couldn't be carried over.
-pub data NotKept { name: Text, reason: Text }
-
 // The title ends with a checksum of the lines below it, so a line of the user's can't pass as ours.
 fn sealed(lines: Str) -> Text { "{list_title} Seal: {checksum(lines)}\n{lines}" }
 
@@ -30,7 +25,7 @@ fn sealed(lines: Str) -> Text { "{list_title} Seal: {checksum(lines)}\n{lines}" 
 // version's list has no seal.
 fn read_list(folder: io.Folder) -> Spares {
   bytes = folder.read(list_name) catch io.Error { reason: :missing, .. } { return Spares {} }
-  edited = ForeignFile { name: list_name }
+  edited = Refusal.foreign_file(list_name)
   text = bytes.utf8() else fail edited
   (title, some(lines)) = text.cut('\n') else fail edited
   is_sealed = text == sealed(lines)
@@ -54,10 +49,7 @@ fn read_list(folder: io.Folder) -> Spares {
 // Returns the hidden files, which are all in folders that this program made.
 fn refuse_foreign_files(folder: io.Folder, ours: Spares) -> List<io.Entry> {
   entries = folder.walk("", _ => true)
-  if ours.first_other(folder, entries.filter(entry => not is_hidden_file(entry))) is some(entry) {
-    fail ForeignFile { name: entry.name }
-  }
-
+  ours.refuse_others(folder, entries.filter(entry => not is_hidden_file(entry)))
   entries.filter(is_hidden_file)
 }
 
@@ -87,7 +79,7 @@ fn carry_over(edit tree: TreeWriter, folder: io.Folder, name: Str, new_name: Str
       error.Error(failure) => "{failure}"
     }
 
-    fail NotKept { name, reason }
+    fail Refusal.hidden_file_not_kept(name, reason)
   }
 
   sum
@@ -153,13 +145,5 @@ pub fn replace(folder: Path, fill: fn(fn(Str, Str) fails error.Error) fails erro
     allow_executable: true,
   }
 
-  stage.replace(
-    folder,
-    options,
-    (edit tree) => build(edit tree, folder, fill),
-  ) catch Changed(changed) {
-    name = changed.entry.name
-    if not is_hidden_file(changed.entry) { fail ForeignFile { name } }
-    fail NotKept { name, reason: "it changed just now, so try again" }
-  }
+  stage.replace(folder, options, (edit tree) => build(edit tree, folder, fill))
 }

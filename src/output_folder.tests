@@ -65,7 +65,7 @@ test "a folder is replaced just when all that's in it is as it was written" (cha
   for change in changes { make(change else continue) }
   before = contents()
   is_all_ours = before.all(entry => ours.has(entry))
-  replace("out", add => add("b.csv", "new")) catch ForeignFile(_) {
+  replace("out", add => add("b.csv", "new")) catch Refusal(:foreign_file(_)) {
     expect not is_all_ours and contents() == before
     return
   }
@@ -85,7 +85,7 @@ test "no file is read unless one of that name was written" (saved: [u8; 2])
     if names.has(entry.name) and not written.has(entry.name) { file_details.chmod(entry.path, 0) }
   }
 
-  expect replace("out", add => add("b.csv", "new")) fails ForeignFile { .. }
+  expect replace("out", add => add("b.csv", "new")) fails Refusal(:foreign_file(_))
 }
 
 const hidden_names = [".DS_Store", "._a.csv", "Thumbs.db", "DESKTOP.ini"]

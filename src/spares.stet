@@ -4,6 +4,7 @@ import bytes { Bytes }
 import codec
 import io
 import sha256 { Sha256 }
+import ./refusal { Refusal }
 
 // A name may have a checksum in the old folder, and another in the new one.
 pub data Spares { checksums: Map<Text, List<Text>> = Map(), folders: Set<Text> = Set() }
@@ -57,13 +58,20 @@ pub fn Spares.covers(self, tree: io.Folder, entry: io.Entry) -> Bool {
   sums.has(read_summed(file, _ => {}))
 }
 
-// Files come before folders, since a file's name tells its owner more.
-pub fn Spares.first_other(self, tree: io.Folder, entries: [io.Entry]) -> io.Entry? {
+// The one test of whether anything is the user's. It fails for the first of `entries` that isn't
+// spare. Files come before folders, since a file's name tells its owner more.
+pub fn Spares.refuse_others(self, tree: io.Folder, entries: [io.Entry]) {
   for wants_folders in [false, true] {
     for entry in entries {
-      if (entry.stat.kind == :folder) == wants_folders and not @covers(tree, entry) { return entry }
+      if (entry.stat.kind == :folder) != wants_folders or @covers(tree, entry) { continue }
+      if not is_hidden_file(entry) { fail Refusal.foreign_file(entry.name) }
+
+      // Hidden files are only judged once they've been copied, so this one is newer than that.
+      fail Refusal.hidden_file_not_kept(entry.name, "it changed just now, so try again")
     }
   }
+}
 
-  none
+pub fn Spares.refuse_unless_all_spare(self, tree: io.Folder) {
+  @refuse_others(tree, tree.walk("", _ => true))
 }

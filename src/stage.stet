@@ -10,6 +10,7 @@ import file_trees { TreeWriter }
 import io
 import system { Disk, FsError }
 import unix { FileInfo }
+import ./refusal { Refusal }
 import ./spares { Spares, is_hidden_file }
 
 // The new tree, or after a swap the old one.
@@ -25,15 +26,6 @@ const spares_name = "spares"
 
 const lock_name = "lock"
 const probe_name = "probe"
-
-// Something in the output folder that isn't spare, and has stopped the replacement.
-pub data Changed { entry: io.Entry }
-
-// Something of the user's that's in the stage, and can't be moved back to the output folder.
-pub data Stranded { path: Text }
-
-// A stage that another user's run made, which this one mustn't clear.
-pub data OthersStage { path: Text }
 
 // `parent` holds both the output folder, which is `target`, and the stage.
 type Stage {
@@ -80,7 +72,7 @@ fn Stage.open(output: Path) -> Stage {
   name = ".partial-tree-of-{target}"
   parent.make_folders(name, 0o700, durable: false)
 
-  (busy, others) = (FsError.busy.error(), OthersStage { path: parent.name_of(name) })
+  (busy, others) = (FsError.busy.error(), Refusal.others_stage(parent.name_of(name)))
   {
     folder = parent.subfolder(name)
     lock = folder.open_to_write(lock_name, mode: 0o600, durable: false)
@@ -101,21 +93,9 @@ fn Stage.open(output: Path) -> Stage {
 // Fails unless the output folder is missing, or is a folder of this user's.
 fn Stage.refuse_target(self) {
   found = file_details.metadata_in(@parent, @target) else return
-  if found.kind == :link {
-    fail error.other("it's a link, and only a folder can be replaced")
-  }
-
-  if found.kind != :folder {
-    fail error.other("it's a file, and only a folder can be replaced")
-  }
-
-  if found.user != @user {
-    fail error.other("it belongs to another user, so move that folder aside, or name a new one")
-  }
-}
-
-fn refuse_changes(tree: io.Folder, spares: Spares) {
-  if spares.first_other(tree, tree.walk("", _ => true)) is some(entry) { fail Changed { entry } }
+  if found.kind == :link { fail Refusal.output_is_link }
+  if found.kind != :folder { fail Refusal.output_is_file }
+  if found.user != @user { fail Refusal.others_output }
 }
 
 // Swaps the tree in, and out again if the old one has anything that isn't spare.
@@ -124,10 +104,10 @@ fn Stage.commit(self, spares: Spares) {
   @parent.sync()
 
   // Thanks to this look, a refused run hardly ever shows its new settings for a moment.
-  if @parent.exists(@target) { refuse_changes(@parent.subfolder(@target), spares) }
+  if @parent.exists(@target) { spares.refuse_unless_all_spare(@parent.subfolder(@target)) }
   is_swapped = @move_in() catch e { fail e.reason.error() }
   if not is_swapped { return }
-  refuse_changes(@folder.subfolder(tree_name), spares) catch e {
+  spares.refuse_unless_all_spare(@folder.subfolder(tree_name)) catch e {
     @swap()
     fail e
   }
@@ -198,7 +178,7 @@ fn Stage.discard_tree(self, spares: Spares) {
     true
   })
 
-  var stranded: Stranded? = none
+  var stranded: Refusal? = none
   for entry in reverse entries {
     is_spare = spares.covers(tree, entry)
     if not is_spare {
@@ -232,7 +212,7 @@ fn Stage.rescue(self, entry: io.Entry, spares: Spares) {
   }
 }
 
-fn Stage.stranded(self, path: Str) -> Stranded { Stranded { path: @parent.name_of(path) } }
+fn Stage.stranded(self, path: Str) -> Refusal { :stranded(@parent.name_of(path)) }
 
 // What a disk error leaves in the stage, the next run clears.
 fn Stage.close(take self) {

@@ -41,6 +41,9 @@ expect_text err "can't write ../settings: access is denied"
 
 # A folder that holds the survey, or a link to anything else, isn't replaced.
 expect_exit 3 "$PROGRAM" write survey .
+ln -s settings shortcut
+expect_exit 3 "$PROGRAM" write survey shortcut
+expect_text err "can't write shortcut: it's a link, and only a folder can be replaced"
 ln -s ../survey settings/link
 expect_exit 3 "$PROGRAM" write survey settings
 expect_text err 'would destroy link'
