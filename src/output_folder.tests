@@ -1,3 +1,4 @@
+import codec
 import file_details
 import sha256
 import system { FakeDisk }
