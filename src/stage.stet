@@ -2,6 +2,13 @@
 // removed. A look at the output folder is out of date at once, since anyone may save a file there.
 // So the look that counts comes after the swap, when the old tree can't be reached by its name.
 //
+// A run that's killed can leave the stage in any of these states, and `clear` starts from each:
+//
+//   The stage has      The run had                                 What clears it
+//   no spares          built part of the new tree, and no more     sweep
+//   spares and a tree  built it, and may have swapped it in        discard_tree
+//   a folder aside     made one or two of a swap's three renames   settle_swap
+//
 // file_trees can replace a folder too, but it removes the old one with all that's in it.
 import bytes
 import error
@@ -58,36 +65,56 @@ pub fn replace<E>(
   stage.close()
 }
 
-// The limits allow no name beside the output folder but those that std gives to an unfinished save.
+// Makes the stage, or takes over one that an earlier run has left.
 fn Stage.open(output: Path) -> Stage {
   target = system.decode_file_name((output.name() else fail FsError.invalid.error()).bytes)
   if file_trees.is_unfinished(target) { fail FsError.invalid.error() }
-  (above, below) = output.display().trim_end_chars("/").cut_last('/')
-  parent = match FileInfo.open_parent(output, :manage) {
-    :ok(handle) =>
-      file_details.folder_of(io.File.of(handle, if below is none { "." } else { above }))
-    :failed(reason) => fail reason.error()
-  }
+  parent = open_parent(output)
 
+  // The limits allow no name beside the output but those that std gives to an unfinished save.
   name = ".partial-tree-of-{target}"
   parent.make_folders(name, 0o700, durable: false)
 
-  (busy, others) = (FsError.busy.error(), Refusal.others_stage(parent.name_of(name)))
+  others = Refusal.others_stage(parent.name_of(name))
   {
     folder = parent.subfolder(name)
-    lock = folder.open_to_write(lock_name, mode: 0o600, durable: false)
-    if Disk.lock(lock.handle, 0, 1, :exclusive) is :failed(reason) { fail reason.error() }
-    if folder.stat(lock_name)?.is_same_file(lock.stat()) != true { fail busy }
-    folder.remove(probe_name, durable: false)
-    user = file_details.metadata_of(folder.create_new(probe_name, replacing: none)).user
+    lock = take_lock(folder)
+    user = owner_of_new_files(folder)
     if file_details.metadata_of(folder).user != user { fail others }
     Stage { parent, target, folder, name, lock, user }
   } catch io.Error(failure) {
     // A run that's just ending takes the stage and its lock away.
-    if failure.reason == :missing { fail busy }
+    if failure.reason == :missing { fail FsError.busy.error() }
     if failure.reason == :denied { fail others }
     fail failure
   }
+}
+
+// The folder is named as the user spelled it, since messages give paths inside it.
+fn open_parent(output: Path) -> io.Folder {
+  (above, below) = output.display().trim_end_chars("/").cut_last('/')
+  match FileInfo.open_parent(output, :manage) {
+    :ok(handle) =>
+      file_details.folder_of(io.File.of(handle, if below is none { "." } else { above }))
+    :failed(reason) => fail reason.error()
+  }
+}
+
+// Fails as busy if another run has the stage.
+fn take_lock(folder: io.Folder) -> io.File {
+  lock = folder.open_to_write(lock_name, mode: 0o600, durable: false)
+  if Disk.lock(lock.handle, 0, 1, :exclusive) is :failed(reason) { fail reason.error() }
+
+  // A lock on a file that the last run has since removed would keep nobody out.
+  if folder.stat(lock_name)?.is_same_file(lock.stat()) != true { fail FsError.busy.error() }
+  lock
+}
+
+// A shared drive may give this user's files to another name, so the way to learn which folders are
+// this user's is to make a file, and see who owns it.
+fn owner_of_new_files(folder: io.Folder) -> Int {
+  folder.remove(probe_name, durable: false)
+  file_details.metadata_of(folder.create_new(probe_name, replacing: none)).user
 }
 
 // Fails unless the output folder is missing, or is a folder of this user's.
@@ -123,6 +150,7 @@ fn Stage.move_in(self) -> Bool {
   false
 }
 
+// Where the disk can't swap in one step, it takes three renames.
 fn Stage.swap(self) {
   (tree, aside) = ("{@name}/{tree_name}", "{@name}/{aside_name}")
   if @parent.swap(tree, @target) { return }
@@ -133,36 +161,48 @@ fn Stage.swap(self) {
 
 // Empties the stage but for its lock, wherever this run or an earlier one has stopped.
 fn Stage.clear(self) {
-  if @folder.list_names().first_where(name => name.ends_with(aside_ending)) is some(aside) {
-    if @folder.exists(tree_name) or not @parent.exists(@target) {
-      path = "{@name}/{aside}"
-      @parent.rename_new(path, @target) catch _ { fail @stranded(path) }
-    } else {
-      @folder.rename_new(aside, tree_name)
-    }
-  }
+  aside = @folder.list_names().first_where(name => name.ends_with(aside_ending))
+  if aside is some(name) { @settle_swap(name) }
+  if @folder.exists(spares_name) { @discard_tree() }
+  @sweep()
+}
 
-  // Without that file there has been no swap, so nothing here is the user's.
-  if @folder.exists(spares_name) {
-    spares = bytes.try_decode<Spares>(@folder.read(spares_name)) else fail @stranded(@name)
+// Undoes or finishes a swap that stopped between its renames, so that no folder is left aside.
+fn Stage.settle_swap(self, aside: Str) {
+  has_moved_in = not @folder.exists(tree_name) and @parent.exists(@target)
+  if has_moved_in { return @folder.rename_new(aside, tree_name) }
 
-    // A power cut mustn't undo the swap once the old tree has lost a file.
-    @parent.sync()
-    @folder.sync()
+  // The output folder's place is empty, unless the user has made another there since.
+  path = "{@name}/{aside}"
+  @parent.rename_new(path, @target) catch _ { fail @stranded(path) }
+}
 
-    // A program whose working folder is in the tree can still save there.
-    while @folder.exists(tree_name) { @discard_tree(spares) }
-    @folder.sync()
-    @folder.remove(spares_name)
-  }
+// The tree here may be the old one or the new one. Either may have been the output folder for a
+// while, and so may hold a file of the user's.
+fn Stage.discard_tree(self) {
+  spares = bytes.try_decode<Spares>(@folder.read(spares_name)) else fail @stranded(@name)
 
+  // A power cut mustn't undo the swap once the old tree has lost a file.
+  @parent.sync()
+  @folder.sync()
+
+  // A program whose working folder is in the tree can still save there.
+  while @folder.exists(tree_name) { @discard_entries(spares) }
+  @folder.sync()
+  @folder.remove(spares_name)
+}
+
+// The spares are saved before any swap, and only removed once the tree has gone. So with no spares
+// here, nothing here has been in the output folder, and none of it is the user's. An earlier
+// version saved none, but what it swapped out it was about to remove.
+fn Stage.sweep(self) {
   for name in @folder.list_names() {
     if name != lock_name { @folder.remove_tree(name, durable: false) }
   }
 }
 
 // Removes what's spare, and moves the rest to the output folder. A folder only goes if it's empty.
-fn Stage.discard_tree(self, spares: Spares) {
+fn Stage.discard_entries(self, spares: Spares) {
   // A file is only removed if it was the last to be looked at, and was found to be spare.
   claim before io.Folder.remove(_, name, _) {
     last Spares.covers(_, _, entry) returned true and entry.name == name
