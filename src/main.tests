@@ -14,6 +14,22 @@ fn with_survey(text: Str, scene: fn()) {
   scenarios.run(main, autostart: false, files: [("survey", text)], scene)
 }
 
+// Runs each command on a survey that none should accept, and expects nothing to be written.
+fn run_every_command(options: Str = "", settings: Str = "nav.csv") -> List<CommandResult> {
+  commands = ["write survey out", "check survey", "back survey {settings}"]
+  results = commands.map(command => run_command("{command}{options}"))
+  expect read_file("out/checksums.txt") is none
+  results
+}
+
+fn expect_mistake(survey: Str, stderr: Str, options: Str = "") {
+  with_survey(survey, () => {
+    for result in run_every_command(options) {
+      expect result == CommandResult { exit_code: 2, stderr }
+    }
+  })
+}
+
 const small_survey = """
   ship Tern
   reference granite
@@ -89,13 +105,7 @@ test "every command refuses a point that has 'with' and no 'on'" with scenarios 
     ("point plate from keel with drop-keel flush 3 m forward", "flush"),
   )
   stderr = "offsets: survey:9: this was measured with drop-keel {position}, so say whether this is 'on drop-keel' or 'on hull'\n"
-  with_survey(drop_keel + statement + nav, () => {
-    for command in ["write survey out", "check survey", "back survey nav.csv"] {
-      expect run_command(command) == CommandResult { exit_code: 2, stderr }
-    }
-
-    expect read_file("out/checksums.txt") is none
-  })
+  expect_mistake(drop_keel + statement + nav, stderr)
 }
 
 test "'with' goes with any 'on', and a check needs none" with scenarios {
@@ -140,13 +150,7 @@ const swinging_pole = """
 test "every command refuses a sensor that's measured from a hinge and has no 'on'" with scenarios {
   stderr =
     "offsets: survey:9: hinge is the pivot of pole, so say whether this is 'on pole' or 'on hull'\n"
-  with_survey(swinging_pole + "sensor ctd from hinge 8 m aft" + nav, () => {
-    for command in ["write survey out", "check survey", "back survey nav.csv"] {
-      expect run_command(command) == CommandResult { exit_code: 2, stderr }
-    }
-
-    expect read_file("out/checksums.txt") is none
-  })
+  expect_mistake(swinging_pole + "sensor ctd from hinge 8 m aft" + nav, stderr)
 }
 
 test "from a hinge any 'on' will do, and a check or the next point needs none" with scenarios {
@@ -197,13 +201,7 @@ test "every command refuses the lines that a commented-out statement leaves behi
   (text, line, comment) =
     each((heading + sensors + nav, 6, 5), (heading + nav.trim_start() + calibrations, 14, 11))
   stderr = "offsets: survey:{line}: the comment on line {comment} ends the statement above it, so comment this line out too, or indent the comment\n"
-  with_survey(text, () => {
-    for command in ["write survey out", "check survey", "back survey nav.csv"] {
-      expect run_command(command) == CommandResult { exit_code: 2, stderr }
-    }
-
-    expect read_file("out/checksums.txt") is none
-  })
+  expect_mistake(text, stderr)
 }
 
 test "blank lines and indented comments end no statement" with scenarios {
@@ -490,6 +488,17 @@ test "whatever fails, the hidden files are kept" with scenarios {
 // More than any write in these tests makes.
 const max_file_operations = 700
 
+// Runs `write survey out`, and calls `act` just before one of its file operations. The test is run
+// again for each of those. Also returns what `act` did, or none if the write ended first.
+fn write_meanwhile<T: Owned>(act: concurrent fn(Int) -> T) -> (CommandResult, T?) {
+  operation = each(1..=max_file_operations)
+  (run, acted) =
+    sim.pause_at_file_operation(operation, 1m, () => run_command("write survey out"), act)
+
+  if operation == max_file_operations { expect acted is none }  // So no operation was left out.
+  (run, acted)
+}
+
 test "a file that's saved while the hidden files are being copied is never destroyed"
     with scenarios {
   (name, reason) = each(
@@ -500,22 +509,14 @@ test "a file that's saved while the hidden files are being copied is never destr
   with_survey(small_survey + sonar, () => {
     write_file("out/.first", "first hidden file")
     write_file("out/.second", "second hidden file")
-    operation = each(1..=max_file_operations)
-    (run, was_saved) = sim.pause_at_file_operation(
-      operation,
-      1m,
-      () => run_command("write survey out"),
-      _ => {
-        is_copying = scenarios.count_files_containing("first hidden file") == 2
-          and scenarios.count_files_containing("second hidden file") == 1
-          and read_file("out/checksums.txt") is none
-        if is_copying { write_file("out/{name}", "mine") }
-        is_copying
-      },
-    )
+    (run, was_saved) = write_meanwhile(_ => {
+      is_copying = scenarios.count_files_containing("first hidden file") == 2
+        and scenarios.count_files_containing("second hidden file") == 1
+        and read_file("out/checksums.txt") is none
+      if is_copying { write_file("out/{name}", "mine") }
+      is_copying
+    })
 
-    // So no operation was left out.
-    if operation == max_file_operations { expect was_saved is none }
     if was_saved == true {
       expect run == CommandResult { exit_code: 3, stderr: "offsets: can't write out: {reason}\n" }
       expect read_file("out/{name}") == "mine"
@@ -525,23 +526,12 @@ test "a file that's saved while the hidden files are being copied is never destr
   })
 }
 
-// Runs `write survey out`, and calls `act` just before that file operation. Also returns whether
-// the run got so far.
-fn write_meanwhile(operation: Int, act: concurrent fn(Int)) -> (CommandResult, Bool) {
-  (run, acted) =
-    sim.pause_at_file_operation(operation, 1m, () => run_command("write survey out"), act)
-
-  if operation == max_file_operations { expect acted is none }  // So no operation was left out.
-  (run, acted is not none)
-}
-
 test "a note that's saved at any moment of a write survives" with scenarios {
   name = each("notes.txt", ".notes")
   with_survey(small_survey + sonar, () => {
     expect run_command("write survey out").exit_code == 0
-    (_, was_saved) =
-      write_meanwhile(each(1..=max_file_operations), _ => write_file("out/{name}", "mine"))
-    if was_saved { expect read_file("out/{name}") == "mine" }
+    (_, saved) = write_meanwhile(_ => write_file("out/{name}", "mine"))
+    if saved is not none { expect read_file("out/{name}") == "mine" }
   })
 }
 
@@ -552,19 +542,18 @@ fn files_in(folder: Path) -> Map<Text, Text> {
   Map.of(files, entry => (entry.name, io.read_text(entry.path)))
 }
 
-// Writes out, with a hidden file, and then changes the survey. Returns the files that are there
-// now, and those that the next write should leave.
-fn old_and_new_files() -> (Map<Text, Text>, Map<Text, Text>) {
-  for folder in ["out", "new"] {
-    if folder == "new" {
-      write_file("survey", drop_keel.replace("2.8 m", "3.2 m") + nav)
-    }
+// Returns the files that a write leaves in a folder that had just a hidden file.
+fn written_with_hidden_file(folder: Path) -> Map<Text, Text> {
+  write_file("{folder.display()}/.DS_Store", "Bud1")
+  expect run_command("write survey {folder.display()}").exit_code == 0
+  files_in(folder)
+}
 
-    write_file("{folder}/.DS_Store", "Bud1")
-    expect run_command("write survey {folder}").exit_code == 0
-  }
-
-  (files_in("out"), files_in("new"))
+// Returns the files that are now in out, and those that the next write should leave there.
+fn write_then_change_survey() -> (Map<Text, Text>, Map<Text, Text>) {
+  old_files = written_with_hidden_file("out")
+  write_file("survey", drop_keel.replace("2.8 m", "3.2 m") + nav)
+  (old_files, written_with_hidden_file("new"))
 }
 
 // New files and edits, of the user's own files and of the program's.
@@ -584,8 +573,8 @@ test "whatever is saved during a write stays, among all the old settings or all 
   can_swap = each(true, false)
   with_survey(drop_keel + nav, () => {
     scenarios.main_host().edit_disk(disk => disk.supports_swaps = can_swap)
-    (old_files, new_files) = old_and_new_files()
-    (run, _) = write_meanwhile(each(1..=max_file_operations), _ => {
+    (old_files, new_files) = write_then_change_survey()
+    (run, _) = write_meanwhile(_ => {
       // Where the disk can't swap, the folder is missing for a moment, and a save would fail.
       if io.exists("out") {
         write_file("out/{name}", "mine")
@@ -603,9 +592,9 @@ test "whatever is saved during a write stays, among all the old settings or all 
 
 test "a program that works inside the folder keeps what it manages to save" with scenarios {
   with_survey(drop_keel + nav, () => {
-    (old_files, new_files) = old_and_new_files()
+    (old_files, new_files) = write_then_change_survey()
     inside = io.Folder.open_to_edit("out/drop-keel=flush")
-    (run, _) = write_meanwhile(each(1..=max_file_operations), _ => {
+    (run, _) = write_meanwhile(_ => {
       inside.save("log", "mine") catch io.Error { reason: :missing, .. } { return }
       write_file("saved", "")
     })
@@ -647,7 +636,7 @@ test "a late file outlasts a kill, and the next write finds it" with scenarios {
   (name, can_swap) = (each("notes.txt", ".notes"), each(true, false))
   with_survey(drop_keel + nav, () => {
     scenarios.main_host().edit_disk(disk => disk.supports_swaps = can_swap)
-    (old_files, new_files) = old_and_new_files()
+    (old_files, new_files) = write_then_change_survey()
     _ = write_with_late_file(name, caller => sim.kill(caller))
     expect run_command("write survey out").exit_code == if name == ".notes" { 0 } else { 3 }
     var found = files_in("out")
@@ -659,7 +648,7 @@ test "a late file outlasts a kill, and the next write finds it" with scenarios {
 
 test "after a kill, a hidden file's late edit takes the place of its copy" with scenarios {
   with_survey(drop_keel + nav, () => {
-    var expected = old_and_new_files().1
+    var expected = write_then_change_survey().1
     expected[".DS_Store"] = "first save"
     _ = write_with_late_file(".DS_Store", caller => sim.kill(caller))
     expect run_command("write survey out") == wrote_both
@@ -671,7 +660,7 @@ test "after a kill, a late edit of the old settings is kept, and replaces none o
     with scenarios {
   name = "drop-keel=lowered/nav.csv"
   with_survey(drop_keel + nav, () => {
-    (old_files, new_files) = old_and_new_files()
+    (old_files, new_files) = write_then_change_survey()
     _ = write_with_late_file(name, caller => sim.kill(caller))
     run = run_command("write survey out")
     expect run.exit_code == 3 and run.stderr.contains(name)
@@ -690,7 +679,7 @@ test "a file that's saved while a late one is being refused is kept too" with sc
   set_time_limit(120s)
   name = each("more.txt", "notes.txt")
   with_survey(drop_keel + nav, () => {
-    (old_files, _) = old_and_new_files()
+    (old_files, _) = write_then_change_survey()
     process = write_with_late_file("notes.txt", _ => {
       write_file("out/{name}", "second save")
       write_file("saved", "")
@@ -720,7 +709,7 @@ test "on a disk that can't swap, the next write mends whatever failed, with the 
     with scenarios {
   with_survey(drop_keel + nav, () => {
     scenarios.main_host().edit_disk(disk => disk.supports_swaps = false)
-    (_, new_files) = old_and_new_files()
+    (_, new_files) = write_then_change_survey()
     simulate(() => _ = run_command("write survey out"))
     expect run_command("write survey out") == wrote_both
     expect files_in("out") == new_files and not io.exists(stage_folder)
@@ -730,7 +719,7 @@ test "on a disk that can't swap, the next write mends whatever failed, with the 
 test "a folder that an earlier version had set aside when it was killed is put back"
     with scenarios {
   with_survey(drop_keel + nav, () => {
-    (_, new_files) = old_and_new_files()
+    (_, new_files) = write_then_change_survey()
     write_file(".partial-tree-of-out/.partial-tree-lock", "")
     write_file(".partial-tree-of-out/.partial-tree-77/top.svg", "unfinished")
     io.rename("out", "{stage_folder}/.partial-tree-77-old")
@@ -741,7 +730,7 @@ test "a folder that an earlier version had set aside when it was killed is put b
 
 test "a folder of settings that was made read-only is still replaced" with scenarios {
   with_survey(drop_keel + nav, () => {
-    (_, new_files) = old_and_new_files()
+    (_, new_files) = write_then_change_survey()
     file_details.chmod("out/drop-keel=flush", 0o555)
     expect run_command("write survey out") == wrote_both
     expect files_in("out") == new_files and not io.exists(stage_folder)
@@ -751,15 +740,7 @@ test "a folder of settings that was made read-only is still replaced" with scena
 test "a hidden file that goes away during a write doesn't stop it" with scenarios {
   with_survey(drop_keel + nav, () => {
     write_file("out/.DS_Store", "Bud1")
-    operation = each(1..=max_file_operations)
-    (run, removed) = sim.pause_at_file_operation(
-      operation,
-      1m,
-      () => run_command("write survey out"),
-      _ => io.remove("out/.DS_Store"),
-    )
-
-    if operation == max_file_operations { expect removed is none }  // So no operation was left out.
+    (run, _) = write_meanwhile(_ => io.remove("out/.DS_Store"))
     expect run == wrote_both
   })
 }
@@ -767,7 +748,7 @@ test "a hidden file that goes away during a write doesn't stop it" with scenario
 test "another user's folder is refused with advice that works" with scenarios {
   stderr = "offsets: can't write out: it belongs to another user, so move that folder aside, or name a new one\n"
   with_survey(drop_keel + nav, () => {
-    (old_files, _) = old_and_new_files()
+    (old_files, _) = write_then_change_survey()
     file_details.chmod("out", 0o777)
     file_details.chown("out", 1001, none)
     expect run_command("write survey out") == CommandResult { exit_code: 3, stderr }
@@ -882,12 +863,9 @@ test "every command reports a hinge whose check moves a sensor too far once it s
   with_survey(hinged("9.996 m aft, 7 m starboard", "", usbl), () => {
     write_file("exact", hinged("10 m aft, 7 m starboard", "", usbl))
     expect run_command("write exact old").exit_code == 0
-    for command in ["write survey out", "check survey", "back survey old/pole=stowed/nav.csv"] {
-      result = run_command(command)
+    for result in run_every_command(settings: "old/pole=stowed/nav.csv") {
       expect result.exit_code == 1 and result.stderr == stderr
     }
-
-    expect read_file("out/checksums.txt") is none
   })
 }
 
@@ -1320,14 +1298,7 @@ test "every command refuses a mistake in a calibration, even one that it leaves 
     ),
   )
   option = each("", " --as-of 2026-01-01")
-  with_survey("{tern}calibration {calibrations}", () => {
-    for command in ["write survey out", "check survey", "back survey nav.csv"] {
-      expect run_command(command + option)
-        == CommandResult { exit_code: 2, stderr: "offsets: survey:{said}\n" }
-    }
-
-    expect read_file("out/checksums.txt") is none
-  })
+  expect_mistake("{tern}calibration {calibrations}", "offsets: survey:{said}\n", option)
 }
 
 // The multibeam's check of tilt is 0.014 degrees off, and its calibrations turn it by 0.522.
@@ -1555,11 +1526,8 @@ test "--as-of is the same as taking the later calibrations out of the survey" wi
 test "--as-of takes only a real date" with scenarios {
   day = each("2026-02-29", "2026-5-14", "20260514", "2026-05-14T00:00:00Z", "today", "")
   with_survey(tern + patch_tests, () => {
-    for command in ["write survey out", "check survey", "back survey nav.csv"] {
-      result = run_command("{command} --as-of={day}")
+    for result in run_every_command(" --as-of={day}") {
       expect result.exit_code == 2 and result.stdout == "" and result.stderr.contains("--as-of")
     }
-
-    expect read_file("out/checksums.txt") is none
   })
 }
