@@ -9,6 +9,7 @@ import server/scenarios {
 import ./conventions { Conventions }
 import ./conventions_text
 import ./model { Frame, SettingsFile, Shot, build, distance }
+import ./tern { drop_keel, fixed_ship, hinge, keel_ship, mast, nav, pole, tern, tolerance }
 
 fn with_survey(text: Str, scene: fn()) {
   scenarios.run(main, autostart: false, files: [("survey", text)], scene)
@@ -30,14 +31,6 @@ fn expect_mistake(survey: Str, stderr: Str, options: Str = "") {
   })
 }
 
-const small_survey = """
-  ship Tern
-  reference granite
-  point mast from granite 10 m forward, 20 m up
-  sensor gnss from mast 1.5 m port, 2 deg bow-down
-
-  """
-
 test "check prints each point's place" with scenarios {
   expected = """
     From granite:
@@ -46,13 +39,13 @@ test "check prints each point's place" with scenarios {
       gnss     10.0000 m forward  1.5000 m port       20.0000 m up    2.000 deg bow-down
 
     """
-  with_survey(small_survey, () => {
+  with_survey(tern([mast]), () => {
     expect run_command("check survey") == CommandResult { stdout: expected }
   })
 }
 
 test "a mistake names its file and line" with scenarios {
-  with_survey(small_survey + "sensor wind from mats 1 m up", () => {
+  with_survey(tern([mast, "sensor wind from mats 1 m up"]), () => {
     expect run_command("check survey")
       == CommandResult { exit_code: 2, stderr: "offsets: survey:5: there's no point named mats\n" }
     expect run_command("check x")
@@ -60,44 +53,15 @@ test "a mistake names its file and line" with scenarios {
   })
 }
 
-const keel = """
-  mount keel
-    position flush
-    position lowered 3 m down
-  sensor adcp from granite 5 m down on keel
-
-  """
-
 test "check prints what moves in each other position" with scenarios {
-  with_survey(small_survey + keel, () => {
+  with_survey(tern([mast, drop_keel]), () => {
     printed = run_command("check survey").stdout
-    expect printed.starts_with("From granite, with keel flush:\n")
+    expect printed.starts_with("From granite, with drop-keel flush:\n")
     expect printed.ends_with(
-      "With keel lowered:\n  adcp  0.0000 m forward  0.0000 m starboard  8.0000 m down\n"
+      "With drop-keel lowered:\n  adcp  4.0000 m forward  0.0000 m starboard  7.8000 m down\n"
     )
   })
 }
-
-const drop_keel = """
-  ship Tern
-  reference granite
-  tolerance 5 mm, 0.05 deg
-  point keel from granite 5 m down
-  mount drop-keel
-    position flush
-    position lowered 2.8 m down
-  sensor adcp from keel on drop-keel 4 m forward
-
-  """
-
-const nav = """
-
-  system nav
-    origin granite
-    axes forward starboard down
-    positive port-up bow-up bow-starboard
-
-  """
 
 test "every command refuses a point that has 'with' and no 'on'" with scenarios {
   (statement, position) = each(
@@ -105,7 +69,7 @@ test "every command refuses a point that has 'with' and no 'on'" with scenarios 
     ("point plate from keel with drop-keel flush 3 m forward", "flush"),
   )
   stderr = "offsets: survey:9: this was measured with drop-keel {position}, so say whether this is 'on drop-keel' or 'on hull'\n"
-  expect_mistake(drop_keel + statement + nav, stderr)
+  expect_mistake(tern([tolerance, drop_keel, statement, nav()]), stderr)
 }
 
 test "'with' goes with any 'on', and a check needs none" with scenarios {
@@ -129,28 +93,16 @@ test "'with' goes with any 'on', and a check needs none" with scenarios {
     The routes agree within tolerance, with 1 check.
 
     """
-  with_survey(drop_keel + statements + nav, () => {
+  with_survey(tern([tolerance, drop_keel, statements, nav()]), () => {
     expect run_command("check survey") == CommandResult { stdout }
   })
 }
 
-// A statement after these is on line 9.
-const swinging_pole = """
-  ship Tern
-  reference granite
-  tolerance 5 mm, 0.05 deg
-  point hinge from granite 10 m aft
-  mount pole pivot hinge
-    position stowed
-    position deployed 90 deg bow-up
-  sensor usbl from hinge on pole 9 m aft
-
-  """
-
 test "every command refuses a sensor that's measured from a hinge and has no 'on'" with scenarios {
   stderr =
     "offsets: survey:9: hinge is the pivot of pole, so say whether this is 'on pole' or 'on hull'\n"
-  expect_mistake(swinging_pole + "sensor ctd from hinge 8 m aft" + nav, stderr)
+  ctd = "sensor ctd from hinge 8 m aft"
+  expect_mistake(tern([tolerance, hinge, pole("from hinge 9 m aft"), ctd, nav()]), stderr)
 }
 
 test "from a hinge any 'on' will do, and a check or the next point needs none" with scenarios {
@@ -163,25 +115,23 @@ test "from a hinge any 'on' will do, and a check or the next point needs none" w
   stdout = """
     From granite, with pole stowed:
       granite   0.0000 m forward  0.0000 m starboard  0.0000 m down
-      hinge    10.0000 m aft      0.0000 m starboard  0.0000 m down
-      usbl     19.0000 m aft      0.0000 m starboard  0.0000 m down
-      ctd      18.0000 m aft      0.0000 m starboard  0.0000 m down
-      mark      8.0000 m aft      0.0000 m starboard  0.0000 m down
-      wind      8.0000 m aft      0.0000 m starboard  3.0000 m up
+      hinge    10.0000 m aft      7.0000 m starboard  0.0000 m down
+      usbl     19.0000 m aft      7.0000 m starboard  0.0000 m down
+      ctd      18.0000 m aft      7.0000 m starboard  0.0000 m down
+      mark      8.0000 m aft      7.0000 m starboard  0.0000 m down
+      wind      8.0000 m aft      7.0000 m starboard  3.0000 m up
 
     With pole deployed:
-      usbl  10.0000 m aft      0.0000 m starboard  9.0000 m down  90.000 deg bow-up
-      ctd   10.0000 m aft      0.0000 m starboard  8.0000 m down  90.000 deg bow-up
+      usbl  10.0000 m aft      7.0000 m starboard  9.0000 m down  90.000 deg bow-up
+      ctd   10.0000 m aft      7.0000 m starboard  8.0000 m down  90.000 deg bow-up
 
     The routes agree within tolerance, with 1 check.
 
     """
-  with_survey(swinging_pole + statements + nav, () => {
+  with_survey(tern([tolerance, hinge, pole("from hinge 9 m aft"), statements, nav()]), () => {
     expect run_command("check survey") == CommandResult { stdout }
   })
 }
-
-const heading = "ship Tern\nreference granite\ntolerance 5 mm, 0.05 deg\n"
 
 test "every command refuses the lines that a commented-out statement leaves behind" with scenarios {
   sensors = """
@@ -198,8 +148,10 @@ test "every command refuses the lines that a commented-out statement leaves behi
       # the second patch test
       yaw 0.5 deg
     """
-  (text, line, comment) =
-    each((heading + sensors + nav, 6, 5), (heading + nav.trim_start() + calibrations, 14, 11))
+  (text, line, comment) = each(
+    (tern([tolerance, sensors, nav()]), 6, 5),
+    (tern([tolerance, nav(), calibrations]), 14, 11),
+  )
   stderr = "offsets: survey:{line}: the comment on line {comment} ends the statement above it, so comment this line out too, or indent the comment\n"
   expect_mistake(text, stderr)
 }
@@ -224,39 +176,29 @@ test "blank lines and indented comments end no statement" with scenarios {
       wind     3.0000 m forward  0.0000 m starboard   0.0000 m down
 
     """
-  with_survey(heading + statements + nav, () => {
+  with_survey(tern([tolerance, statements, nav()]), () => {
     expect run_command("check survey") == CommandResult { stdout }
   })
 }
 
-const sonar = """
-  system sonar
-    origin mast
-    axes forward starboard down
-    positive port-up bow-up bow-starboard
-
-  """
-
-const pole = """
-  mount pole position up position half 1 m down position down 2 m down
-  sensor usbl from granite 1 m port on pole
-
-  """
-
 test "write makes settings and drawings for every combination of positions" with scenarios {
-  with_survey(small_survey + keel + pole + sonar, () => {
+  sliding_pole = """
+    mount pole position up position half 1 m down position down 2 m down
+    sensor usbl from granite 1 m port on pole
+    """
+  with_survey(tern([mast, drop_keel, sliding_pole, nav("mast")]), () => {
     expect run_command("write survey out")
       == CommandResult { stdout: "Wrote out: 1 system, in 6 arrangements of the mounts.\n" }
-    for (keel_at, adcp) in [("flush", 25), ("lowered", 28)] {
+    for (keel_at, adcp) in [("flush", "25.000"), ("lowered", "27.800")] {
       for (pole_at, usbl) in [("up", 20), ("half", 21), ("down", 22)] {
         for (view, title) in [("top", "Top view"), ("side", "Side view, from starboard")] {
-          svg = read_file("out/keel={keel_at}/pole={pole_at}/{view}.svg") else ""
-          expect svg.contains(">{title}, with keel {keel_at}, with pole {pole_at}<")
+          svg = read_file("out/drop-keel={keel_at}/pole={pole_at}/{view}.svg") else ""
+          expect svg.contains(">{title}, with drop-keel {keel_at}, with pole {pole_at}<")
         }
 
-        text = read_file("out/keel={keel_at}/pole={pole_at}/sonar.csv") else ""
-        expect text.contains("# with keel {keel_at}\n# with pole {pole_at}\n")
-        expect text.contains("\nadcp,mast,ship-axes,-10.000,0.000,{adcp}.000,")
+        text = read_file("out/drop-keel={keel_at}/pole={pole_at}/nav.csv") else ""
+        expect text.contains("# with drop-keel {keel_at}\n# with pole {pole_at}\n")
+        expect text.contains("\nadcp,mast,ship-axes,-6.000,0.000,{adcp},")
         expect text.contains("\nusbl,mast,ship-axes,-10.000,-1.000,{usbl}.000,")
       }
     }
@@ -264,19 +206,19 @@ test "write makes settings and drawings for every combination of positions" with
 }
 
 test "nothing is left over from an older survey" with scenarios {
-  with_survey(small_survey + keel + sonar, () => {
+  with_survey(keel_ship, () => {
     expect run_command("write survey out").exit_code == 0
-    write_file("survey", small_survey + sonar)
+    write_file("survey", fixed_ship)
     expect run_command("write survey out").exit_code == 0
-    expect read_file("out/keel=lowered/sonar.csv") is none
-    expect read_file("out/sonar.csv") is not none
+    expect read_file("out/drop-keel=lowered/nav.csv") is none
+    expect read_file("out/nav.csv") is not none
   })
 }
 
 test "a file that was added or edited is never destroyed" with scenarios {
-  name = each("notes.txt", "sonar.csv", "old/survey", "checksums.txt")
+  name = each("notes.txt", "nav.csv", "old/survey", "checksums.txt")
   was_written = each(true, false)
-  with_survey(small_survey + sonar, () => {
+  with_survey(fixed_ship, () => {
     if was_written { expect run_command("write survey out").exit_code == 0 }
     write_file("out/{name}", "mine")
     stderr =
@@ -287,10 +229,10 @@ test "a file that was added or edited is never destroyed" with scenarios {
 }
 
 test "a note that's added to the list of checksums is never destroyed" with scenarios {
-  with_survey(small_survey + sonar, () => {
+  with_survey(fixed_ship, () => {
     expect run_command("write survey out").exit_code == 0
     list = read_file("out/checksums.txt") else ""
-    edited = each(list + "Loaded on Monday.\n", list.replace("sonar.csv", "sonar.csv (loaded)"))
+    edited = each(list + "Loaded on Monday.\n", list.replace("nav.csv", "nav.csv (loaded)"))
     write_file("out/checksums.txt", edited)
     expect run_command("write survey out").exit_code == 3
     expect read_file("out/checksums.txt") == edited
@@ -298,8 +240,8 @@ test "a note that's added to the list of checksums is never destroyed" with scen
 }
 
 test "a file isn't destroyed because its checksum was added to the list" with scenarios {
-  name = each("notes.txt", "sonar.csv")
-  with_survey(small_survey + sonar, () => {
+  name = each("notes.txt", "nav.csv")
+  with_survey(fixed_ship, () => {
     expect run_command("write survey out").exit_code == 0
     write_file("out/{name}", "mine")
     list = read_file("out/checksums.txt") else ""
@@ -311,7 +253,7 @@ test "a file isn't destroyed because its checksum was added to the list" with sc
 
 test "a folder of the user's isn't destroyed because it's empty" with scenarios {
   was_written = each(true, false)
-  with_survey(small_survey + sonar, () => {
+  with_survey(fixed_ship, () => {
     if was_written { expect run_command("write survey out").exit_code == 0 }
     write_file("out/cruise-12/x", "")
     scenarios.remove_file("out/cruise-12/x")
@@ -322,17 +264,17 @@ test "a folder of the user's isn't destroyed because it's empty" with scenarios 
 }
 
 test "a file that's named in place of the folder is never destroyed" with scenarios {
-  with_survey(small_survey + sonar, () => {
+  with_survey(fixed_ship, () => {
     stderr = "offsets: can't write survey: it's a file, and only a folder can be replaced\n"
     expect run_command("write survey survey") == CommandResult { exit_code: 3, stderr }
-    expect read_file("survey") == small_survey + sonar
+    expect read_file("survey") == fixed_ship
   })
 }
 
 test "a folder from which a file was deleted is still replaced" with scenarios {
-  with_survey(small_survey + sonar, () => {
+  with_survey(fixed_ship, () => {
     expect run_command("write survey out").exit_code == 0
-    write_file("survey", small_survey + keel + sonar)
+    write_file("survey", keel_ship)
     expect run_command("write survey other").exit_code == 0
     write_file("copy/checksums.txt", read_file("out/checksums.txt") else "")
     write_file("copy/top.svg", read_file("out/top.svg") else "")
@@ -345,7 +287,7 @@ test "a folder whose list has no seal, as an earlier version wrote it, is still 
     with scenarios {
   title = "# Written by offsets, which replaces this folder if nothing in it has changed.\n"
   (note, exit_code) = each(("", 0), ("Loaded on Monday.\n", 3), ("Loaded  on Monday.\n", 3))
-  with_survey(small_survey + sonar, () => {
+  with_survey(fixed_ship, () => {
     write_file("out/top.svg", "old")
     write_file("out/checksums.txt", "{title}{codec.hex(sha256.sha256("old"))}  top.svg\n{note}")
     expect run_command("write survey out").exit_code == exit_code
@@ -353,9 +295,9 @@ test "a folder whose list has no seal, as an earlier version wrote it, is still 
 }
 
 test "whatever fails, the folder holds the old settings or the new ones" with scenarios {
-  with_survey(small_survey + sonar, () => {
+  with_survey(fixed_ship, () => {
     expect run_command("write survey out").exit_code == 0
-    write_file("survey", small_survey + keel + sonar)
+    write_file("survey", keel_ship)
     check_all_or_nothing("write survey out")
   })
 }
@@ -378,7 +320,7 @@ test "hidden files don't stop write, and are kept" with scenarios {
     Every entry matches the survey, within rounding.
 
     """
-  survey = drop_keel.replace("granite 5 m", "granite 5.1 m") + nav
+  survey = keel_ship.replace("granite 5 m", "granite 5.1 m")
   with_survey(survey, () => {
     write_file("out/.DS_Store", "Bud1\n")
     expect run_command("write survey out") == wrote_both
@@ -410,7 +352,7 @@ test "whatever else stops write is named, though there are hidden files beside i
     ("drop-keel=half/Thumbs.db", "drop-keel=half"),
   )
   was_written = each(true, false)
-  with_survey(drop_keel + nav, () => {
+  with_survey(keel_ship, () => {
     if was_written {
       expect run_command("write survey out") == wrote_both
       write_file("out/drop-keel=flush/.DS_Store", "Bud1\n")
@@ -428,10 +370,10 @@ test "whatever else stops write is named, though there are hidden files beside i
 
 test "a position that has left the survey keeps only its hidden files, and stops no later write"
     with scenarios {
-  with_survey(drop_keel + nav, () => {
+  with_survey(keel_ship, () => {
     expect run_command("write survey out") == wrote_both
     write_file("out/drop-keel=lowered/.notes", "mine")
-    write_file("survey", drop_keel.replace("lowered", "deep") + nav)
+    write_file("survey", keel_ship.replace("lowered", "deep"))
     for _ in 0..2 {
       expect run_command("write survey out") == wrote_both
       expect io.list_names("out/drop-keel=lowered") == [".notes"]
@@ -448,7 +390,7 @@ test "a position that has left the survey keeps only its hidden files, and stops
 test "a folder of the user's isn't taken for a kept one because the list was edited to say so"
     with scenarios {
   has_seal = each(true, false)
-  with_survey(drop_keel + nav, () => {
+  with_survey(keel_ship, () => {
     expect run_command("write survey out") == wrote_both
     io.make_folders("out/cruise-12")
     list =
@@ -465,7 +407,7 @@ test "a hidden file that can't be copied is named, and never destroyed" with sce
     (".notes", 0, "out/.notes: access is denied"),
     (".partial-tree-of-x", 0o644, "the path or the operation is invalid"),
   )
-  with_survey(drop_keel + nav, () => {
+  with_survey(keel_ship, () => {
     write_file("out/{name}", "mine")
     file_details.chmod("out/{name}", mode)
     stderr = "offsets: can't write out: the hidden file {name} couldn't be kept: {reason}\n"
@@ -475,13 +417,14 @@ test "a hidden file that can't be copied is named, and never destroyed" with sce
 }
 
 test "whatever fails, the hidden files are kept" with scenarios {
-  with_survey(small_survey + keel + sonar, () => {
+  with_survey(keel_ship, () => {
     expect run_command("write survey out").exit_code == 0
     write_file("out/.notes", "mine")
-    write_file("out/keel=lowered/.notes", "mine too")
-    write_file("survey", small_survey + sonar)
+    write_file("out/drop-keel=lowered/.notes", "mine too")
+    write_file("survey", fixed_ship)
     check_all_or_nothing("write survey out")
-    expect read_file("out/.notes") == "mine" and read_file("out/keel=lowered/.notes") == "mine too"
+    expect read_file("out/.notes") == "mine"
+      and read_file("out/drop-keel=lowered/.notes") == "mine too"
   })
 }
 
@@ -506,7 +449,7 @@ test "a file that's saved while the hidden files are being copied is never destr
     (".first", "the hidden file .first couldn't be kept: it changed just now, so try again"),
     (".new", "the hidden file .new couldn't be kept: it changed just now, so try again"),
   )
-  with_survey(small_survey + sonar, () => {
+  with_survey(fixed_ship, () => {
     write_file("out/.first", "first hidden file")
     write_file("out/.second", "second hidden file")
     (run, was_saved) = write_meanwhile(_ => {
@@ -528,7 +471,7 @@ test "a file that's saved while the hidden files are being copied is never destr
 
 test "a note that's saved at any moment of a write survives" with scenarios {
   name = each("notes.txt", ".notes")
-  with_survey(small_survey + sonar, () => {
+  with_survey(fixed_ship, () => {
     expect run_command("write survey out").exit_code == 0
     (_, saved) = write_meanwhile(_ => write_file("out/{name}", "mine"))
     if saved is not none { expect read_file("out/{name}") == "mine" }
@@ -552,7 +495,7 @@ fn written_with_hidden_file(folder: Path) -> Map<Text, Text> {
 // Returns the files that are now in out, and those that the next write should leave there.
 fn write_then_change_survey() -> (Map<Text, Text>, Map<Text, Text>) {
   old_files = written_with_hidden_file("out")
-  write_file("survey", drop_keel.replace("2.8 m", "3.2 m") + nav)
+  write_file("survey", keel_ship.replace("2.8 m", "3.2 m"))
   (old_files, written_with_hidden_file("new"))
 }
 
@@ -571,7 +514,7 @@ test "whatever is saved during a write stays, among all the old settings or all 
   set_time_limit(300s)
   name = saved_names[each(0..saved_names.size)]
   can_swap = each(true, false)
-  with_survey(drop_keel + nav, () => {
+  with_survey(keel_ship, () => {
     scenarios.main_host().edit_disk(disk => disk.supports_swaps = can_swap)
     (old_files, new_files) = write_then_change_survey()
     (run, _) = write_meanwhile(_ => {
@@ -591,7 +534,7 @@ test "whatever is saved during a write stays, among all the old settings or all 
 }
 
 test "a program that works inside the folder keeps what it manages to save" with scenarios {
-  with_survey(drop_keel + nav, () => {
+  with_survey(keel_ship, () => {
     (old_files, new_files) = write_then_change_survey()
     inside = io.Folder.open_to_edit("out/drop-keel=flush")
     (run, _) = write_meanwhile(_ => {
@@ -634,7 +577,7 @@ fn write_with_late_file(name: Str, act: concurrent fn(Int)) -> scenarios.HostPro
 test "a late file outlasts a kill, and the next write finds it" with scenarios {
   set_time_limit(120s)
   (name, can_swap) = (each("notes.txt", ".notes"), each(true, false))
-  with_survey(drop_keel + nav, () => {
+  with_survey(keel_ship, () => {
     scenarios.main_host().edit_disk(disk => disk.supports_swaps = can_swap)
     (old_files, new_files) = write_then_change_survey()
     _ = write_with_late_file(name, caller => sim.kill(caller))
@@ -647,7 +590,7 @@ test "a late file outlasts a kill, and the next write finds it" with scenarios {
 }
 
 test "after a kill, a hidden file's late edit takes the place of its copy" with scenarios {
-  with_survey(drop_keel + nav, () => {
+  with_survey(keel_ship, () => {
     var expected = write_then_change_survey().1
     expected[".DS_Store"] = "first save"
     _ = write_with_late_file(".DS_Store", caller => sim.kill(caller))
@@ -659,7 +602,7 @@ test "after a kill, a hidden file's late edit takes the place of its copy" with 
 test "after a kill, a late edit of the old settings is kept, and replaces none of the new ones"
     with scenarios {
   name = "drop-keel=lowered/nav.csv"
-  with_survey(drop_keel + nav, () => {
+  with_survey(keel_ship, () => {
     (old_files, new_files) = write_then_change_survey()
     _ = write_with_late_file(name, caller => sim.kill(caller))
     run = run_command("write survey out")
@@ -678,7 +621,7 @@ test "after a kill, a late edit of the old settings is kept, and replaces none o
 test "a file that's saved while a late one is being refused is kept too" with scenarios {
   set_time_limit(120s)
   name = each("more.txt", "notes.txt")
-  with_survey(drop_keel + nav, () => {
+  with_survey(keel_ship, () => {
     (old_files, _) = write_then_change_survey()
     process = write_with_late_file("notes.txt", _ => {
       write_file("out/{name}", "second save")
@@ -707,7 +650,7 @@ test "a file that's saved while a late one is being refused is kept too" with sc
 
 test "on a disk that can't swap, the next write mends whatever failed, with the hidden files"
     with scenarios {
-  with_survey(drop_keel + nav, () => {
+  with_survey(keel_ship, () => {
     scenarios.main_host().edit_disk(disk => disk.supports_swaps = false)
     (_, new_files) = write_then_change_survey()
     simulate(() => _ = run_command("write survey out"))
@@ -718,7 +661,7 @@ test "on a disk that can't swap, the next write mends whatever failed, with the 
 
 test "a folder that an earlier version had set aside when it was killed is put back"
     with scenarios {
-  with_survey(drop_keel + nav, () => {
+  with_survey(keel_ship, () => {
     (_, new_files) = write_then_change_survey()
     write_file(".partial-tree-of-out/.partial-tree-lock", "")
     write_file(".partial-tree-of-out/.partial-tree-77/top.svg", "unfinished")
@@ -729,7 +672,7 @@ test "a folder that an earlier version had set aside when it was killed is put b
 }
 
 test "a folder of settings that was made read-only is still replaced" with scenarios {
-  with_survey(drop_keel + nav, () => {
+  with_survey(keel_ship, () => {
     (_, new_files) = write_then_change_survey()
     file_details.chmod("out/drop-keel=flush", 0o555)
     expect run_command("write survey out") == wrote_both
@@ -738,7 +681,7 @@ test "a folder of settings that was made read-only is still replaced" with scena
 }
 
 test "a hidden file that goes away during a write doesn't stop it" with scenarios {
-  with_survey(drop_keel + nav, () => {
+  with_survey(keel_ship, () => {
     write_file("out/.DS_Store", "Bud1")
     (run, _) = write_meanwhile(_ => io.remove("out/.DS_Store"))
     expect run == wrote_both
@@ -747,7 +690,7 @@ test "a hidden file that goes away during a write doesn't stop it" with scenario
 
 test "another user's folder is refused with advice that works" with scenarios {
   stderr = "offsets: can't write out: it belongs to another user, so move that folder aside, or name a new one\n"
-  with_survey(drop_keel + nav, () => {
+  with_survey(keel_ship, () => {
     (old_files, _) = write_then_change_survey()
     file_details.chmod("out", 0o777)
     file_details.chown("out", 1001, none)
@@ -763,7 +706,7 @@ test "another user's folder is refused with advice that works" with scenarios {
 test "so is what another user's write has left beside the folder" with scenarios {
   is_private = each(true, false)
   stderr = "offsets: can't write out: .partial-tree-of-out is from another user's write. Unless that's still running, move that folder aside, or name a new output folder\n"
-  with_survey(drop_keel + nav, () => {
+  with_survey(keel_ship, () => {
     write_file("{stage_folder}/tree/notes.txt", "theirs")
     file_details.chown(stage_folder, 1001, none)
     if is_private {
@@ -779,14 +722,14 @@ test "so is what another user's write has left beside the folder" with scenarios
 }
 
 test "a shared drive that gives this user's files to another name refuses nothing" with scenarios {
-  with_survey(drop_keel + nav, () => {
+  with_survey(keel_ship, () => {
     scenarios.main_host().edit_disk(disk => disk.mapped_user = 65534)
     for _ in 0..2 { expect run_command("write survey out") == wrote_both }
   })
 }
 
 test "too many combinations are refused before anything is written" with scenarios {
-  var text = Text(small_survey)
+  var text = tern([mast])
   for at in 0..40 {
     text.add("mount m{at} position a position b 1 m up\npoint p{at} from mast 1 m up on m{at}\n")
   }
@@ -796,8 +739,6 @@ test "too many combinations are refused before anything is written" with scenari
     expect run_command("write survey out") == CommandResult { exit_code: 2, stderr }
   })
 }
-
-const tolerance = "tolerance 5 mm, 0.1 deg\n"
 
 test "routes that disagree are reported, and nothing is written" with scenarios {
   stderr = """
@@ -810,20 +751,20 @@ test "routes that disagree are reported, and nothing is written" with scenarios 
     offsets: 1 pair of routes disagrees beyond tolerance, so the survey can't be used
 
     """
-  second_route = "check gnss from granite 10.012 m forward, 1.5 m port, 20 m up\n"
-  with_survey(small_survey + second_route + tolerance + sonar, () => {
+  second_route = "check gnss from granite 10.012 m forward, 1.5 m port, 20 m up"
+  with_survey(tern([mast, second_route, tolerance, nav("mast")]), () => {
     expect run_command("write survey out") == CommandResult { exit_code: 1, stderr }
-    expect read_file("out/sonar.csv") is none
+    expect read_file("out/nav.csv") is none
     expect run_command("check survey") is CommandResult { exit_code: 1, stderr: said, .. }
       and said == stderr
   })
 }
 
 test "a route within tolerance isn't averaged in" with scenarios {
-  second_route = "check mast from granite 10.004 m forward, 20 m up, 0.09 deg bow-up\n"
-  with_survey(small_survey + sonar, () => {
+  second_route = "check mast from granite 10.004 m forward, 20 m up, 0.045 deg bow-up\n"
+  with_survey(fixed_ship, () => {
     expect run_command("write survey one").exit_code == 0
-    write_file("survey", second_route + small_survey + sonar + tolerance)
+    write_file("survey", second_route + fixed_ship + tolerance)
     expect run_command("write survey two").exit_code == 0
     expect read_file("one/checksums.txt") == read_file("two/checksums.txt")
     expect run_command("check survey").stdout.ends_with("within tolerance, with 1 check.\n")
@@ -831,20 +772,8 @@ test "a route within tolerance isn't averaged in" with scenarios {
 }
 
 // The hinge is on line 4, and its check on line 5.
-fn hinged(check: Str, positions: Str, usbl: Str) -> Text {
-  """
-    ship Tern
-    reference granite
-    tolerance 5 mm, 0.05 deg
-    point hinge from granite 10 m aft, 7 m starboard
-    check hinge from granite {check}
-    mount pole pivot hinge
-      position stowed
-      position deployed 90 deg bow-up
-      {positions}
-    sensor usbl {usbl} on pole
-    {nav}
-    """
+fn with_hinge_checked(check: Str, rest: Str) -> Text {
+  tern([tolerance, hinge, "check hinge from granite {check}", rest, nav()])
 }
 
 test "every command reports a hinge whose check moves a sensor too far once it swings"
@@ -859,9 +788,9 @@ test "every command reports a hinge whose check moves a sensor too far once it s
     offsets: 1 pair of routes disagrees beyond tolerance, so the survey can't be used
 
     """
-  usbl = "from granite 19 m aft, 7 m starboard"
-  with_survey(hinged("9.996 m aft, 7 m starboard", "", usbl), () => {
-    write_file("exact", hinged("10 m aft, 7 m starboard", "", usbl))
+  rest = pole("from granite 19 m aft, 7 m starboard")
+  with_survey(with_hinge_checked("9.996 m aft, 7 m starboard", rest), () => {
+    write_file("exact", with_hinge_checked("10 m aft, 7 m starboard", rest))
     expect run_command("write exact old").exit_code == 0
     for result in run_every_command(settings: "old/pole=stowed/nav.csv") {
       expect result.exit_code == 1 and result.stderr == stderr
@@ -869,11 +798,11 @@ test "every command reports a hinge whose check moves a sensor too far once it s
   })
 }
 
-const ahead = "position ahead 180 deg bow-up"
+const deployed_or_ahead = "position deployed 90 deg bow-up, position ahead 180 deg bow-up"
 
 test "a sensor that's measured while swung may be in doubt at rest" with scenarios {
-  usbl = "from granite with pole ahead 1 m aft, 7 m starboard"
-  with_survey(hinged("9.997 m aft, 7 m starboard", ahead, usbl), () => {
+  rest = pole("from granite with pole ahead 1 m aft, 7 m starboard", deployed_or_ahead)
+  with_survey(with_hinge_checked("9.997 m aft, 7 m starboard", rest), () => {
     result = run_command("write survey out")
     expect result.exit_code == 1 and result.stdout == ""
     expect result.stderr.starts_with("Two routes to usbl differ by 6.00 mm, with pole stowed:\n")
@@ -883,28 +812,21 @@ test "a sensor that's measured while swung may be in doubt at rest" with scenari
 // The mark ties with the sensor, and is listed first.
 test "a hinge's check may move a point on the hull that was measured from its pole" with scenarios {
   mark = "point mark from usbl ship-axes 1 m port on hull with pole ahead\n"
-  with_survey(
-    hinged("9.997 m aft, 7 m starboard", ahead, "from granite 19 m aft")
-      .replace("sensor usbl", mark + "sensor usbl"),
-    () => {
-      expect run_command("check survey").stderr
-        .starts_with("Two routes to mark differ by 6.00 mm, on the hull:\n")
-    },
-  )
+  rest = mark + pole("from granite 19 m aft", deployed_or_ahead)
+  with_survey(with_hinge_checked("9.997 m aft, 7 m starboard", rest), () => {
+    expect run_command("check survey").stderr
+      .starts_with("Two routes to mark differ by 6.00 mm, on the hull:\n")
+  })
 }
 
 test "a hinge's check passes if it moves no point too far, and changes no file" with scenarios {
-  (check, positions, usbl, count) = each(
-    ("9.9965 m aft, 7.003 m starboard", "", "from granite 19 m aft, 7 m starboard", 2),
-    ("9.996 m aft, 7 m starboard", "", "from hinge 9 m aft", 2),
-    (
-      "9.997 m aft, 7 m starboard",
-      ahead,
-      "from granite with pole deployed 10 m aft, 7 m starboard, 9 m down",
-      3,
-    ),
+  while_deployed = "from granite with pole deployed 10 m aft, 7 m starboard, 9 m down"
+  (check, rest, count) = each(
+    ("9.9965 m aft, 7.003 m starboard", pole("from granite 19 m aft, 7 m starboard"), 2),
+    ("9.996 m aft, 7 m starboard", pole("from hinge 9 m aft"), 2),
+    ("9.997 m aft, 7 m starboard", pole(while_deployed, deployed_or_ahead), 3),
   )
-  text = hinged(check, positions, usbl)
+  text = with_hinge_checked(check, rest)
   with_survey(text, () => {
     expect run_command("write survey out")
       == CommandResult { stdout: "Wrote out: 1 system, in {count} arrangements of the mounts.\n" }
@@ -915,18 +837,14 @@ test "a hinge's check passes if it moves no point too far, and changes no file" 
 }
 
 // The deck is on line 4, and the check on line 11.
-fn hinged_off_deck(usbl: Str, check: Str) -> Text {
-  """
-    {heading}point deck from granite 4 m aft
+fn with_hinge_off_deck(usbl: Str, check: Str) -> Text {
+  traverse = """
+    point deck from granite 4 m aft
     point rail from deck 3 m aft
     point hinge from rail 3 m aft
-    mount pole pivot hinge
-      position stowed
-      position deployed 180 deg bow-up
-    sensor usbl {usbl} on pole
-    check {check}
-    {nav}
     """
+  half_turn = pole(usbl, "position deployed 180 deg bow-up")
+  tern([tolerance, traverse, half_turn, "check {check}", nav()])
 }
 
 test "a check of a point that the hinge is measured from is followed through the swing"
@@ -941,7 +859,7 @@ test "a check of a point that the hinge is measured from is followed through the
     offsets: 1 pair of routes disagrees beyond tolerance, so the survey can't be used
 
     """
-  with_survey(hinged_off_deck("from granite 19 m aft", "deck from granite 4.003 m aft"), () => {
+  with_survey(with_hinge_off_deck("from granite 19 m aft", "deck from granite 4.003 m aft"), () => {
     expect run_command("write survey out") == CommandResult { exit_code: 1, stderr }
     expect read_file("out/checksums.txt") is none
   })
@@ -952,7 +870,7 @@ test "such a check passes if it moves no point too far" with scenarios {
     ("from granite 19 m aft", "rail from granite 7.0025 m aft"),
     ("from hinge 9 m aft", "deck from granite 4.004 m aft"),
   )
-  with_survey(hinged_off_deck(usbl, check), () => {
+  with_survey(with_hinge_off_deck(usbl, check), () => {
     expect run_command("write survey out") == wrote_both
   })
 }
@@ -995,23 +913,24 @@ test "checks change no byte that's written, and no place that's printed" (
 
 test "back converts settings to places, and notices when the survey has changed" with scenarios {
   stdout = """
-    From granite, with keel lowered:
+    From granite, with drop-keel lowered:
       gnss  10.0000 m forward  1.5000 m port       20.0000 m up    2.000 deg bow-down
-      adcp   0.0000 m forward  0.0000 m starboard   8.0000 m down
+      adcp   4.0000 m forward  0.0000 m starboard   7.8000 m down
 
     Every entry matches the survey, within rounding.
 
     """
-  with_survey(small_survey + keel + sonar, () => {
+  text = tern([mast, drop_keel, nav("mast")])
+  with_survey(text, () => {
     expect run_command("write survey out").exit_code == 0
-    expect run_command("back survey out/keel=lowered/sonar.csv") == CommandResult { stdout }
+    expect run_command("back survey out/drop-keel=lowered/nav.csv") == CommandResult { stdout }
 
-    write_file("survey", small_survey + keel.replace("3 m down", "3.001 m down") + sonar)
-    expect run_command("back survey out/keel=flush/sonar.csv").exit_code == 0
-    result = run_command("back survey out/keel=lowered/sonar.csv")
+    write_file("survey", text.replace("2.8 m down", "2.801 m down"))
+    expect run_command("back survey out/drop-keel=flush/nav.csv").exit_code == 0
+    result = run_command("back survey out/drop-keel=lowered/nav.csv")
     expect result.exit_code == 1
     expect result.stdout.ends_with(
-      "but surveyed at   0.0000 m forward  0.0000 m starboard   8.0010 m down\n"
+      "but surveyed at   4.0000 m forward  0.0000 m starboard   7.8010 m down\n"
     )
     expect result.stderr == "offsets: 1 entry differs from the survey by more than rounding\n"
   })
@@ -1019,12 +938,11 @@ test "back converts settings to places, and notices when the survey has changed"
 
 test "back notices an angle that's one digit off" with scenarios {
   (surveyed, exit_code) = each(("45.04", 0), ("44.96", 0), ("45.06", 1), ("45.1", 1), ("44.9", 1))
-  text =
-    small_survey + sonar + "  angles deg 1 place\nsensor adcp from granite 45 deg bow-starboard"
+  text = fixed_ship + "  angles deg 1 place\nsensor adcp from granite 45 deg bow-starboard"
   with_survey(text, () => {
     expect run_command("write survey out").exit_code == 0
     write_file("survey", text.replace("45 deg", "{surveyed} deg"))
-    expect run_command("back survey out/sonar.csv").exit_code == exit_code
+    expect run_command("back survey out/nav.csv").exit_code == exit_code
   })
 }
 
@@ -1033,25 +951,25 @@ test "back notices settings that aren't the ones their system needs" with scenar
     (
       "starboard down",
       "starboard up",
-      "System sonar has 'axes forward starboard up' in the survey.\n",
+      "System nav has 'axes forward starboard up' in the survey.\n",
     ),
     (
       "origin mast",
       "origin granite",
-      "System sonar needs gnss from granite ship-axes, which the file lacks.\n"
-        + "System sonar has no entry for gnss from mast ship-axes in the survey.\n",
+      "System nav needs gnss from granite ship-axes, which the file lacks.\n"
+        + "System nav has no entry for gnss from mast ship-axes in the survey.\n",
     ),
     (
       "point mast",
       "sensor mast",
-      "System sonar needs mast from mast ship-axes, which the file lacks.\n",
+      "System nav needs mast from mast ship-axes, which the file lacks.\n",
     ),
-    ("system sonar", "system radar", "The survey has no system named sonar.\n"),
+    ("system nav", "system radar", "The survey has no system named nav.\n"),
   )
-  with_survey(small_survey + sonar, () => {
+  with_survey(fixed_ship, () => {
     expect run_command("write survey out").exit_code == 0
-    write_file("survey", (small_survey + sonar).replace(was, now))
-    result = run_command("back survey out/sonar.csv")
+    write_file("survey", fixed_ship.replace(was, now))
+    result = run_command("back survey out/nav.csv")
     expect result.exit_code == 1 and not result.stdout.contains("matches")
     expect result.stdout.contains("gnss  10.0000 m forward  1.5000 m port       20.0000 m up")
     expect result.stderr == "{said}\noffsets: these aren't the settings that the survey asks for\n"
@@ -1059,11 +977,11 @@ test "back notices settings that aren't the ones their system needs" with scenar
 }
 
 test "back notices a file that was cut short, unless it names no system" with scenarios {
-  (title, exit_code) = each(("# system sonar\n", 1), ("", 0))
-  with_survey(small_survey + keel + sonar, () => {
+  (title, exit_code) = each(("# system nav\n", 1), ("", 0))
+  with_survey(tern([mast, drop_keel, nav("mast")]), () => {
     expect run_command("write survey out").exit_code == 0
-    text = read_file("out/keel=flush/sonar.csv") else ""
-    write_file("short", text.cut_text("adcp,").0.replace("# system sonar\n", title))
+    text = read_file("out/drop-keel=flush/nav.csv") else ""
+    write_file("short", text.cut_text("adcp,").0.replace("# system nav\n", title))
     expect run_command("back survey short").exit_code == exit_code
   })
 }
@@ -1084,7 +1002,7 @@ test "after a system is edited, back passes just the file that write would make 
 ) with scenarios {
   [older, newer] = [0, 1].map(at => system_lines(conventions[at], origins[at], entries[at]))
     else panic("there are two")
-  start = "{small_survey}system s entry gnss "
+  start = "{tern([mast])}system s entry gnss "
   with_survey(start + older.join(" "), () => {
     expect run_command("write survey old").exit_code == 0
     for at, line in newer {
@@ -1102,10 +1020,10 @@ test "after a system is edited, back passes just the file that write would make 
 }
 
 test "back refuses a survey whose routes disagree, though its settings match" with scenarios {
-  with_survey(small_survey + sonar, () => {
+  with_survey(fixed_ship, () => {
     expect run_command("write survey out").exit_code == 0
-    write_file("survey", small_survey + sonar + tolerance + "check mast from granite 20 m up")
-    result = run_command("back survey out/sonar.csv")
+    write_file("survey", fixed_ship + tolerance + "\ncheck mast from granite 20 m up")
+    result = run_command("back survey out/nav.csv")
     expect result.exit_code == 1 and result.stderr.starts_with("Two routes to mast differ by")
     expect not result.stdout.contains("matches")
   })
@@ -1192,24 +1110,24 @@ test "the example's settings convert back" with scenarios {
 }
 
 test "two writes at once act as if one ran after the other" with scenarios {
-  with_survey(small_survey + sonar, () => {
+  with_survey(fixed_ship, () => {
     expect run_command("write survey out").exit_code == 0
-    write_file("other", small_survey + keel + sonar)
+    write_file("other", keel_ship)
     check_concurrent("write survey out", "write other out", busy: ["it's busy"])
   })
 }
 
 test "two writes at once keep a hidden file" with scenarios {
-  with_survey(small_survey + sonar, () => {
+  with_survey(fixed_ship, () => {
     write_file("out/.notes", "mine")
-    write_file("other", small_survey + keel + sonar)
+    write_file("other", keel_ship)
     check_concurrent("write survey out", "write other out", busy: ["it's busy"])
     expect read_file("out/.notes") == "mine"
   })
 }
 
 // It has 34 lines.
-const tern = """
+const uncalibrated = """
   ship Tern
   reference granite
   tolerance 5 mm, 0.05 deg
@@ -1279,7 +1197,7 @@ test "check lists the calibrations after its tables, which stay as surveyed" wit
     The routes agree within tolerance, with 1 check.
 
     """
-  with_survey(tern + patch_tests, () => {
+  with_survey(uncalibrated + patch_tests, () => {
     expect run_command("check survey") == CommandResult { stdout }
   })
 }
@@ -1298,7 +1216,7 @@ test "every command refuses a mistake in a calibration, even one that it leaves 
     ),
   )
   option = each("", " --as-of 2026-01-01")
-  expect_mistake("{tern}calibration {calibrations}", "offsets: survey:{said}\n", option)
+  expect_mistake("{uncalibrated}calibration {calibrations}", "offsets: survey:{said}\n", option)
 }
 
 // The multibeam's check of tilt is 0.014 degrees off, and its calibrations turn it by 0.522.
@@ -1307,7 +1225,7 @@ test "a calibration neither spoils a check of tilt, nor mends one" with scenario
     ("0.46 deg bow-up, 0.21 deg bow-port", 0),
     ("0.15 deg starboard-up, 0.45 deg bow-up, 0.299 deg bow-starboard", 1),
   )
-  text = tern.replace("0.46 deg bow-up, 0.21 deg bow-port", checked)
+  text = uncalibrated.replace("0.46 deg bow-up, 0.21 deg bow-port", checked)
   with_survey(text + patch_tests, () => {
     write_file("plain", text)
     for (plain, calibrated) in [
@@ -1354,7 +1272,7 @@ test "the system that was tested gets just its corrections" with scenarios {
 
     """
   with_survey(
-    tern + patch_tests,
+    uncalibrated + patch_tests,
     () => expect_settings("pole=deployed/acoustics.csv", settings, stdout),
   )
 }
@@ -1385,7 +1303,10 @@ test "another system gets the calibrated tilt, in another position" with scenari
     Every entry matches the survey, within rounding.
 
     """
-  with_survey(tern + patch_tests, () => expect_settings("pole=stowed/nav.csv", settings, stdout))
+  with_survey(
+    uncalibrated + patch_tests,
+    () => expect_settings("pole=stowed/nav.csv", settings, stdout),
+  )
 }
 
 test "an entry in a calibrated sensor's axes uses the calibrated ones" with scenarios {
@@ -1416,7 +1337,7 @@ test "an entry in a calibrated sensor's axes uses the calibrated ones" with scen
 
     """
   with_survey(
-    tern + patch_tests,
+    uncalibrated + patch_tests,
     () => expect_settings("pole=deployed/motion.csv", settings, stdout),
   )
 }
@@ -1449,7 +1370,7 @@ test "back notices settings from before a calibration" with scenarios {
 
     """
   stderr = "offsets: 1 entry differs from the survey by more than rounding\n"
-  with_survey(tern + patch_tests, () => {
+  with_survey(uncalibrated + patch_tests, () => {
     write_file("may.csv", may_settings)
     expect run_command("back survey may.csv") == CommandResult { exit_code: 1, stdout, stderr }
   })
@@ -1457,9 +1378,9 @@ test "back notices settings from before a calibration" with scenarios {
 
 // The 65 mm is what the old lengths would lead to, in the calibrated axes.
 test "back says 'surveyed' of a sensor that's only measured from a calibrated one" with scenarios {
-  with_survey(tern, () => {
+  with_survey(uncalibrated, () => {
     expect run_command("write survey out").exit_code == 0
-    write_file("survey", tern + patch_tests)
+    write_file("survey", uncalibrated + patch_tests)
     lines = run_command("back survey out/pole=stowed/motion.csv").stdout
       .lines()
       .map(line => { line.words().list().join(" ") })
@@ -1472,7 +1393,7 @@ test "back says 'surveyed' of a sensor that's only measured from a calibrated on
 
 test "back passes over what a file says of its calibrations" with scenarios {
   said = each("", "# calibrated 1999-99-99 nobody, twice\n")
-  with_survey(tern + patch_tests, () => {
+  with_survey(uncalibrated + patch_tests, () => {
     expect run_command("write survey out").exit_code == 0
     text = read_file("out/pole=stowed/nav.csv") else ""
     write_file("edited", text.replace("# calibrated 2026-03-01 mru\n", said))
@@ -1482,9 +1403,9 @@ test "back passes over what a file says of its calibrations" with scenarios {
 
 test "the drawings stay as surveyed" with scenarios {
   with_survey(
-    tern + "calibration 2026-05-14 multibeam in acoustics yaw 40 deg, pitch 30 deg",
+    uncalibrated + "calibration 2026-05-14 multibeam in acoustics yaw 40 deg, pitch 30 deg",
     () => {
-      write_file("plain", tern)
+      write_file("plain", uncalibrated)
       expect run_command("write survey one").exit_code == 0
       expect run_command("write plain two").exit_code == 0
       name = "pole={each("stowed", "deployed")}/{each("top", "side")}.svg"
@@ -1502,7 +1423,7 @@ test "an older file matches the survey as of its own day" with scenarios {
     Every entry matches the survey, within rounding.
 
     """
-  with_survey(tern + patch_tests, () => {
+  with_survey(uncalibrated + patch_tests, () => {
     write_file("may.csv", may_settings)
     expect run_command("back survey may.csv --as-of 2026-05-14") == CommandResult { stdout }
   })
@@ -1512,8 +1433,8 @@ test "--as-of is the same as taking the later calibrations out of the survey" wi
   day = each("2026-02-28", "2026-03-01", "2026-05-13", "2026-05-14", "2026-11-01", "2026-11-02")
   kept = patch_tests.split_text("calibration ")
     .filter(rest => { rest != "" and rest.first_bytes(10) <= day })
-  with_survey(tern + patch_tests, () => {
-    write_file("earlier", tern + kept.map(rest => "calibration {rest}").join(""))
+  with_survey(uncalibrated + patch_tests, () => {
+    write_file("earlier", uncalibrated + kept.map(rest => "calibration {rest}").join(""))
     write_file("may.csv", may_settings)
     expect run_command("check survey --as-of {day}") == run_command("check earlier")
     expect run_command("back survey may.csv --as-of {day}") == run_command("back earlier may.csv")
@@ -1525,7 +1446,7 @@ test "--as-of is the same as taking the later calibrations out of the survey" wi
 
 test "--as-of takes only a real date" with scenarios {
   day = each("2026-02-29", "2026-5-14", "20260514", "2026-05-14T00:00:00Z", "today", "")
-  with_survey(tern + patch_tests, () => {
+  with_survey(uncalibrated + patch_tests, () => {
     for result in run_every_command(" --as-of={day}") {
       expect result.exit_code == 2 and result.stdout == "" and result.stderr.contains("--as-of")
     }
