@@ -1,29 +1,25 @@
-// These tests run the real main on a simulated machine.
-import codec
-import file_details
-import sha256
-import sim
-import server/scenarios {
-  CommandResult, check_all_or_nothing, check_concurrent, read_file, run_command, write_file,
-}
+// How the tests in commands/ run the program, and a test of the example.
+import server/scenarios { CommandResult, read_file, run_command, write_file }
 import ./conventions { Conventions }
 import ./conventions_text
 import ./model { Frame, SettingsFile, Shot, build, distance }
-import ./tern { drop_keel, fixed_ship, hinge, keel_ship, mast, nav, pole, tern, tolerance }
+import ./commands/tern { drop_keel, fixed_ship, hinge, mast, nav, pole, tern, tolerance }
+import ./commands/writing { wrote_both }
 
-fn with_survey(text: Str, scene: fn()) {
+// Runs the real main on a simulated machine, whose file `survey` has this text.
+pub fn with_survey(text: Str, scene: fn()) {
   scenarios.run(main, autostart: false, files: [("survey", text)], scene)
 }
 
 // Runs each command on a survey that none should accept, and expects nothing to be written.
-fn run_every_command(options: Str = "", settings: Str = "nav.csv") -> List<CommandResult> {
+pub fn run_every_command(options: Str = "", settings: Str = "nav.csv") -> List<CommandResult> {
   commands = ["write survey out", "check survey", "back survey {settings}"]
   results = commands.map(command => run_command("{command}{options}"))
   expect read_file("out/checksums.txt") is none
   results
 }
 
-fn expect_mistake(survey: Str, stderr: Str, options: Str = "") {
+pub fn expect_mistake(survey: Str, stderr: Str, options: Str = "") {
   with_survey(survey, () => {
     for result in run_every_command(options) {
       expect result == CommandResult { exit_code: 2, stderr }
@@ -178,565 +174,6 @@ test "blank lines and indented comments end no statement" with scenarios {
     """
   with_survey(tern([tolerance, statements, nav()]), () => {
     expect run_command("check survey") == CommandResult { stdout }
-  })
-}
-
-test "write makes settings and drawings for every combination of positions" with scenarios {
-  sliding_pole = """
-    mount pole position up position half 1 m down position down 2 m down
-    sensor usbl from granite 1 m port on pole
-    """
-  with_survey(tern([mast, drop_keel, sliding_pole, nav("mast")]), () => {
-    expect run_command("write survey out")
-      == CommandResult { stdout: "Wrote out: 1 system, in 6 arrangements of the mounts.\n" }
-    for (keel_at, adcp) in [("flush", "25.000"), ("lowered", "27.800")] {
-      for (pole_at, usbl) in [("up", 20), ("half", 21), ("down", 22)] {
-        for (view, title) in [("top", "Top view"), ("side", "Side view, from starboard")] {
-          svg = read_file("out/drop-keel={keel_at}/pole={pole_at}/{view}.svg") else ""
-          expect svg.contains(">{title}, with drop-keel {keel_at}, with pole {pole_at}<")
-        }
-
-        text = read_file("out/drop-keel={keel_at}/pole={pole_at}/nav.csv") else ""
-        expect text.contains("# with drop-keel {keel_at}\n# with pole {pole_at}\n")
-        expect text.contains("\nadcp,mast,ship-axes,-6.000,0.000,{adcp},")
-        expect text.contains("\nusbl,mast,ship-axes,-10.000,-1.000,{usbl}.000,")
-      }
-    }
-  })
-}
-
-test "nothing is left over from an older survey" with scenarios {
-  with_survey(keel_ship, () => {
-    expect run_command("write survey out").exit_code == 0
-    write_file("survey", fixed_ship)
-    expect run_command("write survey out").exit_code == 0
-    expect read_file("out/drop-keel=lowered/nav.csv") is none
-    expect read_file("out/nav.csv") is not none
-  })
-}
-
-test "a file that was added or edited is never destroyed" with scenarios {
-  name = each("notes.txt", "nav.csv", "old/survey", "checksums.txt")
-  was_written = each(true, false)
-  with_survey(fixed_ship, () => {
-    if was_written { expect run_command("write survey out").exit_code == 0 }
-    write_file("out/{name}", "mine")
-    stderr =
-      "offsets: can't write out: that would destroy {name}, which isn't as offsets wrote it\n"
-    expect run_command("write survey out") == CommandResult { exit_code: 3, stderr }
-    expect read_file("out/{name}") == "mine"
-  })
-}
-
-test "a note that's added to the list of checksums is never destroyed" with scenarios {
-  with_survey(fixed_ship, () => {
-    expect run_command("write survey out").exit_code == 0
-    list = read_file("out/checksums.txt") else ""
-    edited = each(list + "Loaded on Monday.\n", list.replace("nav.csv", "nav.csv (loaded)"))
-    write_file("out/checksums.txt", edited)
-    expect run_command("write survey out").exit_code == 3
-    expect read_file("out/checksums.txt") == edited
-  })
-}
-
-test "a file isn't destroyed because its checksum was added to the list" with scenarios {
-  name = each("notes.txt", "nav.csv")
-  with_survey(fixed_ship, () => {
-    expect run_command("write survey out").exit_code == 0
-    write_file("out/{name}", "mine")
-    list = read_file("out/checksums.txt") else ""
-    write_file("out/checksums.txt", "{list}{codec.hex(sha256.sha256("mine"))}  {name}\n")
-    expect run_command("write survey out").exit_code == 3
-    expect read_file("out/{name}") == "mine"
-  })
-}
-
-test "a folder of the user's isn't destroyed because it's empty" with scenarios {
-  was_written = each(true, false)
-  with_survey(fixed_ship, () => {
-    if was_written { expect run_command("write survey out").exit_code == 0 }
-    write_file("out/cruise-12/x", "")
-    scenarios.remove_file("out/cruise-12/x")
-    stderr =
-      "offsets: can't write out: that would destroy cruise-12, which isn't as offsets wrote it\n"
-    expect run_command("write survey out") == CommandResult { exit_code: 3, stderr }
-  })
-}
-
-test "a file that's named in place of the folder is never destroyed" with scenarios {
-  with_survey(fixed_ship, () => {
-    stderr = "offsets: can't write survey: it's a file, and only a folder can be replaced\n"
-    expect run_command("write survey survey") == CommandResult { exit_code: 3, stderr }
-    expect read_file("survey") == fixed_ship
-  })
-}
-
-test "a folder from which a file was deleted is still replaced" with scenarios {
-  with_survey(fixed_ship, () => {
-    expect run_command("write survey out").exit_code == 0
-    write_file("survey", keel_ship)
-    expect run_command("write survey other").exit_code == 0
-    write_file("copy/checksums.txt", read_file("out/checksums.txt") else "")
-    write_file("copy/top.svg", read_file("out/top.svg") else "")
-    expect run_command("write survey copy").exit_code == 0
-    expect read_file("copy/checksums.txt") == read_file("other/checksums.txt")
-  })
-}
-
-test "a folder whose list has no seal, as an earlier version wrote it, is still replaced"
-    with scenarios {
-  title = "# Written by offsets, which replaces this folder if nothing in it has changed.\n"
-  (note, exit_code) = each(("", 0), ("Loaded on Monday.\n", 3), ("Loaded  on Monday.\n", 3))
-  with_survey(fixed_ship, () => {
-    write_file("out/top.svg", "old")
-    write_file("out/checksums.txt", "{title}{codec.hex(sha256.sha256("old"))}  top.svg\n{note}")
-    expect run_command("write survey out").exit_code == exit_code
-  })
-}
-
-test "whatever fails, the folder holds the old settings or the new ones" with scenarios {
-  with_survey(fixed_ship, () => {
-    expect run_command("write survey out").exit_code == 0
-    write_file("survey", keel_ship)
-    check_all_or_nothing("write survey out")
-  })
-}
-
-const wrote_both = CommandResult {
-  stdout: "Wrote out: 1 system, in 2 arrangements of the mounts.\n",
-}
-
-test "hidden files don't stop write, and are kept" with scenarios {
-  hidden = [
-    ("out/.DS_Store", "Bud1 again\n"),
-    ("out/Desktop.ini", "[.ShellClassInfo]\n"),
-    ("out/drop-keel=flush/THUMBS.DB", "thumbs\n"),
-    ("out/drop-keel=lowered/._nav.csv", "Mac OS X\n"),
-  ]
-  stdout = """
-    From granite, with drop-keel lowered:
-      adcp  4.0000 m forward  0.0000 m starboard  8.3000 m down
-
-    Every entry matches the survey, within rounding.
-
-    """
-  survey = keel_ship.replace("granite 5 m", "granite 5.1 m")
-  with_survey(survey, () => {
-    write_file("out/.DS_Store", "Bud1\n")
-    expect run_command("write survey out") == wrote_both
-    expect read_file("out/.DS_Store") == "Bud1\n"
-
-    write_file("survey", survey.replace("2.8 m", "3.2 m"))
-    for (path, text) in hidden { write_file(path, text) }
-    expect run_command("write survey out") == wrote_both
-    for (path, text) in hidden { expect read_file(path) == text }
-    expect run_command("back survey out/drop-keel=lowered/nav.csv") == CommandResult { stdout }
-
-    // The list has a checksum of each of the settings and drawings.
-    expect run_command("write survey plain").exit_code == 0
-    expect read_file("out/checksums.txt") == read_file("plain/checksums.txt")
-  })
-}
-
-test "whatever else stops write is named, though there are hidden files beside it" with scenarios {
-  (path, named) = each(
-    ("drop-keel=lowered/nav.csv", "drop-keel=lowered/nav.csv"),
-    ("notes.txt", "notes.txt"),
-    ("Thumbs.db.txt", "Thumbs.db.txt"),
-    ("my-desktop.ini", "my-desktop.ini"),
-    ("old.DS_Store", "old.DS_Store"),
-    ("drop-keel=flush/old.DS_Store", "drop-keel=flush/old.DS_Store"),
-    (".backup/nav.csv", ".backup/nav.csv"),
-    (".backup/.DS_Store", ".backup"),
-    ("Thumbs.db/.DS_Store", "Thumbs.db"),
-    ("drop-keel=half/Thumbs.db", "drop-keel=half"),
-  )
-  was_written = each(true, false)
-  with_survey(keel_ship, () => {
-    if was_written {
-      expect run_command("write survey out") == wrote_both
-      write_file("out/drop-keel=flush/.DS_Store", "Bud1\n")
-    }
-
-    write_file("out/.DS_Store", "Bud1\n")
-    write_file("out/thumbs.db", "thumbs\n")
-    write_file("out/{path}", "mine")
-    stderr =
-      "offsets: can't write out: that would destroy {named}, which isn't as offsets wrote it\n"
-    expect run_command("write survey out") == CommandResult { exit_code: 3, stderr }
-    expect read_file("out/{path}") == "mine" and read_file("out/.DS_Store") == "Bud1\n"
-  })
-}
-
-test "a position that has left the survey keeps only its hidden files, and stops no later write"
-    with scenarios {
-  with_survey(keel_ship, () => {
-    expect run_command("write survey out") == wrote_both
-    write_file("out/drop-keel=lowered/.notes", "mine")
-    write_file("survey", keel_ship.replace("lowered", "deep"))
-    for _ in 0..2 {
-      expect run_command("write survey out") == wrote_both
-      expect io.list_names("out/drop-keel=lowered") == [".notes"]
-      expect read_file("out/drop-keel=lowered/.notes") == "mine"
-      expect read_file("out/checksums.txt")?.contains(".notes") == false
-    }
-
-    scenarios.remove_file("out/drop-keel=lowered/.notes")
-    expect run_command("write survey out") == wrote_both
-    expect io.list_names("out") == ["checksums.txt", "drop-keel=deep", "drop-keel=flush"]
-  })
-}
-
-test "a folder of the user's isn't taken for a kept one because the list was edited to say so"
-    with scenarios {
-  has_seal = each(true, false)
-  with_survey(keel_ship, () => {
-    expect run_command("write survey out") == wrote_both
-    io.make_folders("out/cruise-12")
-    list =
-      (read_file("out/checksums.txt") else "") + "# Kept for the hidden files in it: cruise-12/\n"
-    unsealed = "{list.cut_text(" Seal: ").0}\n{list.cut('\n').1 else ""}"
-    write_file("out/checksums.txt", if has_seal { list } else { unsealed })
-    stderr = "offsets: can't write out: that would destroy checksums.txt, which isn't as offsets wrote it\n"
-    expect run_command("write survey out") == CommandResult { exit_code: 3, stderr }
-  })
-}
-
-test "a hidden file that can't be copied is named, and never destroyed" with scenarios {
-  (name, mode, reason) = each(
-    (".notes", 0, "out/.notes: access is denied"),
-    (".partial-tree-of-x", 0o644, "the path or the operation is invalid"),
-  )
-  with_survey(keel_ship, () => {
-    write_file("out/{name}", "mine")
-    file_details.chmod("out/{name}", mode)
-    stderr = "offsets: can't write out: the hidden file {name} couldn't be kept: {reason}\n"
-    expect run_command("write survey out") == CommandResult { exit_code: 3, stderr }
-    expect read_file("out/{name}") == "mine"
-  })
-}
-
-test "whatever fails, the hidden files are kept" with scenarios {
-  with_survey(keel_ship, () => {
-    expect run_command("write survey out").exit_code == 0
-    write_file("out/.notes", "mine")
-    write_file("out/drop-keel=lowered/.notes", "mine too")
-    write_file("survey", fixed_ship)
-    check_all_or_nothing("write survey out")
-    expect read_file("out/.notes") == "mine"
-      and read_file("out/drop-keel=lowered/.notes") == "mine too"
-  })
-}
-
-// More than any write in these tests makes.
-const max_file_operations = 700
-
-// Runs `write survey out`, and calls `act` just before one of its file operations. The test is run
-// again for each of those. Also returns what `act` did, or none if the write ended first.
-fn write_meanwhile<T: Owned>(act: concurrent fn(Int) -> T) -> (CommandResult, T?) {
-  operation = each(1..=max_file_operations)
-  (run, acted) =
-    sim.pause_at_file_operation(operation, 1m, () => run_command("write survey out"), act)
-
-  if operation == max_file_operations { expect acted is none }  // So no operation was left out.
-  (run, acted)
-}
-
-test "a file that's saved while the hidden files are being copied is never destroyed"
-    with scenarios {
-  (name, reason) = each(
-    ("notes.txt", "that would destroy notes.txt, which isn't as offsets wrote it"),
-    (".first", "the hidden file .first couldn't be kept: it changed just now, so try again"),
-    (".new", "the hidden file .new couldn't be kept: it changed just now, so try again"),
-  )
-  with_survey(fixed_ship, () => {
-    write_file("out/.first", "first hidden file")
-    write_file("out/.second", "second hidden file")
-    (run, was_saved) = write_meanwhile(_ => {
-      is_copying = scenarios.count_files_containing("first hidden file") == 2
-        and scenarios.count_files_containing("second hidden file") == 1
-        and read_file("out/checksums.txt") is none
-      if is_copying { write_file("out/{name}", "mine") }
-      is_copying
-    })
-
-    if was_saved == true {
-      expect run == CommandResult { exit_code: 3, stderr: "offsets: can't write out: {reason}\n" }
-      expect read_file("out/{name}") == "mine"
-    } else {
-      expect run.exit_code == 0
-    }
-  })
-}
-
-test "a note that's saved at any moment of a write survives" with scenarios {
-  name = each("notes.txt", ".notes")
-  with_survey(fixed_ship, () => {
-    expect run_command("write survey out").exit_code == 0
-    (_, saved) = write_meanwhile(_ => write_file("out/{name}", "mine"))
-    if saved is not none { expect read_file("out/{name}") == "mine" }
-  })
-}
-
-const stage_folder: Path = ".partial-tree-of-out"
-
-fn files_in(folder: Path) -> Map<Text, Text> {
-  files = io.walk(folder, _ => true).filter(entry => entry.stat.kind == :file)
-  Map.of(files, entry => (entry.name, io.read_text(entry.path)))
-}
-
-// Returns the files that a write leaves in a folder that had just a hidden file.
-fn written_with_hidden_file(folder: Path) -> Map<Text, Text> {
-  write_file("{folder.display()}/.DS_Store", "Bud1")
-  expect run_command("write survey {folder.display()}").exit_code == 0
-  files_in(folder)
-}
-
-// Returns the files that are now in out, and those that the next write should leave there.
-fn write_then_change_survey() -> (Map<Text, Text>, Map<Text, Text>) {
-  old_files = written_with_hidden_file("out")
-  write_file("survey", keel_ship.replace("2.8 m", "3.2 m"))
-  (old_files, written_with_hidden_file("new"))
-}
-
-// New files and edits, of the user's own files and of the program's.
-const saved_names = [
-  "drop-keel=lowered/notes.txt",
-  "drop-keel=flush/.notes",
-  ".DS_Store",
-  "drop-keel=lowered/nav.csv",
-  "checksums.txt",
-  "cruise-12/log",
-]
-
-test "whatever is saved during a write stays, among all the old settings or all the new ones"
-    with scenarios {
-  set_time_limit(300s)
-  name = saved_names[each(0..saved_names.size)]
-  can_swap = each(true, false)
-  with_survey(keel_ship, () => {
-    scenarios.main_host().edit_disk(disk => disk.supports_swaps = can_swap)
-    (old_files, new_files) = write_then_change_survey()
-    (run, _) = write_meanwhile(_ => {
-      // Where the disk can't swap, the folder is missing for a moment, and a save would fail.
-      if io.exists("out") {
-        write_file("out/{name}", "mine")
-        write_file("saved", "")
-      }
-    })
-
-    var expected = if run == wrote_both { new_files } else { old_files }
-    if io.exists("saved") { expected[name] = "mine" }
-    expect files_in("out") == expected
-    if run != wrote_both { expect run.exit_code == 3 and run.stderr.contains(name) }
-    expect not io.exists(stage_folder)
-  })
-}
-
-test "a program that works inside the folder keeps what it manages to save" with scenarios {
-  with_survey(keel_ship, () => {
-    (old_files, new_files) = write_then_change_survey()
-    inside = io.Folder.open_to_edit("out/drop-keel=flush")
-    (run, _) = write_meanwhile(_ => {
-      inside.save("log", "mine") catch io.Error { reason: :missing, .. } { return }
-      write_file("saved", "")
-    })
-
-    var expected = if run == wrote_both { new_files } else { old_files }
-    if io.exists("saved") { expected["drop-keel=flush/log"] = "mine" }
-    expect files_in("out") == expected and not io.exists(stage_folder)
-  })
-}
-
-// Runs `write survey out`, with `name` saved in the old folder just as that's swapped out. Then
-// calls `act`, at each of the file operations that follow in turn.
-fn write_with_late_file(name: Str, act: concurrent fn(Int)) -> scenarios.HostProcess {
-  (old_folder, old_list) = (io.Folder.open_to_edit("out"), read_file("out/checksums.txt"))
-  process = scenarios.start_command("write survey out")
-  var is_swapped = false
-  while not is_swapped {
-    expect process.exit_code() is none
-    is_swapped = sim.pause_at_file_operation(
-      1,
-      1m,
-      () => sim.sleep(1ms),
-      _ => {
-        if read_file("out/checksums.txt") == old_list { return false }
-        old_folder.save(name, "first save")
-        true
-      },
-    ).1 else false
-  }
-
-  operation = each(1..=300)
-  (_, acted) = sim.pause_at_file_operation(operation, 1m, () => process.wait_for_exit(1m), act)
-  if operation == 300 { expect acted is none }  // So no operation was left out.
-  process
-}
-
-test "a late file outlasts a kill, and the next write finds it" with scenarios {
-  set_time_limit(120s)
-  (name, can_swap) = (each("notes.txt", ".notes"), each(true, false))
-  with_survey(keel_ship, () => {
-    scenarios.main_host().edit_disk(disk => disk.supports_swaps = can_swap)
-    (old_files, new_files) = write_then_change_survey()
-    _ = write_with_late_file(name, caller => sim.kill(caller))
-    expect run_command("write survey out").exit_code == if name == ".notes" { 0 } else { 3 }
-    var found = files_in("out")
-    expect found.swap_remove(name) == "first save"
-    expect found == new_files or name == "notes.txt" and found == old_files
-    expect not io.exists(stage_folder)
-  })
-}
-
-test "after a kill, a hidden file's late edit takes the place of its copy" with scenarios {
-  with_survey(keel_ship, () => {
-    var expected = write_then_change_survey().1
-    expected[".DS_Store"] = "first save"
-    _ = write_with_late_file(".DS_Store", caller => sim.kill(caller))
-    expect run_command("write survey out") == wrote_both
-    expect files_in("out") == expected and not io.exists(stage_folder)
-  })
-}
-
-test "after a kill, a late edit of the old settings is kept, and replaces none of the new ones"
-    with scenarios {
-  name = "drop-keel=lowered/nav.csv"
-  with_survey(keel_ship, () => {
-    (old_files, new_files) = write_then_change_survey()
-    _ = write_with_late_file(name, caller => sim.kill(caller))
-    run = run_command("write survey out")
-    expect run.exit_code == 3 and run.stderr.contains(name)
-    if io.exists(stage_folder) {
-      expect read_file("{stage_folder}/tree/{name}") == "first save"
-      expect files_in("out") == new_files
-    } else {
-      var expected = copy old_files
-      expected[name] = "first save"
-      expect files_in("out") == expected
-    }
-  })
-}
-
-test "a file that's saved while a late one is being refused is kept too" with scenarios {
-  set_time_limit(120s)
-  name = each("more.txt", "notes.txt")
-  with_survey(keel_ship, () => {
-    (old_files, _) = write_then_change_survey()
-    process = write_with_late_file("notes.txt", _ => {
-      write_file("out/{name}", "second save")
-      write_file("saved", "")
-    })
-
-    expect process.exit_code() == 3
-    var expected = copy old_files
-    expected["notes.txt"] = "first save"
-    stranded = ".partial-tree-of-out/tree/notes.txt"
-    if name == "notes.txt" and read_file(stranded) == "second save" {
-      stderr = "offsets: can't write out: {stranded} may hold work of yours, and couldn't be put back. Move it somewhere safe\n"
-      expect process.stderr() == stderr
-      expect run_command("write survey out") == CommandResult { exit_code: 3, stderr }
-      expect read_file(stranded) == "second save"
-      scenarios.remove_file(stranded)
-    } else if io.exists("saved") {
-      expected[name] = "second save"
-    }
-
-    expect files_in("out") == expected
-    for saved in ["notes.txt", name] { io.remove("out/{saved}") }
-    expect run_command("write survey out") == wrote_both and not io.exists(stage_folder)
-  })
-}
-
-test "on a disk that can't swap, the next write mends whatever failed, with the hidden files"
-    with scenarios {
-  with_survey(keel_ship, () => {
-    scenarios.main_host().edit_disk(disk => disk.supports_swaps = false)
-    (_, new_files) = write_then_change_survey()
-    simulate(() => _ = run_command("write survey out"))
-    expect run_command("write survey out") == wrote_both
-    expect files_in("out") == new_files and not io.exists(stage_folder)
-  })
-}
-
-test "a folder that an earlier version had set aside when it was killed is put back"
-    with scenarios {
-  with_survey(keel_ship, () => {
-    (_, new_files) = write_then_change_survey()
-    write_file(".partial-tree-of-out/.partial-tree-lock", "")
-    write_file(".partial-tree-of-out/.partial-tree-77/top.svg", "unfinished")
-    io.rename("out", "{stage_folder}/.partial-tree-77-old")
-    expect run_command("write survey out") == wrote_both
-    expect files_in("out") == new_files and not io.exists(stage_folder)
-  })
-}
-
-test "a folder of settings that was made read-only is still replaced" with scenarios {
-  with_survey(keel_ship, () => {
-    (_, new_files) = write_then_change_survey()
-    file_details.chmod("out/drop-keel=flush", 0o555)
-    expect run_command("write survey out") == wrote_both
-    expect files_in("out") == new_files and not io.exists(stage_folder)
-  })
-}
-
-test "a hidden file that goes away during a write doesn't stop it" with scenarios {
-  with_survey(keel_ship, () => {
-    write_file("out/.DS_Store", "Bud1")
-    (run, _) = write_meanwhile(_ => io.remove("out/.DS_Store"))
-    expect run == wrote_both
-  })
-}
-
-test "another user's folder is refused with advice that works" with scenarios {
-  stderr = "offsets: can't write out: it belongs to another user, so move that folder aside, or name a new one\n"
-  with_survey(keel_ship, () => {
-    (old_files, _) = write_then_change_survey()
-    file_details.chmod("out", 0o777)
-    file_details.chown("out", 1001, none)
-    expect run_command("write survey out") == CommandResult { exit_code: 3, stderr }
-    expect files_in("out") == old_files and not io.exists(stage_folder)
-
-    expect run_command("write survey other").exit_code == 0
-    io.rename("out", "theirs")
-    expect run_command("write survey out") == wrote_both
-  })
-}
-
-test "so is what another user's write has left beside the folder" with scenarios {
-  is_private = each(true, false)
-  stderr = "offsets: can't write out: .partial-tree-of-out is from another user's write. Unless that's still running, move that folder aside, or name a new output folder\n"
-  with_survey(keel_ship, () => {
-    write_file("{stage_folder}/tree/notes.txt", "theirs")
-    file_details.chown(stage_folder, 1001, none)
-    if is_private {
-      scenarios.main_host().edit_disk(disk => disk.denied = ["{stage_folder}/lock"])
-    }
-
-    expect run_command("write survey out") == CommandResult { exit_code: 3, stderr }
-    io.rename(stage_folder, "theirs")
-    scenarios.main_host().edit_disk(disk => disk.denied = [])
-    expect run_command("write survey out") == wrote_both
-    expect read_file("theirs/tree/notes.txt") == "theirs"
-  })
-}
-
-test "a shared drive that gives this user's files to another name refuses nothing" with scenarios {
-  with_survey(keel_ship, () => {
-    scenarios.main_host().edit_disk(disk => disk.mapped_user = 65534)
-    for _ in 0..2 { expect run_command("write survey out") == wrote_both }
-  })
-}
-
-test "too many combinations are refused before anything is written" with scenarios {
-  var text = tern([mast])
-  for at in 0..40 {
-    text.add("mount m{at} position a position b 1 m up\npoint p{at} from mast 1 m up on m{at}\n")
-  }
-
-  with_survey(text, () => {
-    stderr = "offsets: survey:31: the mounts have over 10,000 combinations of positions\n"
-    expect run_command("write survey out") == CommandResult { exit_code: 2, stderr }
   })
 }
 
@@ -1030,7 +467,7 @@ test "back refuses a survey whose routes disagree, though its settings match" wi
 }
 
 // Places are printed to a tenth of a millimeter, and angles to a thousandth of a degree.
-fn expect_line_to_say(line: Str, label: Str, frame: Frame) {
+pub fn expect_line_to_say(line: Str, label: Str, frame: Frame) {
   words = line.trim().strip_prefix("{label} ") else panic("'{line}' isn't about {label}")
   printed = Frame.from_words(words.words().list())
   expect distance(printed.at, frame.at) <= 0.000_087
@@ -1106,23 +543,6 @@ test "the example's settings convert back" with scenarios {
       expect run_command("back survey out/{folder}/navigation.csv").exit_code == 0
       expect run_command("back survey out/{folder}/acoustics.csv").exit_code == 0
     }
-  })
-}
-
-test "two writes at once act as if one ran after the other" with scenarios {
-  with_survey(fixed_ship, () => {
-    expect run_command("write survey out").exit_code == 0
-    write_file("other", keel_ship)
-    check_concurrent("write survey out", "write other out", busy: ["it's busy"])
-  })
-}
-
-test "two writes at once keep a hidden file" with scenarios {
-  with_survey(fixed_ship, () => {
-    write_file("out/.notes", "mine")
-    write_file("other", keel_ship)
-    check_concurrent("write survey out", "write other out", busy: ["it's busy"])
-    expect read_file("out/.notes") == "mine"
   })
 }
 
