@@ -1,7 +1,5 @@
 import ./geometry { Order }
-import ./helpers { complaint, id_of, map_three, surveyed }
-
-const signs = "axes forward starboard down, positive port-up bow-up bow-starboard"
+import ./helpers { complaint, id_of, map_three, signs, surveyed }
 
 // Roll, pitch and yaw are in degrees, and positive for port-up, bow-up and bow-starboard.
 fn expect_tilt_at_rest(text: Str, sensor: Str, degrees: [F64; 3]) {

@@ -4,6 +4,9 @@ import ./layout { Layout }
 import ./survey { PointId, Survey }
 import ./survey_file
 
+// The conventions that every system has to give.
+pub const signs = "axes forward starboard down, positive port-up bow-up bow-starboard"
+
 pub fn loaded(text: Str) -> (Survey, Layout) {
   survey = survey_file.read(text)
   layout = Layout(survey.points, survey.mounts)

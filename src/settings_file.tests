@@ -1,6 +1,4 @@
-import ./helpers { surveyed }
-
-const down_positive = "axes forward starboard down, positive port-up bow-up bow-starboard"
+import ./helpers { signs, surveyed }
 
 fn settings(text: Str, arrangement: Arrangement = []) -> List<Text> {
   (survey, layout) = surveyed(text)
@@ -20,7 +18,7 @@ test "one system measures down from the mast, and another up from the keel" {
     point mast from ref 10 m forward, 20 m up
     point keel from ref 4 m down
     sensor sonar from keel 2 m aft, 0.5 m port, 0.25 m down, 1 deg port-up, 2 deg bow-port
-    system one origin mast, {down_positive}
+    system one origin mast, {signs}
     system two origin keel
       axes starboard forward up, lengths cm
       positive starboard-up bow-up bow-starboard, angles deg 1 place, yaw compass
@@ -46,7 +44,7 @@ test "an entry may start from another point, and use that point's axes" {
   text = """
     sensor mru from ref 1 m up, 90 deg bow-starboard
     sensor gnss from ref 3 m forward, 9 m up
-    system a origin mru own-axes, {down_positive}
+    system a origin mru own-axes, {signs}
       entry gnss
       entry gnss from mru ship-axes
       entry mru from ref
@@ -64,7 +62,7 @@ test "lowering a mount changes the entries to and from its sensors, and no other
     sensor adcp from ref 5.1 m down on keel
     sensor sounder from adcp 0.5 mm down on keel
     sensor gnss from ref 9 m up
-    system a origin ref, {down_positive}
+    system a origin ref, {signs}
       entry adcp, entry gnss from adcp, entry gnss, entry sounder from adcp
     """
   heights =
@@ -78,7 +76,7 @@ test "two sensors on a swinging pole stay put in each other's axes, even on a ro
     mount pole pivot ref position up position down {each(1..90)} deg bow-up, 3 deg port-up
     sensor usbl from ref 5.1 m down on pole
     sensor probe from usbl own-axes 0.5 mm down, 1.5 mm aft, 0.0005 deg bow-up on pole
-    system a origin usbl own-axes, {down_positive}
+    system a origin usbl own-axes, {signs}
     """
   expect rows(text, [0]) == rows(text, [1])
 }
@@ -86,7 +84,7 @@ test "two sensors on a swinging pole stay put in each other's axes, even on a ro
 test "a sensor that faces aft has a positive yaw, in radians too" {
   text = """
     sensor camera from ref 180 deg {each("bow-starboard", "bow-port")}
-    system a origin ref, {down_positive}, angles rad
+    system a origin ref, {signs}, angles rad
     """
   expect rows(text, []) == ["camera,ref,ship-axes,0.000,0.000,0.000,0.00000,0.00000,3.14159"]
 }
@@ -95,7 +93,7 @@ test "a damaged settings file is refused, with its line" {
   (survey, layout) = surveyed("""
     mount keel position flush position lowered 2 m down
     sensor adcp from ref 5 m down on keel
-    system a origin ref, {down_positive}
+    system a origin ref, {signs}
     """)
   (good, bad, line, message) = each(
     ("keel lowered", "keel gone", 3, "expected a position of keel, but found 'gone'"),
@@ -123,8 +121,8 @@ test "a file names the calibrations of the sensors that its entries are to, or i
   text = """
     sensor mru from ref 1 m up
     sensor gnss from mru own-axes 9 m up
-    system a origin ref, {down_positive}, entry {entry}
-    system tested origin ref, {down_positive}
+    system a origin ref, {signs}, entry {entry}
+    system tested origin ref, {signs}
     calibration 2026-01-03 mru in tested roll 1 deg
     calibration 2026-01-02 gnss in tested roll 1 deg
     calibration 2026-01-01 mru in tested roll 1 deg

@@ -1,4 +1,4 @@
-import ./helpers { complaint, id_of, millimeters, surveyed }
+import ./helpers { complaint, id_of, millimeters, signs, surveyed }
 
 test "a survey names its ship and its reference, once each" {
   expect read("reference a\nship R/V Sea Tern").ship == "R/V Sea Tern"
@@ -120,8 +120,6 @@ test "the ship's name doesn't swallow a statement that's indented by mistake" {
     message: "expected the end of this ship, but found 'sensor'",
   }
 }
-
-const signs = "axes forward starboard down, positive port-up bow-up bow-starboard"
 
 // These go below the statements that are under test, which start on line 1.
 const tested_ship = """

@@ -1,6 +1,7 @@
 #!/bin/sh
 # Runs the built program on surveys that are far larger than a real ship's.
 set -eu
+. "$(dirname "$0")/helpers.sh"
 
 survey() {
   echo 'ship Giant'
@@ -39,9 +40,7 @@ survey '
 
 # Two of its routes are 91 mm apart. No search finds those among so many, but they mustn't pass.
 sed 's/^tolerance 100 mm/tolerance 80 mm/' network > tighter
-code=0
-"$PROGRAM" write tighter tighter-out 2> err || code=$?
-[ "$code" = 1 ]
+expect_exit 1 "$PROGRAM" write tighter tighter-out
 [ ! -e tighter-out ]
 grep -q '^offsets: the routes to p[0-9]* may disagree beyond tolerance, and are too many' err
 
@@ -62,9 +61,7 @@ check hinge from p0 1.05 m up
 mount pole pivot hinge position in position out 180 deg bow-up
 sensor tip from p0 2 m up on pole
 END
-code=0
-"$PROGRAM" write tighter tighter-out 2> err || code=$?
-[ "$code" = 1 ]
+expect_exit 1 "$PROGRAM" write tighter tighter-out
 grep -q '^Two routes to tip differ by 100.00 mm, with pole out' err
 
 # A pole with 5,000 sensors, whose hinge is checked 1,000 times. Only the last check is too far off.
@@ -75,9 +72,7 @@ survey '
   for (i = 1; i < 1000; i++) print "check hinge from p0 " 1000 + i / 20 " mm aft"
   print "check hinge from p0 1.051 m aft"
 ' > hinge
-code=0
-"$PROGRAM" write hinge hinge-out 2> err || code=$?
-[ "$code" = 1 ]
+expect_exit 1 "$PROGRAM" write hinge hinge-out
 grep -q '^offsets: 1 pair of routes disagrees' err
 grep -q '^Two routes to p[0-9]* differ by 102.00 mm, with pole out' err
 
@@ -90,9 +85,7 @@ survey '
   print "mount pole pivot p3000 position in position out 180 deg bow-up"
   print "sensor tip from p0 3009 m aft on pole"
 ' > far-hinge
-code=0
-"$PROGRAM" write far-hinge far-hinge-out 2> err || code=$?
-[ "$code" = 1 ]
+expect_exit 1 "$PROGRAM" write far-hinge far-hinge-out
 grep -q '^offsets: 1 pair of routes disagrees' err
 grep -q '^Two routes to tip differ by 102.00 mm, with pole out' err
 grep -q '^  by p1 as checked' err
@@ -109,9 +102,7 @@ survey '
 timeout 40 "$PROGRAM" write patched patched-out > /dev/null
 [ "$(grep -c '^# calibrated ' patched-out/all.csv)" = 200000 ]
 [ "$(grep -c ',-1.000,0.000,0.000,0.000,0.000,0.750$' patched-out/all.csv)" = 100000 ]
-code=0
-timeout 40 "$PROGRAM" back patched patched-out/all.csv --as-of 2026-05-31 > out 2> err || code=$?
-[ "$code" = 1 ]
+expect_exit 1 timeout 40 "$PROGRAM" back patched patched-out/all.csv --as-of 2026-05-31
 [ "$(grep -c 'but calibrated to .* 0.500 deg bow-port$' out)" = 100000 ]
 
 # Two sensors that are calibrated in each other's axes, in turn, 100,000 times. Nothing drifts.
@@ -155,7 +146,5 @@ survey '
   printf "sensor p1 from p0 1 m up\nhull"
   for (i = 0; i < 1000000; i++) printf " 1e4 m aft"
 ' > hull
-code=0
-"$PROGRAM" check hull 2> err || code=$?
-[ "$code" = 2 ]
+expect_exit 2 "$PROGRAM" check hull
 grep -q 'a hull has one length each for' err
