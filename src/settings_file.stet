@@ -6,9 +6,9 @@ import ./conventions { Conventions, Numbers }
 import ./conventions_text { Draft }
 import ./geometry { Axes, Pose }
 import ./layout { Layout }
+import ./stated_positions { StatedPositions }
 import ./statements { Mistake }
 import ./survey { Arrangement, Entry, PointId, Survey, System }
-import ./survey_file
 
 const column_names = "entry,from,axes,x,y,z,roll,pitch,yaw"
 
@@ -188,21 +188,19 @@ fn read_comments(survey: Survey, comments: [Str]) -> (Conventions, Arrangement) 
   }
 
   var statement = copy statements.split(text)[0], draft = Draft {}
-  var positions = List<Size?>.filled(survey.mounts.size, none)
+  var positions = StatedPositions(survey.mounts)
   while not statement.is_finished() {
-    if draft.accept(edit statement) { continue }
-    if not statement.accept("with") { fail statement.expected("a convention or 'with'") }
-    survey_file.read_with(edit statement, survey.mounts, edit positions)
+    if draft.accept(edit statement) or positions.accept(edit statement, survey.mounts) { continue }
+    fail statement.expected("a convention or 'with'")
   }
 
-  var arrangement = Arrangement()
   for id, mount in survey.mounts {
-    arrangement.push(
-      positions[id] else fail statement.lacks("with {mount.name} {mount.positions[0].name}")
-    )
+    if positions.get(id) is none {
+      fail statement.lacks("with {mount.name} {mount.positions[0].name}")
+    }
   }
 
-  (draft.finish(statement), arrangement)
+  (draft.finish(statement), positions.arrangement())
 }
 
 // A mount can take a point several times `max_length` from another, but nowhere near this.

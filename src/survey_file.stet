@@ -2,6 +2,7 @@
 import time { Date }
 import ./conventions_text { Draft }
 import ./geometry { Axes, Offset, Turn }
+import ./stated_positions { StatedPositions }
 import ./statements { Amounts, Length, Mistake, Statement }
 import ./survey {
   Calibration, Entry, Hull, Leg, Measurement, Mount, MountId, Point, PointId, Position, Survey,
@@ -53,7 +54,7 @@ fn Names.read(self, edit statement: Statement) -> Size {
 type Unstated { from: PointId, line: Int }
 
 // A point that doesn't say what it's on, and the position that its `with` gives each mount.
-type UnstatedCarrier { from: PointId, line: Int, positions: List<Size?> }
+type UnstatedCarrier { from: PointId, line: Int, positions: StatedPositions }
 
 type Reader {
   points: List<Point> = [],
@@ -228,15 +229,64 @@ fn read_position(edit statement: Statement, edit names: Names) -> Position {
 // What a point is on.
 type Carrier = hull | mount(MountId)
 
+// What a point's or a check's statement says, before any default is filled in.
+data StatedMeasurement {
+  line: Int,
+  from: PointId,
+  amounts: Amounts = Amounts {},
+  axes: Axes? = none,
+  carrier: Carrier? = none,
+  positions: StatedPositions,
+}
+
+fn Reader.read_measurement(self, edit statement: Statement) -> StatedMeasurement {
+  if not statement.accept("from") { fail statement.expected("'from'") }
+  from = @point_names.read(edit statement)
+  var stated = StatedMeasurement { line: statement.line, from, positions: StatedPositions(@mounts) }
+  while not statement.is_finished() {
+    if stated.amounts.accept(edit statement) { continue }
+    if statement.accept_as(Axes.from_word) is some(axes) {
+      statement.set_once(edit stated.axes, "the choice of axes", axes)
+    } else if statement.accept("on") {
+      carrier = @read_carrier(edit statement)
+      statement.set_once(edit stated.carrier, "'on'", carrier)
+    } else if not stated.positions.accept(edit statement, @mounts) {
+      fail statement.expected("a number, ship-axes, own-axes, 'on' or 'with'")
+    }
+  }
+
+  if stated.amounts.offset() is none and stated.amounts.tilt() is none {
+    fail statement.expected("a length or an angle")
+  }
+
+  stated
+}
+
+fn Reader.read_carrier(self, edit statement: Statement) -> Carrier {
+  if statement.accept(no_mount) { :hull } else { :mount(@mount_names.read(edit statement)) }
+}
+
+fn Reader.with_defaults(edit self, stated: StatedMeasurement) -> Measurement {
+  Measurement {
+    line: stated.line,
+    from: stated.from,
+    axes: @axes_or_default(stated.axes, stated.from, stated.line),
+    offset: stated.amounts.offset(),
+    tilt: stated.amounts.tilt(),
+    arrangement: stated.positions.arrangement(),
+  }
+}
+
 fn Reader.read_point(edit self, id: PointId, edit statement: Statement) {
-  (measurement, carrier, positions) = @read_measurement(edit statement)
+  stated = @read_measurement(edit statement)
+  measurement = @with_defaults(stated)
   @points[id].measurement = measurement
-  match carrier {
+  match stated.carrier {
     some(:mount(mount)) => @points[id].mount = mount
     some(:hull) => {}
     none => {
-      unstated = UnstatedCarrier { from: measurement.from, line: statement.line, positions }
-      @unstated_carriers.push(unstated)
+      StatedMeasurement { from, line, positions, .. } = take stated
+      @unstated_carriers.push(UnstatedCarrier { from, line, positions })
     }
   }
 }
@@ -247,16 +297,16 @@ fn Reader.read_check(edit self, edit statement: Statement) -> Leg {
   claim identical(@systems, old @systems)
 
   to = @point_names.read(edit statement)
-  (measurement, carrier, _) = @read_measurement(edit statement)
-  if carrier is not none {
+  stated = @read_measurement(edit statement)
+  if stated.carrier is not none {
     fail statement.mistake("a check can't say what a point is on")
   }
 
-  if measurement.from == to {
+  if stated.from == to {
     fail statement.mistake("a check has to start from another point")
   }
 
-  Leg { to, measurement, is_check: true }
+  Leg { to, measurement: @with_defaults(stated), is_check: true }
 }
 
 fn read_tolerance(take statement: Statement) -> Tolerance {
@@ -267,61 +317,6 @@ fn read_tolerance(take statement: Statement) -> Tolerance {
   if length < 0 or radians < 0.0 { fail statement.mistake("a tolerance can't be negative") }
   statement.finish()
   Tolerance { length, degrees: radians.to_degrees() }
-}
-
-// Also returns what its `on` says, and the position that its `with` gives each mount.
-fn Reader.read_measurement(
-  edit self,
-  edit statement: Statement,
-) -> (Measurement, Carrier?, List<Size?>) {
-  if not statement.accept("from") { fail statement.expected("'from'") }
-  from = @point_names.read(edit statement)
-  var amounts = Amounts {}, axes: Axes? = none, carrier: Carrier? = none
-  var positions = List<Size?>.filled(@mounts.size, none)
-  while not statement.is_finished() {
-    if amounts.accept(edit statement) { continue }
-    if statement.accept_as(Axes.from_word) is some(stated) {
-      statement.set_once(edit axes, "the choice of axes", stated)
-    } else if statement.accept("on") {
-      stated: Carrier = if statement.accept(no_mount) {
-        :hull
-      } else {
-        :mount(@mount_names.read(edit statement))
-      }
-
-      statement.set_once(edit carrier, "'on'", stated)
-    } else if statement.accept("with") {
-      read_with(edit statement, @mounts, edit positions)
-    } else {
-      fail statement.expected("a number, ship-axes, own-axes, 'on' or 'with'")
-    }
-  }
-
-  if amounts.offset() is none and amounts.tilt() is none {
-    fail statement.expected("a length or an angle")
-  }
-
-  measurement = Measurement {
-    line: statement.line,
-    from,
-    axes: @axes_or_default(axes, from, statement.line),
-    offset: amounts.offset(),
-    tilt: amounts.tilt(),
-    arrangement: positions.map(position => position else 0),
-  }
-
-  (measurement, carrier, positions)
-}
-
-// Reads the `MOUNT POSITION` that follows `with`.
-pub fn read_with(edit statement: Statement, mounts: [Mount], edit positions: [Size?]) {
-  id = statement.read_as("a mount", word => mounts.find_where(mount => mount.name == word))
-  mount = mounts[id]
-  position = statement.read_as("a position of {mount.name}", word => {
-    mount.positions.find_where(known => known.name == word)
-  })
-
-  statement.set_once(edit positions[id], "the position of {mount.name}", position)
 }
 
 // Where an entry is measured from.
@@ -399,7 +394,7 @@ fn Reader.check_carrier(self, unstated: UnstatedCarrier) {
   for id, mount in @mounts {
     if from.mount == id {
       reasons.push("{from.name} is on {mount.name}")
-    } else if unstated.positions[id] is some(position) {
+    } else if unstated.positions.get(id) is some(position) {
       reasons.push("this was measured with {mount.name} {mount.positions[position].name}")
     } else if mount.pivot == unstated.from {
       reasons.push("{from.name} is the pivot of {mount.name}")
@@ -448,13 +443,9 @@ fn Reader.read_calibrations(self, take unread: List<Statement>) -> List<Calibrat
 fn Reader.read_calibration(self, edit statement: Statement, index: EntryIndex) -> Calibration {
   date = statement.read_as("a real date, written YYYY-MM-DD", word => Date.parse(word))
   (system, entry) = @read_tested_entry(edit statement, index)
-  var radians: [F64?; 3] = [none; 3], positions = List<Size?>.filled(@mounts.size, none)
+  var radians: [F64?; 3] = [none; 3], positions = StatedPositions(@mounts)
   while not statement.is_finished() {
-    if statement.accept("with") {
-      read_with(edit statement, @mounts, edit positions)
-      continue
-    }
-
+    if positions.accept(edit statement, @mounts) { continue }
     turn = statement.read_as("roll, pitch, yaw or 'with'", Turn.from_name)
     some(:radians(angle)) = statement.accept_amount()
       else fail statement.mistake("a correction is an angle, as in '{turn.name} -0.3 deg'")
@@ -466,7 +457,7 @@ fn Reader.read_calibration(self, edit statement: Statement, index: EntryIndex) -
   // A swing changes what each angle means, so the position is never guessed.
   for end in [entry.to, entry.from] {
     id = @points[end].mount else continue
-    if @mounts[id].swings() and positions[id] is none {
+    if @mounts[id].swings() and positions.get(id) is none {
       mount = @mounts[id].name
       message = "{@points[end].name} swings on {mount}, so say 'with {mount} POSITION'"
       fail Mistake { line: statement.line, message }
@@ -478,7 +469,7 @@ fn Reader.read_calibration(self, edit statement: Statement, index: EntryIndex) -
     date,
     entry,
     conventions: @systems[system].conventions,
-    arrangement: positions.map(position => position else 0),
+    arrangement: positions.arrangement(),
     corrections: [radians[0] else 0.0, radians[1] else 0.0, radians[2] else 0.0],
   }
 }
