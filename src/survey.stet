@@ -9,6 +9,9 @@ pub type MountId = Size
 // The reference is the first point, and the only one that has no measurement.
 pub const reference: PointId = 0
 
+// `on hull` says that a point is on no mount.
+pub const no_mount = "hull"
+
 pub data Survey {
   ship: Text,
   hull: Hull?,

@@ -1,4 +1,5 @@
-// Reads a survey from its text, and refuses whatever could be taken in two ways.
+// Reads a survey from its text, a statement at a time. The rules between statements are in
+// survey_rules.
 import time { Date }
 import ./conventions_text { Draft }
 import ./geometry { Axes, Offset, Turn }
@@ -6,8 +7,9 @@ import ./stated_positions { StatedPositions }
 import ./statements { Amounts, Length, Mistake, Statement }
 import ./survey {
   Calibration, Entry, Hull, Leg, Measurement, Mount, MountId, Point, PointId, Position, Survey,
-  System, Tolerance,
+  System, Tolerance, no_mount,
 }
+import ./survey_rules { Omission }
 
 type Keyword =
   | ship
@@ -20,9 +22,6 @@ type Keyword =
   | tolerance
   | system
   | calibration
-
-// `on hull` says that a point is on no mount.
-const no_mount = "hull"
 
 // The names of one kind of thing, numbered in the order that they're declared.
 type Names {
@@ -49,13 +48,6 @@ fn Names.read(self, edit statement: Statement) -> Size {
   @ids.get(name) else fail statement.mistake("there's no {@kind} named {name}")
 }
 
-// Something that's measured from a point and leaves a choice out. Whether it may do so depends on
-// that point, which may not have been read yet.
-type Unstated { from: PointId, line: Int }
-
-// A point that doesn't say what it's on, and the position that its `with` gives each mount.
-type UnstatedCarrier { from: PointId, line: Int, positions: StatedPositions }
-
 type Reader {
   points: List<Point> = [],
   point_names: Names = Names {
@@ -66,10 +58,7 @@ type Reader {
   mount_names: Names = Names { kind: "mount" },
   systems: List<System> = [],
   system_names: Names = Names { kind: "system" },
-  unstated_axes: List<Unstated> = [],
-  // Those of them that are a system's origin or entry.
-  unstated_origins: List<Unstated> = [],
-  unstated_carriers: List<UnstatedCarrier> = [],
+  omissions: List<Omission> = [],
 }
 
 pub fn read(text: Str) -> Survey {
@@ -112,14 +101,14 @@ pub fn read(text: Str) -> Survey {
     none
   }
 
-  if tolerance is none and checks.first() is some(check) {
-    message = "a check needs a line such as 'tolerance 5 mm, 0.05 deg'"
-    fail Mistake { line: check.measurement.line, message }
-  }
+  survey_rules.refuse_checks_without_tolerance(checks, tolerance)
+  survey_rules.refuse_unstated_carriers(reader.points, reader.mounts, reader.omissions)
+  survey_rules.refuse_empty_or_stacked_mounts(reader.points, reader.mounts)
+  survey_rules.refuse_unstated_axes(reader.points, reader.mounts, reader.omissions)
 
-  reader.check_mounts()
-  reader.check_axes()
   calibrations = reader.read_calibrations(all_of(by_keyword, :calibration))
+  survey_rules.refuse_unstated_calibrated_axes(reader.points, calibrations, reader.omissions)
+  survey_rules.refuse_clashing_dates(reader.points, calibrations)
   Survey {
     ship: read_ship(ship),
     hull: if at_most_one(by_keyword, :hull) is some(found) { read_hull(found) } else { none },
@@ -128,7 +117,7 @@ pub fn read(text: Str) -> Survey {
     systems: reader.systems,
     checks,
     tolerance,
-    calibrations,
+    calibrations: calibrations.sorted_by(calibration => calibration.date),
   }
 }
 
@@ -267,10 +256,11 @@ fn Reader.read_carrier(self, edit statement: Statement) -> Carrier {
 }
 
 fn Reader.with_defaults(edit self, stated: StatedMeasurement) -> Measurement {
+  StatedMeasurement { line, from, .. } = stated
   Measurement {
-    line: stated.line,
-    from: stated.from,
-    axes: @axes_or_default(stated.axes, stated.from, stated.line),
+    line,
+    from,
+    axes: stated.axes else @default_axes(Omission { from, line, choice: :measurement_axes }),
     offset: stated.amounts.offset(),
     tilt: stated.amounts.tilt(),
     arrangement: stated.positions.arrangement(),
@@ -286,7 +276,7 @@ fn Reader.read_point(edit self, id: PointId, edit statement: Statement) {
     some(:hull) => {}
     none => {
       StatedMeasurement { from, line, positions, .. } = take stated
-      @unstated_carriers.push(UnstatedCarrier { from, line, positions })
+      @omissions.push(Omission { from, line, choice: :carrier(positions) })
     }
   }
 }
@@ -357,71 +347,14 @@ fn Reader.read_system(edit self, edit statement: Statement) {
 fn Reader.read_origin(edit self, edit statement: Statement) -> Origin {
   point = @point_names.read(edit statement)
   stated = statement.accept_as(Axes.from_word)
-  line = statement.current_line()
-  if stated is none { @unstated_origins.push(Unstated { from: point, line }) }
-  Origin { point, axes: @axes_or_default(stated, point, line) }
+  omission = Omission { from: point, line: statement.current_line(), choice: :origin_axes }
+  Origin { point, axes: stated else @default_axes(omission) }
 }
 
-// A level point's own axes are the ship's. `check_axes` refuses the default for any other.
-fn Reader.axes_or_default(edit self, stated: Axes?, from: PointId, line: Int) -> Axes {
-  if stated is none { @unstated_axes.push(Unstated { from, line }) }
-  stated else :ship
-}
-
-fn Reader.may_be_tilted(self, point: Point) -> Bool {
-  if point.mount is some(mount) and @mounts[mount].pivot is not none { return true }
-  point.measurement is some(measurement)
-    and (measurement.tilt is not none or measurement.axes == :own)
-}
-
-// Half a degree of tilt is 26 cm at the top of a 30 m mast, so this is never guessed.
-fn Reader.check_axes(self) {
-  for unstated in @unstated_axes {
-    from = @points[unstated.from]
-    if @may_be_tilted(from) {
-      message = "{from.name} may be tilted, so say whether this is in ship-axes or own-axes"
-      fail Mistake { line: unstated.line, message }
-    }
-  }
-}
-
-// A forgotten `on` would leave a sensor behind when its mount is lowered. So the hull is only the
-// default for a point that isn't measured from a mount or a pivot, and doesn't say where a mount
-// was.
-fn Reader.check_carrier(self, unstated: UnstatedCarrier) {
-  from = @points[unstated.from]
-  var reasons = List<Text>(), choices = List<Text>()
-  for id, mount in @mounts {
-    if from.mount == id {
-      reasons.push("{from.name} is on {mount.name}")
-    } else if unstated.positions.get(id) is some(position) {
-      reasons.push("this was measured with {mount.name} {mount.positions[position].name}")
-    } else if mount.pivot == unstated.from {
-      reasons.push("{from.name} is the pivot of {mount.name}")
-    } else {
-      continue
-    }
-
-    choices.push("'on {mount.name}'")
-  }
-
-  if choices.is_empty() { return }
-  message =
-    "{reasons.join(" and ")}, so say whether this is {choices.join(", ")} or 'on {no_mount}'"
-  fail Mistake { line: unstated.line, message }
-}
-
-fn Reader.check_mounts(self) {
-  for unstated in @unstated_carriers { @check_carrier(unstated) }
-  for id, mount in @mounts {
-    if not @points.any(point => point.mount == id) {
-      fail Mistake { line: mount.line, message: "no point or sensor is 'on {mount.name}'" }
-    }
-
-    if mount.pivot is some(pivot) and @points[pivot].mount is some(other) and other != id {
-      fail Mistake { line: mount.line, message: "a pivot can't be on another mount" }
-    }
-  }
+// A level point's own axes are the ship's. survey_rules refuses the default for any other.
+fn Reader.default_axes(edit self, take omission: Omission) -> Axes {
+  @omissions.push(omission)
+  :ship
 }
 
 // Each system's entries to each point, by the system's number and the point's.
@@ -435,9 +368,7 @@ fn Reader.read_calibrations(self, take unread: List<Statement>) -> List<Calibrat
   }
 
   for edit statement in unread { calibrations.push(@read_calibration(edit statement, index)) }
-  @check_calibrated_axes(calibrations)
-  @check_dates(calibrations)
-  calibrations.sorted_by(calibration => calibration.date)
+  calibrations
 }
 
 fn Reader.read_calibration(self, edit statement: Statement, index: EntryIndex) -> Calibration {
@@ -453,18 +384,7 @@ fn Reader.read_calibration(self, edit statement: Statement, index: EntryIndex) -
   }
 
   if radians.all(angle => angle is none) { fail statement.lacks("roll 0.15 deg") }
-
-  // A swing changes what each angle means, so the position is never guessed.
-  for end in [entry.to, entry.from] {
-    id = @points[end].mount else continue
-    if @mounts[id].swings() and positions.get(id) is none {
-      mount = @mounts[id].name
-      message = "{@points[end].name} swings on {mount}, so say 'with {mount} POSITION'"
-      fail Mistake { line: statement.line, message }
-    }
-  }
-
-  Calibration {
+  calibration = Calibration {
     line: statement.line,
     date,
     entry,
@@ -472,6 +392,9 @@ fn Reader.read_calibration(self, edit statement: Statement, index: EntryIndex) -
     arrangement: positions.arrangement(),
     corrections: [radians[0] else 0.0, radians[1] else 0.0, radians[2] else 0.0],
   }
+
+  survey_rules.refuse_unstated_swing(@points, @mounts, calibration, positions)
+  calibration
 }
 
 // Reads `SENSOR in SYSTEM`. Returns the system's number, and its entry to that sensor.
@@ -490,37 +413,4 @@ fn Reader.read_tested_entry(self, edit statement: Statement, index: EntryIndex) 
   }
 
   (system, entry)
-}
-
-// A calibration tilts even a sensor that was surveyed as level. Measurements and checks were taken
-// on the housing, so only a system's origins and entries are in doubt.
-fn Reader.check_calibrated_axes(self, calibrations: [Calibration]) {
-  sensors = Set.of(calibrations.map(calibration => calibration.entry.to))
-  unstated = @unstated_origins.first_where(origin => sensors.has(origin.from)) else return
-  name = @points[unstated.from].name
-  message = "{name} may be tilted by a calibration, so say whether this is in ship-axes or own-axes"
-  fail Mistake { line: unstated.line, message }
-}
-
-// Two calibrations may share a date only if it can't matter which comes first.
-fn Reader.check_dates(self, calibrations: [Calibration]) {
-  var lines = Map<(Date, PointId), Int>()
-  for calibration in calibrations {
-    Calibration { line, date, entry, .. } = calibration
-    if lines.get((date, entry.to)) is some(other) {
-      message = "{@points[entry.to].name} is already calibrated on {date}, on line {other}"
-      fail Mistake { line, message }
-    }
-
-    lines[(date, entry.to)] = line
-  }
-
-  for calibration in calibrations {
-    Calibration { line, date, entry, .. } = calibration
-    if entry.axes == :own and lines.get((date, entry.from)) is some(other) {
-      name = @points[entry.from].name
-      message = "this entry is in {name}'s own axes, which line {other} also calibrates on {date}"
-      fail Mistake { line, message }
-    }
-  }
 }
