@@ -235,6 +235,9 @@ pub fn Layout.arrival(self, start: Pose, leg: Leg) -> Pose {
   end
 }
 
+// Where a leg ends, if it starts from where the survey puts its first point.
+pub fn Layout.end_of(self, leg: Leg) -> Pose { @arrival(@at_rest(leg.measurement.from), leg) }
+
 pub fn Layout.has_swung(self, point: PointId, arrangement: Arrangement) -> Bool {
   mount = @places[point].mount else return false
   @mounts[mount].positions[arrangement[mount]].swing is not none

@@ -45,8 +45,7 @@ pub fn leading_to_pivots(points: [Point], mounts: [Mount]) -> Set<PointId> {
 
 // The layout with a point at the place where its check ends.
 fn as_checked(layout: Layout, points: [Point], check: Leg) -> Layout {
-  end = layout.arrival(layout.at_rest(check.measurement.from), check)
-  layout.with_moved(points, check.to, end.at)
+  layout.with_moved(points, check.to, layout.end_of(check).at)
 }
 
 // Returns none if a check leaves every point within tolerance.

@@ -56,7 +56,7 @@ fn has_swung(layout: Layout, leg: Leg) -> Bool {
 }
 
 fn turn_of(layout: Layout, leg: Leg) -> Effect {
-  end = layout.arrival(layout.at_rest(leg.measurement.from), leg)
+  end = layout.end_of(leg)
   Effect {
     keeps: leg.gives_tilt() and leg.measurement.axes == :own,
     error: geometry.turn_between(layout.at_rest(leg.to).tilt, end.tilt),
@@ -79,7 +79,7 @@ fn aimed_turn(turn: Effect, start_radians: F64, is_swung: Bool) -> Effect {
 const rounding_nanometers = 6.0
 
 fn shift_of(layout: Layout, leg: Leg, start_radians: F64) -> Effect {
-  end = layout.arrival(layout.at_rest(leg.measurement.from), leg)
+  end = layout.end_of(leg)
   is_own = leg.measurement.axes == :own
 
   // A leg in its start's own axes is an arm, which moves as that start's tilt drifts.

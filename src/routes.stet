@@ -26,12 +26,11 @@ pub fn disagreements(survey: Survey, layout: Layout) -> List<Disagreement> {
     every check in survey.checks { closes(layout, check, tolerance) }
   }
 
-  // Every check of a pivot, or of a point that one is measured from, has been followed through the
-  // swings, and left no gap.
+  // Every check of a point that leads to a pivot has been followed through the swings, and left no
+  // gap. `leading_to_pivots` claims that those include the pivots themselves.
   claim if succeeds and result.is_empty() and survey.tolerance is some(tolerance) {
     every check in survey.checks {
-      if survey.mounts.any(mount => mount.pivot == check.to)
-          or pivots.leading_to_pivots(survey.points, survey.mounts).has(check.to) {
+      if pivots.leading_to_pivots(survey.points, survey.mounts).has(check.to) {
         pivots.widest_gap(layout, survey.points, check, tolerance) is none
       }
     }
@@ -53,27 +52,68 @@ pub fn disagreements(survey: Survey, layout: Layout) -> List<Disagreement> {
   tolerance = survey.tolerance else return []
   failed = survey.checks.filter(check => not closes(layout, check, tolerance))
   passed = survey.checks.filter(check => closes(layout, check, tolerance))
-  surveyed = Search(layout, survey.points, tolerance, [], usual_routes_kept)
-  blunders = failed.map(check => {
-    start = check.measurement.from
-    surveyed.pair(check.to, start, check, layout.arrival(layout.at_rest(start), check))
-  })
-
-  leading = pivots.leading_to_pivots(survey.points, survey.mounts)
-  gaps = passed
-    .filter(check => leading.has(check.to))
-    .filter_map(check => pivots.widest_gap(layout, survey.points, check, tolerance))
-
-  // Checks that each pass may still disagree with one another, or add up along a route.
-  legs = placing_legs(survey.points) + passed
-  limits = [usual_routes_kept, Size((max_comparisons / max(legs.size, 1)).isqrt())]
-  others = compare_routes(layout, survey.points, legs, tolerance, limits) catch too_many {
+  blunders = failed.map(check => beside_surveyed_route(layout, survey.points, check))
+  gaps = gaps_through_swings(survey, layout, passed, tolerance)
+  others = pairs_that_add_up(layout, survey.points, passed, tolerance) catch too_many {
     if blunders.is_empty() and gaps.is_empty() { fail too_many }
     List<Pair>()
   }
 
   (blunders + others).map(pair => Disagreement.at_rest(pair))
     + gaps.map(gap => Disagreement.through_swing(gap))
+}
+
+// Whether a check ends where the survey puts its point.
+fn closes(layout: Layout, check: Leg, tolerance: Tolerance) -> Bool {
+  agree(layout.end_of(check), layout.at_rest(check.to), tolerance)
+}
+
+// Sets the route that places a check's point beside the one that ends with that check.
+fn beside_surveyed_route(layout: Layout, points: [Point], check: Leg) -> Pair {
+  Pair {
+    first: surveyed_stops(points, check.to),
+    first_end: layout.at_rest(check.to),
+    second: surveyed_stops(points, check.measurement.from) + [last_stop(check)],
+    second_end: layout.end_of(check),
+  }
+}
+
+// The route from the reference by each point's own measurement.
+fn surveyed_stops(points: [Point], end: PointId) -> List<Stop> {
+  var stops = List<Stop>(), point = end
+  while points[point].measurement is some(measurement) {
+    stops.push(Stop { point, line: measurement.line })
+    point = measurement.from
+  }
+
+  stops.reversed()
+}
+
+fn last_stop(leg: Leg) -> Stop { Stop { point: leg.to, line: leg.measurement.line } }
+
+// A check that passes at its own point may still move another too far, once a mount swings.
+fn gaps_through_swings(
+  survey: Survey,
+  layout: Layout,
+  checks: [Leg],
+  tolerance: Tolerance,
+) -> List<Gap> {
+  leading = pivots.leading_to_pivots(survey.points, survey.mounts)
+  checks
+    .filter(check => leading.has(check.to))
+    .filter_map(check => pivots.widest_gap(layout, survey.points, check, tolerance))
+}
+
+// Checks that each pass may still disagree with one another, or add up along a route.
+fn pairs_that_add_up(
+  layout: Layout,
+  points: [Point],
+  checks: [Leg],
+  tolerance: Tolerance,
+) -> List<Pair> {
+  legs = placing_legs(points) + checks
+  limits = [usual_routes_kept, Size((max_comparisons / max(legs.size, 1)).isqrt())]
+  compare_routes(layout, points, legs, tolerance, limits)
 }
 
 spec fn includes(legs: [Leg], wanted: Leg) -> Bool {
@@ -132,12 +172,6 @@ fn compare_routes(
   }
 
   fail TooManyRoutes { point: doubt.point }
-}
-
-// Whether a check ends where the survey puts its point.
-fn closes(layout: Layout, check: Leg, tolerance: Tolerance) -> Bool {
-  end = layout.arrival(layout.at_rest(check.measurement.from), check)
-  agree(end, layout.at_rest(check.to), tolerance)
 }
 
 fn agree(first: Pose, second: Pose, tolerance: Tolerance) -> Bool {
@@ -267,7 +301,7 @@ fn Search.pair(self, known: RouteId, start: RouteId, leg: Leg, end: Pose) -> Pai
   Pair {
     first: @stops(known),
     first_end: @routes[known].end,
-    second: @stops(start) + [Stop { point: leg.to, line: leg.measurement.line }],
+    second: @stops(start) + [last_stop(leg)],
     second_end: end,
   }
 }
