@@ -5,7 +5,7 @@ import vectors { Vec2, vec2 }
 import ./geometry { Direction, Offset, Pose }
 import ./layout { Layout }
 import ./report
-import ./survey { Arrangement, Hull, PointId, Survey, at_rest, positions_in_words, reference }
+import ./survey { Arrangement, Hull, PointId, Survey, positions_in_words, reference }
 
 pub table View | title: Str                  | down_the_page: Direction | up_the_page: Direction {
   top          | "Top view"                  | :starboard               | :port
@@ -56,14 +56,8 @@ pub fn Sheet.new(survey: Survey, layout: Layout, view: View) -> Sheet {
 // The corners of a box, in meters, around the hull and everywhere that a point can be.
 fn extent(survey: Survey, layout: Layout, view: View) -> (Spot, Spot) {
   var offsets = if survey.hull is some(hull) { [hull.least, hull.most] } else { List<Offset>() }
-  var arrangement = at_rest(survey.mounts)
-  for id, point in survey.points {
-    offsets.push(layout.at_rest(id).at)
-    mount = point.mount else continue
-    for position in 1..survey.mounts[mount].positions.size {
-      arrangement[mount] = position
-      offsets.push(layout.pose(id, arrangement).at)
-    }
+  for id in 0..survey.points.size {
+    for position in 0..layout.position_count(id) { offsets.push(layout.pose_in(id, position).at) }
   }
 
   // It's at least a meter across, so that a survey with one point has a scale.

@@ -62,13 +62,11 @@ pub fn places(survey: Survey, layout: Layout) -> Text {
   var text = heading(survey, at_rest(survey.mounts)) + format_poses(rows)
 
   for mount_id, mount in survey.mounts {
-    var arrangement = at_rest(survey.mounts)
     for position in 1..mount.positions.size {
-      arrangement[mount_id] = position
       rows.clear()
       for id, point in survey.points {
         if point.mount != mount_id { continue }
-        rows.push([point.name] + pose_cells(layout.pose(id, arrangement)))
+        rows.push([point.name] + pose_cells(layout.pose_in(id, position)))
       }
 
       text.add("\nWith {mount.name} {mount.positions[position].name}:\n{format_poses(rows)}")
