@@ -1,5 +1,7 @@
 // Chains a survey's measurements together, to find each point's place from the reference, wherever
 // the mounts are.
+part proofs/layout
+
 import graph
 import ./geometry { Direction, Offset, Pose, Tilt }
 import ./statements { Mistake }
@@ -47,38 +49,6 @@ pub fn Layout.new(points: [Point], mounts: [Mount]) -> Layout {
   }
 
   layout
-}
-
-// The reference is at zero, and a measurement in the ship's axes spans exactly its two ends, with
-// the mounts where they were at the time. This says nothing of one that a tilt or a swing turns.
-spec fn Layout.is_placed(self, points: [Point], id: PointId) -> Bool {
-  measurement = points[id].measurement else return identical(@places[id].at_rest, Pose {})
-  if measurement.axes == :own { return true }
-  from_travel = @slide(measurement.from, measurement.arrangement) else return true
-  to_travel = @slide(id, measurement.arrangement) else return true
-  from = @places.get(measurement.from)?.at_rest.at else return false
-  to = @places[id].at_rest.at
-  offset = measurement.offset else Offset {}
-  to.forward + to_travel.forward == from.forward + from_travel.forward + offset.forward
-    and to.starboard + to_travel.starboard
-      == from.starboard + from_travel.starboard + offset.starboard
-    and to.down + to_travel.down == from.down + from_travel.down + offset.down
-}
-
-// A list of n numbers that has each of 0..n has no room for a repeat.
-proof fn has_no_repeats(order: [u32]) {
-  require order.size < 1 << 32, every id in 0..order.size { order.has(u32(id)) }
-
-  claim every later in 0..order.size {
-    every earlier in 0..later { order[earlier] != order[later] }
-  }
-
-  pigeonhole_in_range(
-    range_list(0, order.size),
-    id => order.find(u32.wrap(id)) else 0,
-    0,
-    order.size,
-  )
 }
 
 // Puts each point after those that it's found from: where its measurement starts, and the pivot of
@@ -179,20 +149,6 @@ pub fn Layout.pose_in(self, point: PointId, position: Size) -> Pose {
   @carried_to(@at_rest(point), mount, @mounts[mount].positions[position])
 }
 
-// Wherever the mounts are, a point is in one of its positions.
-pub fn positions_are_complete(
-  layout: Layout,
-  point: PointId,
-  arrangement: Arrangement,
-) -> ProofOnly<Bool> {
-  claim result
-
-  position = if layout.places[point].mount is some(mount) { arrangement[mount] } else { 0 }
-  (anywhere, listed) = (layout.pose(point, arrangement), layout.pose_in(point, position))
-  count = layout.position_count(point)
-  proof_only(position < count and identical(anywhere, listed))
-}
-
 pub fn Layout.measure(self, entry: Entry, arrangement: Arrangement) -> Pose {
   // Where mounts only slide, an entry in the ship's axes gains the travel of the point that it's
   // to, and loses that of the point that it's from.
@@ -266,39 +222,29 @@ fn Layout.pivot(self, mount: MountId) -> Offset {
   @at_rest(@mounts[mount].pivot else panic("a mount that swings has a pivot")).at
 }
 
+// The terms that the claims above, and calibration's, are written in. None of them is ever run.
+
+// The reference is at zero, and a measurement in the ship's axes spans exactly its two ends, with
+// the mounts where they were at the time. This says nothing of one that a tilt or a swing turns.
+spec fn Layout.is_placed(self, points: [Point], id: PointId) -> Bool {
+  measurement = points[id].measurement else return identical(@places[id].at_rest, Pose {})
+  if measurement.axes == :own { return true }
+  from_travel = @slide(measurement.from, measurement.arrangement) else return true
+  to_travel = @slide(id, measurement.arrangement) else return true
+  from = @places.get(measurement.from)?.at_rest.at else return false
+  to = @places[id].at_rest.at
+  offset = measurement.offset else Offset {}
+  to.forward + to_travel.forward == from.forward + from_travel.forward + offset.forward
+    and to.starboard + to_travel.starboard
+      == from.starboard + from_travel.starboard + offset.starboard
+    and to.down + to_travel.down == from.down + from_travel.down + offset.down
+}
+
 // How far a point has traveled from rest, or none if it has swung.
 spec fn Layout.slide(self, point: PointId, arrangement: Arrangement) -> Offset? {
   mount = @places.get(point)?.mount else return Offset {}
   position = try (try @mounts.get(mount)).positions.get(try arrangement.get(mount))
   if position.swing is none { position.travel } else { none }
-}
-
-// Whether a point is on the hull, or on a mount that's in the same position in both arrangements.
-pub spec fn Layout.stays_put(
-  self,
-  point: PointId,
-  first: Arrangement,
-  second: Arrangement,
-) -> Bool {
-  mount = @places.get(point)?.mount else return true
-  first.get(mount) == second.get(mount)
-}
-
-// Moving mounts changes nothing in an entry that has neither end on one of them.
-pub fn other_entries_are_identical(
-  layout: Layout,
-  entry: Entry,
-  first: Arrangement,
-  second: Arrangement,
-) -> ProofOnly<Bool> {
-  claim if layout.stays_put(entry.from, first, second)
-      and layout.stays_put(entry.to, first, second) {
-    result
-  }
-
-  before = layout.measure(entry, first)
-  after = layout.measure(entry, second)
-  proof_only(identical(before, after))
 }
 
 // Whether another layout has the same mounts, and the same points in the same places on them.
@@ -312,16 +258,4 @@ pub spec fn Layout.has_places_of(self, other: Layout) -> Bool {
 
 pub spec fn Layout.has_tilt_of(self, other: Layout, point: PointId) -> Bool {
   identical(@places.get(point)?.at_rest.tilt, other.places.get(point)?.at_rest.tilt)
-}
-
-// However their tilts differ, two such layouts put a point in the same place in every position.
-pub fn tilts_move_no_point(
-  first: Layout,
-  second: Layout,
-  point: PointId,
-  arrangement: Arrangement,
-) -> Bool {
-  claim if first.has_places_of(second) { result }
-
-  first.pose(point, arrangement).at == second.pose(point, arrangement).at
 }

@@ -1,5 +1,7 @@
 // One system's settings for one arrangement of the mounts: a CSV file below a few comments, which
 // say how to read it.
+part proofs/settings_file
+
 import decimal
 import ./calibration { Applied, Calibrated }
 import ./conventions { Conventions, Numbers }
@@ -67,52 +69,6 @@ fn row(
   }
 
   text + "\n"
-}
-
-// Routes are never averaged: with any other checks and tolerance, a file is the same.
-pub proof fn checks_change_no_setting(
-  survey: Survey,
-  other: Survey,
-  calibrated: Calibrated,
-  system: System,
-  arrangement: Arrangement,
-) {
-  require identical(other, Survey { ..survey, checks: other.checks, tolerance: other.tolerance })
-
-  claim write(other, calibrated, system, arrangement)
-    == write(survey, calibrated, system, arrangement)
-}
-
-// Moving mounts leaves the text of a row as it was, unless one of its ends is on one of them.
-pub proof fn other_rows_are_identical(
-  survey: Survey,
-  layout: Layout,
-  system: System,
-  entry: Entry,
-  first: Arrangement,
-  second: Arrangement,
-) {
-  require layout.stays_put(entry.from, first, second), layout.stays_put(entry.to, first, second)
-
-  claim row(survey, layout, system, entry, first) == row(survey, layout, system, entry, second)
-}
-
-// Turning sensors leaves the text of a row as it was, unless it's to one of them or in its axes.
-pub fn other_rows_ignore_calibrations(
-  survey: Survey,
-  first: Layout,
-  second: Layout,
-  system: System,
-  entry: Entry,
-  arrangement: Arrangement,
-) -> Bool {
-  claim if first.has_places_of(second)
-      and first.has_tilt_of(second, entry.to)
-      and (entry.axes == :ship or first.has_tilt_of(second, entry.from)) {
-    result
-  }
-
-  row(survey, first, system, entry, arrangement) == row(survey, second, system, entry, arrangement)
 }
 
 // A settings file that has been converted back, by the conventions at its top.
