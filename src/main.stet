@@ -175,7 +175,7 @@ fn back(survey_name: cli.File, settings_name: cli.File, as_of: Date?) {
   print(report.read_back(survey, calibrated, settings))
   refuse_disagreements(survey, layout)
   misfits = settings.misfits(survey)
-  if settings.system is some(name) and not misfits.is_empty() {
+  if settings.header.system is some(name) and not misfits.is_empty() {
     io.print_error(report.misfits(survey, name, misfits))
     fail Failure {
       trouble: :disagreement,

@@ -138,12 +138,12 @@ pub fn read_back(survey: Survey, calibrated: Calibrated, settings: ReadBack) -> 
     rows.push([survey.points[row.entry.to].name] + pose_cells(row.pose))
     if not row.is_as_surveyed {
       how = if sensors.has(row.entry.to) { "calibrated to" } else { "surveyed at" }
-      expected = calibrated.layout.pose(row.entry.to, settings.arrangement)
+      expected = calibrated.layout.pose(row.entry.to, settings.header.arrangement)
       rows.push(["  but {how}"] + pose_cells(expected))
     }
   }
 
-  heading(survey, settings.arrangement) + format_poses(rows)
+  heading(survey, settings.header.arrangement) + format_poses(rows)
 }
 
 pub fn misfits(survey: Survey, system: Str, found: [Misfit]) -> Text {

@@ -9,7 +9,7 @@ import ./conventions_text { Draft }
 import ./geometry { Axes, Pose }
 import ./layout { Layout }
 import ./stated_positions { StatedPositions }
-import ./statements { Mistake }
+import ./statements { Mistake, Statement }
 import ./survey { Arrangement, Entry, PointId, Survey, System }
 
 const column_names = "entry,from,axes,x,y,z,roll,pitch,yaw"
@@ -72,12 +72,14 @@ fn row(
 }
 
 // A settings file that has been converted back, by the conventions at its top.
-pub data ReadBack {
-  // What the top of the file calls it. One that was typed by hand may name none.
+pub data ReadBack { header: Header, rows: List<Row> }
+
+// What the comments at the top of a file say.
+pub data Header {
+  // A file that was typed by hand may name no system.
   system: Text?,
   conventions: Conventions,
   arrangement: Arrangement,
-  rows: List<Row>,
 }
 
 // Where one row puts its point, from the reference, and whether the survey puts it there too,
@@ -92,7 +94,8 @@ pub fn read_back(survey: Survey, calibrated: Calibrated, text: Str) -> ReadBack 
     fail Mistake { line: columns_at + 1, message: "expected the line '{column_names}'" }
   }
 
-  (conventions, arrangement) = read_comments(survey, lines[..columns_at])
+  header = read_header(survey, lines[..columns_at])
+  Header { conventions, arrangement, .. } = header
   var ids = Map<Text, PointId>(), rows = List<Row>()
   for id, point in survey.points { ids[point.name] = id }
   for at in columns_at + 1..lines.size {
@@ -107,8 +110,7 @@ pub fn read_back(survey: Survey, calibrated: Calibrated, text: Str) -> ReadBack 
   }
 
   if rows.is_empty() { fail Mistake { line: none, message: "it has no entries" } }
-  system = lines[..columns_at].filter_map(line => line.strip_prefix("# system ")).first()
-  ReadBack { system: system.map(name => Text(name.trim())), conventions, arrangement, rows }
+  ReadBack { header, rows }
 }
 
 // A way in which a file isn't the one that its system needs, wherever its rows lead.
@@ -120,10 +122,10 @@ pub type Misfit =
   | extra_entry(Entry)
 
 pub fn ReadBack.misfits(self, survey: Survey) -> List<Misfit> {
-  name = @system else return []
+  name = @header.system else return []
   system = survey.systems.first_where(known => known.name == name) else return [:unknown_system]
   var misfits = List<Misfit>()
-  stated = conventions_text.lines(@conventions)
+  stated = conventions_text.lines(@header.conventions)
   for line in conventions_text.lines(system.conventions) {
     if not stated.has(line) { misfits.push(:convention(line)) }
   }
@@ -135,16 +137,18 @@ pub fn ReadBack.misfits(self, survey: Survey) -> List<Misfit> {
   misfits
 }
 
-// Reads the comments as one statement, in which each keeps its line number.
-fn read_comments(survey: Survey, comments: [Str]) -> (Conventions, Arrangement) {
-  var text = "file"
-  for comment in comments {
-    is_label = ["# ship ", "# system ", "# calibrated "].any(start => comment.starts_with(start))
-    text.add(if is_label { "\n" } else { " {comment.trim_prefix("#")}\n" })
+// The conventions and positions are in a survey's words, and may be spread over any of the lines.
+fn read_header(survey: Survey, comments: [Str]) -> Header {
+  var system: Text? = none, statement = Statement("file", line: 1)
+  for at, comment in comments {
+    if comment.strip_prefix("# system ") is some(name) {
+      if system is none { system = Text(name.trim()) }
+    } else if not (comment.starts_with("# ship ") or comment.starts_with("# calibrated ")) {
+      statement.add_line(comment.trim_prefix("#"), at + 1)
+    }
   }
 
-  var statement = copy statements.split(text)[0], draft = Draft {}
-  var positions = StatedPositions(survey.mounts)
+  var draft = Draft {}, positions = StatedPositions(survey.mounts)
   while not statement.is_finished() {
     if draft.accept(edit statement) or positions.accept(edit statement, survey.mounts) { continue }
     fail statement.expected("a convention or 'with'")
@@ -156,7 +160,7 @@ fn read_comments(survey: Survey, comments: [Str]) -> (Conventions, Arrangement) 
     }
   }
 
-  (draft.finish(statement), positions.arrangement())
+  Header { system, conventions: draft.finish(statement), arrangement: positions.arrangement() }
 }
 
 // A mount can take a point several times `max_length` from another, but nowhere near this.

@@ -110,6 +110,23 @@ test "a damaged settings file is refused, with its line" {
     and mistake == Mistake { line, message }
 }
 
+test "a header's words may be spread over its lines, and only its first system counts" {
+  (survey, layout) = surveyed("sensor mru from ref 1 m up")
+  text = """
+    #axes forward,
+    # system  first
+    # starboard down # a note
+    ## lengths ft
+    # ship lengths ft
+    # system second
+    # positive port-up bow-up bow-starboard
+    entry,from,axes,x,y,z,roll,pitch,yaw
+    mru,ref,ship-axes,0,0,-1,0,0,0
+    """
+  settings = read_back(survey, Calibrated(layout, []), text)
+  expect settings.header.system == "first" and settings.rows[0].is_as_surveyed
+}
+
 test "a file names the calibrations of the sensors that its entries are to, or in the axes of" {
   (entry, dates) = each(
     ("ref", ""),

@@ -22,10 +22,7 @@ pub fn split(text: Str) -> List<Statement> {
   for index, line in text.trim_prefix("\u{feff}").lines() {
     if line.starts_with("#") and ended_on is none { ended_on = index + 1 }
     var is_start = not (line.starts_with(" ") or line.starts_with("\t"))
-    for spelled in line.cut('#').0.words() {
-      // Only a comma after a word is punctuation, so that 1,5 isn't read as two numbers.
-      word = spelled.trim_suffix(",")
-      if word.is_empty() { continue }
+    each_word(line, word => {
       if is_start or statements.is_empty() {
         statements.push(Statement { keyword: word, line: index + 1 })
         ended_on = none
@@ -37,10 +34,26 @@ pub fn split(text: Str) -> List<Statement> {
       }
 
       is_start = false
-    }
+    })
   }
 
   statements
+}
+
+// The words of a line, as far as any comment.
+fn each_word<E>(line: Str, visit: fn(Str) fails E) {
+  for spelled in line.cut('#').0.words() {
+    // Only a comma after a word is punctuation, so that 1,5 isn't read as two numbers.
+    word = spelled.trim_suffix(",")
+    if not word.is_empty() { visit(word) }
+  }
+}
+
+// Starts one with no words, for lines that aren't a survey's. Messages call it by `keyword`.
+pub fn Statement.new(keyword: Str, line: Int) -> Statement { Statement { keyword, line } }
+
+pub fn Statement.add_line(edit self, text: Str, line: Int) {
+  each_word(text, word => @words.push(Word { text: word, line }))
 }
 
 // The line of the word that was read last.
