@@ -32,6 +32,52 @@ test "back converts settings to places, and notices when the survey has changed"
   })
 }
 
+const gnss_in_feet: Text = mast.replace("1.5 m port", "3 ft port")
+
+test "back reads a file that was typed by hand, by its own conventions" with scenarios {
+  settings = """
+    # axes starboard aft up
+    # lengths ft 2 places
+    # angles rad 4 places
+    # positive starboard-up bow-down bow-port
+    entry,from,axes,x,y,z,roll,pitch,yaw
+    gnss,granite,ship-axes,-3.00,-32.81,65.62,0.0000,0.0349,0.0000
+    """
+  stdout = """
+    From granite:
+      gnss  10.0005 m forward  0.9144 m port       20.0010 m up    2.000 deg bow-down
+
+    Every entry matches the survey, within rounding.
+
+    """
+  with_survey(tern([tolerance, gnss_in_feet, nav()]), () => {
+    write_file("typed", settings)
+    expect run_command("back survey typed") == CommandResult { stdout }
+  })
+}
+
+test "such a file has to have the conventions of any system that it names" with scenarios {
+  settings = """
+    # ship Tern
+    # system nav
+    # axes forward starboard up
+    # positive port-up bow-up bow-starboard
+    entry,from,axes,x,y,z,roll,pitch,yaw
+    gnss,granite,ship-axes,10.000,-0.914,20.000,0.000,-2.000,0.000
+    """
+  stdout = """
+    From granite:
+      gnss  10.0000 m forward  0.9140 m port       20.0000 m up    2.000 deg bow-down
+
+    """
+  with_survey(tern([tolerance, gnss_in_feet, nav()]), () => {
+    write_file("typed", settings)
+    result = run_command("back survey typed")
+    expect result.exit_code == 1 and result.stdout == stdout
+    expect result.stderr.starts_with("System nav has 'axes forward starboard down' in the survey.")
+  })
+}
+
 test "back notices an angle that's one digit off" with scenarios {
   (surveyed, exit_code) = each(("45.04", 0), ("44.96", 0), ("45.06", 1), ("45.1", 1), ("44.9", 1))
   text = fixed_ship + "  angles deg 1 place\nsensor adcp from granite 45 deg bow-starboard"

@@ -1,6 +1,7 @@
 // What calibrations and `--as-of` change in each command's answers.
 import server/scenarios { CommandResult, read_file, run_command, write_file }
 import ../main { expect_mistake, run_every_command, with_survey }
+import ./tern { nav, tern, tolerance }
 
 // It has 34 lines.
 const uncalibrated = """
@@ -93,6 +94,15 @@ test "every command refuses a mistake in a calibration, even one that it leaves 
   )
   option = each("", " --as-of 2026-01-01")
   expect_mistake("{uncalibrated}calibration {calibrations}", "offsets: survey:{said}\n", option)
+}
+
+test "every command refuses an entry from a calibrated sensor that doesn't say whose axes it's in"
+    with scenarios {
+  sensors = "sensor mru from granite 1 m aft\nsensor gnss from mru 20 m up"
+  entries = "  entry mru\n  entry gnss from mru"
+  calibration = "calibration 2026-03-01 mru in nav roll 0.15 deg"
+  stderr = "offsets: survey:11: mru may be tilted by a calibration, so say whether this is in ship-axes or own-axes\n"
+  expect_mistake(tern([tolerance, sensors, nav(), entries, calibration]), stderr)
 }
 
 // The multibeam's check of tilt is 0.014 degrees off, and its calibrations turn it by 0.522.

@@ -5,7 +5,7 @@ import server/scenarios {
   CommandResult, check_all_or_nothing, check_concurrent, read_file, run_command, write_file,
 }
 import ../main { with_survey }
-import ./tern { fixed_ship, keel_ship }
+import ./tern { fixed_ship, keel_ship, mast, tern }
 import ./writing { write_meanwhile, wrote_both }
 
 test "hidden files don't stop write, and are kept" with scenarios {
@@ -86,6 +86,18 @@ test "a position that has left the survey keeps only its hidden files, and stops
     scenarios.remove_file("out/drop-keel=lowered/.notes")
     expect run_command("write survey out") == wrote_both
     expect io.list_names("out") == ["checksums.txt", "drop-keel=deep", "drop-keel=flush"]
+  })
+}
+
+test "a draft of a survey that's hidden in such a position can still be checked" with scenarios {
+  with_survey(keel_ship, () => {
+    expect run_command("write survey out") == wrote_both
+    write_file("out/drop-keel=lowered/.draft", tern([mast]))
+    checked = run_command("check out/drop-keel=lowered/.draft")
+    write_file("survey", keel_ship.replace("lowered 2.8 m", "deep 3.2 m"))
+    expect run_command("write survey out") == wrote_both
+    expect io.list_names("out/drop-keel=lowered") == [".draft"]
+    expect checked.exit_code == 0 and run_command("check out/drop-keel=lowered/.draft") == checked
   })
 }
 

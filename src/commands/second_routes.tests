@@ -26,6 +26,18 @@ test "routes that disagree are reported, and nothing is written" with scenarios 
   })
 }
 
+test "two checks that each pass may disagree with each other" with scenarios {
+  checks = """
+    check mast from granite 10.004 m forward, 20 m up
+    check mast from granite 9.997 m forward, 20 m up
+    """
+  with_survey(tern([tolerance, mast, checks, nav()]), () => {
+    result = run_command("write survey out")
+    expect result.exit_code == 1 and result.stdout == ""
+    expect result.stderr.starts_with("Two routes to mast differ by 7.00 mm")
+  })
+}
+
 test "a route within tolerance isn't averaged in" with scenarios {
   second_route = "check mast from granite 10.004 m forward, 20 m up, 0.045 deg bow-up\n"
   with_survey(fixed_ship, () => {

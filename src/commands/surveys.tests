@@ -54,6 +54,16 @@ test "every command refuses a sensor that's measured from a hinge and has no 'on
   expect_mistake(tern([tolerance, hinge, pole("from hinge 9 m aft"), ctd, nav()]), stderr)
 }
 
+test "that refusal offers each mount that swings about the hinge" with scenarios {
+  arm = """
+    mount arm pivot hinge position in position out 90 deg bow-port
+    sensor camera from hinge on arm 2 m aft
+    sensor ctd from hinge 8 m aft
+    """
+  stderr = "offsets: survey:11: hinge is the pivot of pole and hinge is the pivot of arm, so say whether this is 'on pole', 'on arm' or 'on hull'\n"
+  expect_mistake(tern([tolerance, hinge, pole("from hinge 9 m aft"), arm, nav()]), stderr)
+}
+
 test "from a hinge any 'on' will do, and a check or the next point needs none" with scenarios {
   statements = """
     sensor ctd from hinge on pole 8 m aft
