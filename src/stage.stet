@@ -6,7 +6,7 @@
 //
 //   The stage has      The run had                                 What clears it
 //   no spares          built part of the new tree, and no more     sweep
-//   spares and a tree  built it, and may have swapped it in        discard_tree
+//   spares and a tree  built it, and may have swapped it in        clear_tree
 //   a folder aside     made one or two of a swap's three renames   settle_swap
 //
 // file_trees can replace a folder too, but it removes the old one with all that's in it.
@@ -163,7 +163,7 @@ fn Stage.swap(self) {
 fn Stage.clear(self) {
   aside = @folder.list_names().first_where(name => name.ends_with(aside_ending))
   if aside is some(name) { @settle_swap(name) }
-  if @folder.exists(spares_name) { @discard_tree() }
+  if @folder.exists(spares_name) { @clear_tree() }
   @sweep()
 }
 
@@ -179,7 +179,7 @@ fn Stage.settle_swap(self, aside: Str) {
 
 // The tree here may be the old one or the new one. Either may have been the output folder for a
 // while, and so may hold a file of the user's.
-fn Stage.discard_tree(self) {
+fn Stage.clear_tree(self) {
   spares = bytes.try_decode<Spares>(@folder.read(spares_name)) else fail @stranded(@name)
 
   // A power cut mustn't undo the swap once the old tree has lost a file.
@@ -187,7 +187,7 @@ fn Stage.discard_tree(self) {
   @folder.sync()
 
   // A program whose working folder is in the tree can still save there.
-  while @folder.exists(tree_name) { @discard_entries(spares) }
+  while @folder.exists(tree_name) { @discard_tree(spares) }
   @folder.sync()
   @folder.remove(spares_name)
 }
@@ -202,7 +202,7 @@ fn Stage.sweep(self) {
 }
 
 // Removes what's spare, and moves the rest to the output folder. A folder only goes if it's empty.
-fn Stage.discard_entries(self, spares: Spares) {
+fn Stage.discard_tree(self, spares: Spares) {
   // A file is only removed if it was the last to be looked at, and was found to be spare.
   claim before io.Folder.remove(_, name, _) {
     last Spares.covers(_, _, entry) returned true and entry.name == name
